@@ -1,0 +1,88 @@
+// The trace format, which has one event on each line. README.md describes it.
+must not panic
+
+// Consecutive addresses, which never wrap around the top of the address space.
+pub data Region { start: u64, size: Size } where u64(size) <= u64.max_value() - start
+
+pub fn Region.end(self) -> u64 { @start + u64(@size) }
+
+pub type Event =
+  | alloc(block: Region, site: [u8])
+  | realloc(from: u64, to: Region)
+  | free(address: u64)
+  | load(Region)
+  | store(Region)
+  | transfer(to: Region, from: Region)
+
+pub table Malformed | message: LogLine {
+  unknown_event     | "expected alloc, realloc, free, read, write or copy"
+  bad_address       | "expected an address of up to 64 bits, in decimal or after 0x"
+  bad_size          | "expected a size from 0 to 2^56, in decimal or after 0x"
+  wraps             | "these bytes reach the top of the address space"
+  no_site           | "expected the name of a call site"
+  extra_field       | "expected the end of the line"
+}
+
+const blank = ascii_set(" \t")
+
+type Fields { rest: [u8] }
+
+// Returns the next field, which is empty at the end of the line.
+fn Fields.next(edit self) -> [u8] {
+  from_field = @rest[@rest.skip(0, blank)..]
+  size = from_field.find_in_or_end(blank)
+  @rest = from_field[size..]
+  from_field[..size]
+}
+
+fn Fields.number(edit self) -> u64? {
+  field = @next()
+  if field.strip_prefix("0x") is some(digits) { return digits.parse_digits_u64(16) }
+  field.parse_digits_u64(10)
+}
+
+fn Fields.address(edit self) -> u64 { @number() else fail Malformed.bad_address }
+
+fn Fields.length(edit self) -> Size {
+  number = @number() else fail Malformed.bad_size
+  Size.of(number) else fail Malformed.bad_size
+}
+
+fn Fields.region(edit self) -> Region {
+  start = @address()
+  region_at(start, @length())
+}
+
+fn region_at(start: u64, size: Size) -> Region {
+  if u64(size) > u64.max_value() - start { fail Malformed.wraps }
+  Region { start, size }
+}
+
+// Returns none for a blank line or a comment.
+pub fn parse(line: [u8]) -> Event? {
+  var fields = Fields { rest: line }
+  verb = fields.next()
+  if verb.is_empty() or verb[0] == '#' { return none }
+
+  event: Event = match verb {
+    "read" => :load(fields.region())
+    "write" => :store(fields.region())
+    "free" => :free(fields.address())
+    "realloc" => :realloc(fields.address(), fields.region())
+    "copy" => {
+      to = fields.address()
+      from = fields.region()
+      :transfer(region_at(to, from.size), from)
+    }
+    "alloc" => {
+      block = fields.region()
+      site = fields.rest.trim_chars(blank)
+      if site.is_empty() { fail Malformed.no_site }
+      return :alloc(block, site)
+    }
+    else => fail Malformed.unknown_event
+  }
+
+  if not fields.next().is_empty() { fail Malformed.extra_field }
+  event
+}
