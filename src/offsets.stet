@@ -1,0 +1,159 @@
+// Sets of offsets within a block.
+
+// The offsets from `from` up to, but not including, `to`.
+pub data Span { from: Size, to: Size }
+
+pub fn Span.size(self) -> Int { @to - @from }
+
+// A tree of bitmaps, in which a part that's empty or full takes no memory. So the cost of a huge
+// block depends on how finely it's used, and not on its size.
+pub type OffsetSet { root: Node = :empty, root_bits: Int = leaf_bits }
+
+// A node covers a power of two of offsets. Its list leaves out any empty items at the end.
+type Node = empty | full | leaf(List<u64>) | branch(List<Node>)
+
+const fanout_bits = 6
+const fanout = 1 << fanout_bits
+const leaf_bits = 6 + fanout_bits
+const all_ones = u64.max_value()
+
+pub fn OffsetSet.new() -> OffsetSet { OffsetSet {} }
+
+pub fn OffsetSet.add(edit self, span: Span) {
+  require span.from < span.to
+
+  while span.to > 1 << @root_bits {
+    if @root is not :empty { @root = :branch([replace(edit @root, :empty)]) }
+    @root_bits += fanout_bits
+  }
+
+  @root.add(@root_bits, span.from, span.to)
+}
+
+pub fn OffsetSet.has_all(self, span: Span) -> Bool {
+  require span.from < span.to
+
+  span.to <= 1 << @root_bits and @root.has_all(@root_bits, span.from, span.to)
+}
+
+// Returns the set as spans in ascending order, no two of which touch.
+pub fn OffsetSet.spans(self) -> List<Span> {
+  var spans = List<Span>()
+  @root.list_spans(@root_bits, 0, edit spans)
+  spans
+}
+
+// Returns a word in which just the bits from `from` up to `to` are set.
+fn mask(from: Int, to: Int) -> u64 {
+  require 0 <= from < to <= 64
+  claim every bit in 0..64 { ((result >> bit) & 1 == 1) == (from <= bit < to) }
+
+  (all_ones <<% from) & (all_ones >> (64 - to))
+}
+
+// Returns the bits of the word with this index that lie between two offsets.
+fn word_mask(index: Int, from: Int, to: Int) -> u64 {
+  mask(max(from - 64 * index, 0), min(to - 64 * index, 64))
+}
+
+fn Node.add(edit self, bits: Int, from: Int, to: Int) {
+  if self is :full { return }
+  if to - from == 1 << bits {
+    self = :full
+    return
+  }
+
+  if self is :empty {
+    self = if bits == leaf_bits { :leaf([]) } else { :branch([]) }
+  }
+
+  is_full = match edit self {
+    :leaf(words) => add_to_leaf(edit words, from, to)
+    :branch(children) => add_to_branch(edit children, bits - fanout_bits, from, to)
+    :empty | :full => panic("both cases were handled above")
+  }
+
+  if is_full { self = :full }
+}
+
+// Returns true if this has filled the leaf.
+fn add_to_leaf(edit words: List<u64>, from: Int, to: Int) -> Bool {
+  last = (to - 1) >> 6
+  words.grow_to(last + 1, 0)
+  var has_filled_word = false
+  for index in (from >> 6)..=last {
+    word = words[index] | word_mask(index, from, to)
+    if word == all_ones and word != words[index] { has_filled_word = true }
+    words[index] = word
+  }
+
+  has_filled_word and words.size == fanout and words.all(word => word == all_ones)
+}
+
+// Returns true if this has filled the branch.
+fn add_to_branch(edit children: List<Node>, child_bits: Int, from: Int, to: Int) -> Bool {
+  last = (to - 1) >> child_bits
+  while children.size <= last { children.push(:empty) }
+  var has_filled_child = false
+  for index in (from >> child_bits)..=last {
+    edit child = children[index]
+    if child is :full { continue }
+    base = index << child_bits
+    child.add(child_bits, max(from - base, 0), min(to - base, 1 << child_bits))
+    if child is :full { has_filled_child = true }
+  }
+
+  has_filled_child and children.size == fanout and children.all(child => child is :full)
+}
+
+fn Node.has_all(self, bits: Int, from: Int, to: Int) -> Bool {
+  match self {
+    :empty => return false
+    :full => {}
+    :leaf(words) => for index in (from >> 6)..=((to - 1) >> 6) {
+      if index >= words.size or word_mask(index, from, to) & ~words[index] != 0 { return false }
+    }
+    :branch(children) => {
+      child_bits = bits - fanout_bits
+      for index in (from >> child_bits)..=((to - 1) >> child_bits) {
+        child = children.get(index) else return false
+        base = index << child_bits
+        if not child.has_all(child_bits, max(from - base, 0), min(to - base, 1 << child_bits)) {
+          return false
+        }
+      }
+    }
+  }
+
+  true
+}
+
+fn Node.list_spans(self, bits: Int, base: Int, edit spans: List<Span>) {
+  match self {
+    :empty => {}
+    :full => push_joined(edit spans, Span { from: base, to: base + (1 << bits) })
+    :leaf(words) => for index, word in words { list_word(word, base + 64 * index, edit spans) }
+    :branch(children) => for index, child in children {
+      child_bits = bits - fanout_bits
+      child.list_spans(child_bits, base + (index << child_bits), edit spans)
+    }
+  }
+}
+
+fn list_word(word: u64, base: Int, edit spans: List<Span>) {
+  var rest = word
+  while rest != 0 {
+    from = rest.trailing_zeros()
+    to = from + (~(rest >> from)).trailing_zeros()
+    push_joined(edit spans, Span { from: base + from, to: base + to })
+    rest &= ~mask(from, to)
+  }
+}
+
+fn push_joined(edit spans: List<Span>, span: Span) {
+  if edit spans.last() is some(last) and last.to == span.from {
+    last.to = span.to
+  } else {
+    spans.push(span)
+  }
+}
