@@ -1,0 +1,120 @@
+// How many bytes a site allocated, in blocks of which sizes, both over the whole trace and at the
+// moment when the most of its bytes were live.
+import ./offsets { Span }
+
+// A number of bytes, by each of the two measures.
+pub data Bytes { at_peak: i128 = 0, in_total: i128 = 0 }
+
+pub fn Bytes.add(edit self, more: Bytes) {
+  @at_peak += more.at_peak
+  @in_total += more.in_total
+}
+
+// Counts the times that a site's live bytes have reached a new high, and so names the latest.
+pub type Peak = Int
+
+// A value that remembers what it was at the site's latest peak. It catches up when it's next set,
+// so that a new peak doesn't have to visit every value.
+pub type Gauge<T: Plain> { pub readonly now: T, remembered: T, peak: Peak }
+
+pub fn Gauge.new<T: Plain>(value: T, peak: Peak) -> Gauge<T> {
+  Gauge { now: value, remembered: value, peak }
+}
+
+pub fn Gauge.at(self, peak: Peak) -> T {
+  if peak == @peak { @remembered } else { @now }
+}
+
+pub fn Gauge.set(edit self, value: T, peak: Peak) {
+  // A change is never seen at a peak that came before it, and always at one that comes after.
+  claim identical(@at(peak), (old self).at(peak))
+  claim every later: Peak {
+    if later > peak { identical(@at(later), value) }
+  }
+
+  @remembered = @at(peak)
+  @peak = peak
+  @now = value
+}
+
+data Tally { blocks: Int = 0, bytes: i128 = 0 }
+
+fn Tally.plus(self, blocks: Int, size: Size) -> Tally {
+  Tally { blocks: @blocks + blocks, bytes: @bytes + blocks * size }
+}
+
+// The blocks whose sizes are within about 3% of each other. A count for each size would take memory
+// that grows with the trace.
+type SizeClass { smallest: Size, live: Gauge<Tally>, total: Tally = Tally {} }
+
+// Each size below 64 has its own class, and above that there are 32 between powers of two.
+fn class_of(size: Size) -> Int {
+  dropped_bits = max(u64(size).bit_width() - 6, 0)
+  32 * dropped_bits + (size >> dropped_bits)
+}
+
+pub type Sizes {
+  pub readonly smallest: Size = 1 << 56,
+  pub readonly largest: Size = 0,
+  pub readonly allocated: Bytes = Bytes {},
+  pub readonly peak: Peak = 0,
+  live_bytes: i128 = 0,
+  classes: Map<Int, SizeClass> = Map(),
+}
+
+pub fn Sizes.new() -> Sizes { Sizes {} }
+
+pub fn Sizes.allocate(edit self, size: Size) {
+  edit class = @classes.get_or_insert(class_of(size), SizeClass {
+    smallest: size,
+    live: Gauge.new(Tally {}, @peak),
+  })
+
+  class.smallest = min(class.smallest, size)
+  class.total = class.total.plus(1, size)
+  class.live.set(class.live.now.plus(1, size), @peak)
+  @smallest = min(@smallest, size)
+  @largest = max(@largest, size)
+  @allocated.in_total += size
+  @live_bytes += size
+  if @live_bytes > @allocated.at_peak {
+    @allocated.at_peak = @live_bytes
+    @peak += 1
+  }
+}
+
+pub fn Sizes.free(edit self, size: Size) {
+  edit class = @classes.get(class_of(size)) else panic("a block is allocated before it's freed")
+  class.live.set(class.live.now.plus(-1, size), @peak)
+  @live_bytes -= size
+}
+
+// Returns how many of the blocks' bytes lie at `offset` or beyond. It counts too few, and never too
+// many, if one class has sizes on both sides of the offset.
+pub fn Sizes.bytes_from(self, offset: Size) -> Bytes {
+  @sum((_, tally) => max(tally.bytes - i128(tally.blocks) * offset, 0))
+}
+
+// Returns how many of the blocks' bytes lie in the spans, which must be in ascending order and not
+// overlap. Each block counts as the smallest of its class.
+pub fn Sizes.bytes_in(self, spans: [Span]) -> Bytes {
+  var size_before: List<Int> = [0]
+  for index, span in spans { size_before.push(size_before[index] + span.size()) }
+
+  @sum((size, tally) => {
+    whole = spans.partition_point(span => span.to <= size)
+    part = if spans.get(whole) is some(span) { max(size - span.from, 0) } else { 0 }
+    i128(tally.blocks) * (size_before[whole] + part)
+  })
+}
+
+// Adds up a function of each class's smallest size and its tally.
+fn Sizes.sum(self, count: fn(Size, Tally) -> i128) -> Bytes {
+  var sum = Bytes {}
+  for _, class in @classes {
+    sum.at_peak += count(class.smallest, class.live.at(@peak))
+    sum.in_total += count(class.smallest, class.total)
+  }
+
+  sum
+}
