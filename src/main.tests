@@ -1,5 +1,5 @@
 // These tests run the real main on a simulated machine.
-import server/scenarios { CommandResult, run_command }
+import server/scenarios { CommandResult, run_command, write_file }
 
 fn with_tool(scene: fn()) {
   scenarios.run(main, autostart: false, files: [("in", "alloc 16 8 a\nfree 16\n")], scene)
@@ -24,5 +24,11 @@ test "a damaged trace is refused by line number, with no report" with scenarios 
   with_tool(() => {
     expect run_command("", input: "# a comment\nread 1 1\nalloc 16 8\n")
       == refusal("line 3: expected the name of a call site")
+    expect run_command("", input: "alloc 16 8 a.c:1\nalloc 20 8 b.c:2\n")
+      == refusal("line 2: this overlaps the live block at 0x10, from a.c:1")
+    expect run_command("", input: "alloc 16 8 a.c:1\nfree 20\n")
+      == refusal("line 2: this is inside the live block at 0x10, from a.c:1")
+    write_file("latin", concat(["alloc 16 8 caf", [0xe9]]))
+    expect run_command("latin") == refusal("line 1: the name of the call site isn't UTF-8")
   })
 }

@@ -1,0 +1,81 @@
+import ./model { Generator, Model, most }
+import ./sizes { Bytes }
+import ./trace
+
+fn replay_of(lines: Str) -> Summary {
+  var replay = Replay.new()
+  for line in lines.split(';') { replay.apply(trace.parse(line) else continue) }
+  replay.finish()
+}
+
+// Returns the same random trace's results from the real replay and from the model.
+fn replay_both(seed: u32, length: u8) -> (Summary, Model) {
+  var generator = Generator.new(seed), replay = Replay.new(), model = Model {}
+  for _ in 0..Int(length) + 10 {
+    event = generator.event(model)
+    if model.apply(event) {
+      replay.apply(event)
+    } else {
+      var doomed = copy replay
+      expect doomed.apply(event) fails Refusal(_)
+    }
+  }
+
+  (replay.finish(), model)
+}
+
+fn Site.use_at(self, offset: Int) -> Use {
+  most(Use.all.filter(use => @spans(use).any(span => span.from <= offset < span.to)))
+}
+
+test "every site agrees with the model" (seed: u32, length: u8) {
+  (summary, model) = replay_both(seed, length)
+  expect summary.counts.outside == model.outside
+  expect summary.counts.stray_frees == model.stray_frees
+  expect summary.sites.sum(site => site.blocks()) == model.blocks.size
+  for site in summary.sites {
+    blocks = model.blocks_of(site.name)
+    expect List.filled_by(site.sizes.largest, at => site.use_at(at)) == model.profile(site.name)
+    expect site.reach == (blocks.flat_map(block => block.access_ends).max() else 0)
+    expect site.overruns == blocks.sum(block => block.overruns)
+    for use in Use.all {
+      alike = blocks.filter(block => most(block.uses.values()) == use)
+      expect site.blocks_with(use) == alike.size
+      expect site.bytes_of_blocks_with(use) == Bytes {
+        at_peak: alike.sum(block => block.size_at_peak),
+        in_total: alike.sum(block => block.sizes.sum()),
+      }
+    }
+  }
+}
+
+test "a reused address starts a new history" {
+  [first, second] = replay_of("alloc 16 8 a; write 16 8; free 16; alloc 16 8 b; read 16 4").sites
+    else panic("there are two sites")
+  expect first.spans(:loaded) == [] and first.blocks_with(:written) == 1
+  expect second.spans(:written) == [] and second.reach == 4
+}
+
+test "a block that's moved keeps its history, and leaves none behind" {
+  summary = replay_of("alloc 16 8 a; write 16 8; realloc 16 64 32; read 16 8; read 66 2")
+  expect summary.counts.outside == 1
+  expect summary.sites[0].spans(:loaded) == [Span { from: 2, to: 4 }]
+  expect summary.sites[0].blocks() == 1 and summary.sites[0].reach == 8
+}
+
+test "a trace that contradicts itself is refused" {
+  expect replay_of(
+    "alloc 16 8 a; " + each("alloc 23 1 b", "alloc 0 17 b", "realloc 99 16 1")
+  ) fails :overlaps(16, "a")
+  expect replay_of("alloc 16 8 a; " + each("free 17", "realloc 23 64 1")) fails :not_at_start(
+    16,
+    "a",
+  )
+}
+
+test "blocks at the top of the address space" {
+  summary = replay_of(
+    "alloc 0xffffffffffffffff 0 a; alloc 0xfffffffffffffff7 8 b; read 0xfffffffffffffff0 15"
+  )
+  expect summary.sites.map(site => site.reach) == [0, 8]
+}
