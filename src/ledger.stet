@@ -1,12 +1,15 @@
 // Every site, and the blocks whose use isn't final yet.
+import ./links { Links }
 import ./offsets { Span }
 import ./pool { Pool }
 import ./site { Block, Site, Use }
 
+type Entry { block: Block, links: Links = :empty }
+
 pub type Ledger {
   numbers: Map<List<u8>, Size> = Map(),
   sites: List<Site> = [],
-  blocks: Pool<Block> = Pool.new(),
+  entries: Pool<Entry> = Pool.new(),
 }
 
 pub fn Ledger.new() -> Ledger { Ledger {} }
@@ -20,38 +23,55 @@ pub fn Ledger.site_number(edit self, name: [u8]) -> Size? {
   number
 }
 
-pub fn Ledger.site_name(self, slot: Size) -> Str { @sites[@blocks.at(slot).site].name }
+pub fn Ledger.site_name(self, slot: Size) -> Str { @sites[@entries.at(slot).block.site].name }
 
 // Starts a new history, and returns its slot.
 pub fn Ledger.allocate(edit self, site: Size, size: Size) -> Size {
-  @blocks.add(@sites[site].allocate(site, size))
+  @entries.add(Entry { block: @sites[site].allocate(site, size) })
 }
 
 pub fn Ledger.resize(edit self, slot: Size, size: Size) {
-  edit block = @blocks.at(slot)
+  edit block = @entries.at(slot).block
   @sites[block.site].resize(edit block, size)
 }
 
 pub fn Ledger.free(edit self, slot: Size) {
-  edit block = @blocks.at(slot)
+  edit block = @entries.at(slot).block
   @sites[block.site].free(edit block)
   @release(slot)
 }
 
-fn Ledger.release(edit self, slot: Size) {
-  if @blocks.release(slot) {
-    block = @blocks.at(slot)
+// Puts off judging a block, even if it's freed, because a copy of it may yet be read.
+pub fn Ledger.hold(edit self, slot: Size) { @entries.hold(slot) }
+
+pub fn Ledger.release(edit self, slot: Size) {
+  if @entries.release(slot) {
+    block = @entries.at(slot).block
     @sites[block.site].judge(block)
   }
 }
 
 // Records an access, whose offsets may lie outside the block, and returns the part that's inside.
 pub fn Ledger.access(edit self, slot: Size, use: Use, from: Int, to: Int) -> Span {
-  edit block = @blocks.at(slot)
+  edit block = @entries.at(slot).block
   @sites[block.site].access(edit block, use, from, to)
 }
 
+// Records a read through a copy. The block may have shrunk or been freed since it was copied.
+pub fn Ledger.mark_read(edit self, slot: Size, span: Span) {
+  edit block = @entries.at(slot).block
+  @sites[block.site].mark(edit block, :loaded, span)
+}
+
+// Returns true if `mark_read` would change nothing.
+pub fn Ledger.is_known_read(self, slot: Size, span: Span) -> Bool {
+  block = @entries.at(slot).block
+  block.use is :loaded and @sites[block.site].has_read(span)
+}
+
+pub fn Ledger.links(self, slot: Size) -> edit Links { @entries.at(slot).links }
+
 pub fn Ledger.into_sites(take self) -> List<Site> {
-  if @blocks.size() > 0 { panic("every block is judged before the sites are reported") }
+  if @entries.size() > 0 { panic("every block is judged before the sites are reported") }
   take @sites
 }

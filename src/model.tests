@@ -15,7 +15,16 @@ pub data ModelBlock {
   overruns: Int = 0,
 }
 
-pub data Model { blocks: List<ModelBlock> = [], outside: Int = 0, stray_frees: Int = 0 }
+// A block's index, and an offset in it.
+pub data Byte { block: Int, offset: Int }
+
+pub data Model {
+  blocks: List<ModelBlock> = [],
+  // For each byte, all the places that its present value has been copied through.
+  origins: Map<Byte, List<Byte>> = Map(),
+  outside: Int = 0,
+  stray_frees: Int = 0,
+}
 
 pub fn most(uses: [Use]) -> Use {
   for use in [Use.loaded, Use.written, Use.copied] {
@@ -64,16 +73,25 @@ fn Model.try_apply(edit self, event: Event) -> Bool {
     :realloc(from, Region { start, size }) => {
       moved = @occupant(Int(from), 1)
       if not @free(Int(from)) or @occupant(Int(start), size) is not none { return false }
-      edit block = @blocks[moved else return true]
+      index = moved else return true
+      @origins.retain((byte, _) => byte.block != index or byte.offset < size)
+      edit block = @blocks[index]
       (block.start, block.size, block.is_live) = (Int(start), size, true)
       block.sizes.push(size)
       @note_peak(copy block.site)
     }
-    :load(region) => @access(region, :loaded)
-    :store(region) => @access(region, :written)
+    :load(region) => {
+      @access(region, :loaded)
+      for byte in @places(region).flatten() { @mark(byte, :loaded) }
+    }
+    :store(region) => {
+      @access(region, :written)
+      @put(region, List.filled(region.size, List<Byte>()))
+    }
     :transfer(to, from) => {
-      @access(from, :loaded)
+      @access(from, :copied)
       @access(to, :written)
+      @put(to, @places(from))
     }
   }
 
@@ -101,9 +119,6 @@ fn Model.note_peak(edit self, site: Str) {
   }
 }
 
-// A block's index, and an offset in it.
-data Byte { block: Int, offset: Int }
-
 fn Model.byte_at(self, address: Int) -> Byte? {
   block = try @blocks.find_where(b => b.is_live and b.start <= address < b.start + b.size)
   Byte { block, offset: address - @blocks[block].start }
@@ -112,6 +127,27 @@ fn Model.byte_at(self, address: Int) -> Byte? {
 fn Model.mark(edit self, byte: Byte, use: Use) {
   edit known = @blocks[byte.block].uses.get_or_insert(byte.offset, use)
   known = most([known, use])
+}
+
+// Returns, for each address, its byte and all the places that its value has been before.
+fn Model.places(self, region: Region) -> List<List<Byte>> {
+  List.filled_by(region.size, at => {
+    byte = @byte_at(Int(region.start) + at) else return List<Byte>()
+    var places = copy (@origins.get(byte) else List<Byte>())
+    places.push_unique(byte)
+    places
+  })
+}
+
+// A value that leaves the heap may be read there, unseen.
+fn Model.put(edit self, region: Region, values: [List<Byte>]) {
+  for at, places in values {
+    if @byte_at(Int(region.start) + at) is some(byte) {
+      @origins[byte] = places
+    } else {
+      for place in places { @mark(place, :loaded) }
+    }
+  }
 }
 
 fn Model.access(edit self, region: Region, use: Use) {

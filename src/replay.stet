@@ -1,4 +1,5 @@
 // Applies a trace's events, one at a time, to the blocks that they name.
+import ./copies { Copies, everything }
 import ./ledger { Ledger }
 import ./live { LiveBlocks, Placed }
 import ./offsets { Span }
@@ -28,10 +29,10 @@ pub data Counts {
 // What a whole trace showed. The sites are in the order of their first allocations.
 pub data Summary { counts: Counts, sites: List<Site> }
 
-pub type Replay { live: LiveBlocks, ledger: Ledger, counts: Counts }
+pub type Replay { live: LiveBlocks, ledger: Ledger, copies: Copies, counts: Counts }
 
 pub fn Replay.new() -> Replay {
-  Replay { live: LiveBlocks.new(), ledger: Ledger.new(), counts: Counts {} }
+  Replay { live: LiveBlocks.new(), ledger: Ledger.new(), copies: Copies.new(), counts: Counts {} }
 }
 
 pub fn Replay.apply(edit self, event: Event) {
@@ -42,19 +43,20 @@ pub fn Replay.apply(edit self, event: Event) {
       @place(Placed { region, slot: @ledger.allocate(site, region.size) })
     }
     :realloc(from, to) => @reallocate(from, to)
-    :free(address) => if @unplace(address) is some(block) { @ledger.free(block.slot) }
-    :load(region) => @access(region, :loaded)
-    :store(region) => @access(region, :written)
+    :free(address) => if @unplace(address) is some(block) { @free(block.slot) }
+    :load(region) => @access(region, :load)
+    :store(region) => @access(region, :store)
     :transfer(to, from) => {
-      @access(from, :loaded)
-      @access(to, :written)
+      @access(from, :copy_from)
+      @access(to, :copy_to)
+      @copies.end_copy(edit @ledger)
     }
   }
 }
 
 // Blocks that are still live are judged as if they had been freed.
 pub fn Replay.finish(take self) -> Summary {
-  for block in @live.all() { @ledger.free(block.slot) }
+  for block in @live.all() { @free(block.slot) }
   Summary { counts: @counts, sites: (take @ledger).into_sites() }
 }
 
@@ -79,6 +81,11 @@ fn Replay.unplace(edit self, address: u64) -> Placed? {
   block
 }
 
+fn Replay.free(edit self, slot: Size) {
+  @copies.forget(edit @ledger, slot, everything)
+  @ledger.free(slot)
+}
+
 fn Replay.reallocate(edit self, from: u64, to: Region) {
   block = @unplace(from) else {
     // There's no site to follow this block for, but it still can't land on a live one.
@@ -88,15 +95,30 @@ fn Replay.reallocate(edit self, from: u64, to: Region) {
   }
 
   @place(Placed { region: to, slot: block.slot })
+  @copies.forget(edit @ledger, block.slot, Span { ..everything, from: to.size })
   @ledger.resize(block.slot, to.size)
 }
 
-fn Replay.access(edit self, region: Region, use: Use) {
+table Access | use: Use {
+  load       | :loaded
+  store      | :written
+  copy_from  | :copied
+  copy_to    | :written
+}
+
+fn Replay.access(edit self, region: Region, access: Access) {
   if region.size == 0 { return }
   var next = region.start, is_outside = true
   while @next_block(region, edit next) is some(block) {
-    from = distance(block.region.start, region.start)
-    _ = @ledger.access(block.slot, use, from, from + region.size)
+    start = distance(block.region.start, region.start)
+    span = @ledger.access(block.slot, access.use, start, start + region.size)
+    match access {
+      :load => @copies.on_read(edit @ledger, block.slot, span)
+      :store => @copies.forget(edit @ledger, block.slot, span)
+      :copy_from => @copies.pack(edit @ledger, block.slot, span, start)
+      :copy_to => @copies.deliver(edit @ledger, block.slot, span, start)
+    }
+
     is_outside = false
   }
 

@@ -79,3 +79,37 @@ test "blocks at the top of the address space" {
   )
   expect summary.sites.map(site => site.reach) == [0, 8]
 }
+
+// Returns the offsets of the first site that were read, after blocks of 16 bytes have been
+// allocated at 100, 200 and 300, by three sites.
+fn read_of_first(lines: Str) -> List<(Size, Size)> {
+  summary = replay_of("alloc 100 16 a; alloc 200 16 b; alloc 300 16 c; write 100 16; {lines}")
+  summary.sites[0].spans(:loaded).map(span => (span.from, span.to))
+}
+
+test "a byte is read through a chain of copies, even after it's freed" {
+  expect read_of_first("copy 200 100 16") == []
+  expect read_of_first("copy 200 104 8; read 202 2") == [(6, 8)]
+  expect read_of_first("copy 200 104 8; free 100; copy 301 202 4; free 200; read 300 3") == [(6, 8)]
+  expect read_of_first("copy 200 100 16; realloc 200 400 8; read 404 4") == [(4, 8)]
+  expect read_of_first("copy 200 100 16; copy 202 200 14; read 202 1; read 215 1")
+    == [(0, 1), (13, 14)]
+}
+
+test "a copy that's gone before the read doesn't count" {
+  expect read_of_first("read 200 16; copy 200 100 16") == []
+  expect read_of_first("copy 200 100 16; write 204 8; read 200 16") == [(0, 4), (12, 16)]
+  expect read_of_first("copy 200 100 16; copy 200 900 16; read 200 16") == []
+  expect read_of_first("copy 200 100 16; free 200; alloc 200 16 b; read 200 16") == []
+  expect read_of_first("copy 200 100 16; realloc 200 200 4; realloc 200 200 16; read 204 9") == []
+}
+
+test "a copy's source isn't confused with a later block at its address" {
+  summary = replay_of("alloc 1 8 a; alloc 9 8 b; copy 9 1 8; free 1; alloc 1 8 c; read 9 8")
+  expect summary.sites.map(site => site.blocks_with(:loaded)) == [1, 1, 0]
+}
+
+test "bytes that are copied out of the heap count as read" {
+  expect read_of_first("copy 900 100 4") == [(0, 4)]
+  expect read_of_first("copy 212 100 8") == [(4, 8)]
+}

@@ -110,6 +110,8 @@ pub fn Site.mark(edit self, edit block: Block, use: Use, span: Span) {
   @offsets[Int(use)].add(span)
 }
 
+pub fn Site.has_read(self, span: Span) -> Bool { @offsets[Int(Use.loaded)].has_all(span) }
+
 // Returns the offsets that had this use in some block, whatever other uses they had.
 pub fn Site.spans(self, use: Use) -> List<Span> { @offsets[Int(use)].spans() }
 
