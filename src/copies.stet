@@ -4,13 +4,21 @@
 // moment. The destination gets a link to the snapshot. A snapshot outlives its block for as long as
 // a link leads to it, and later changes to the block or its address don't affect it. A read follows
 // the links and removes them, since they have nothing more to tell.
-import ./ledger { Ledger }
+import ./ledger { Evidence, Ledger }
 import ./links { Link, Links }
+import ./live { LiveBlocks }
 import ./offsets { Span }
 import ./pool { Pool }
 
 // A snapshot holds its block's slot in the ledger, and each link holds its snapshot.
-type Snapshot { block: Size, links: Links }
+// `depth` is the length of the longest chain that began with it when it was taken.
+type Snapshot { block: Size, links: Links = :empty, depth: Int = 1 }
+
+// How many snapshots, and links in them, may be kept: a fixed number, and some more for each block
+// and link that the live heap has had at once.
+pub data Budget { base: Size = default_base, per_live: Size = 4 }
+
+pub const default_base = 250_000
 
 pub type Copies {
   snapshots: Pool<Snapshot> = Pool.new(),
@@ -19,21 +27,53 @@ pub type Copies {
   // Links that have been taken out, and wait to be followed or dropped. Chains are too long for
   // recursion.
   loose: List<Link> = [],
+  budget: Budget,
+  live_links: Size = 0,
+  snapshot_links: Size = 0,
+  most_live: Int = 0,
 }
 
-pub fn Copies.new() -> Copies { Copies {} }
+pub fn Copies.new(budget: Budget) -> Copies { Copies { budget } }
+
+pub fn Copies.kept(self) -> Int { @snapshots.size() + @snapshot_links }
+
+pub fn Copies.limit(self) -> Int { @budget.base + @budget.per_live * @most_live }
+
+// Call this after each event.
+pub fn Copies.keep_within_budget(edit self, edit ledger: Ledger, live: LiveBlocks) {
+  @most_live = max(@most_live, live.size() + @live_links)
+  if @kept() > @limit() { @shed_longest_chains(edit ledger, live) }
+}
+
+// Takes bytes as read, without waiting to see, until half the budget is free. That can hide a
+// saving, but never invents one.
+fn Copies.shed_longest_chains(edit self, edit ledger: Ledger, live: LiveBlocks) {
+  var ends = List<(Int, Size, Span)>()
+  for block in live.all() {
+    ledger.links(block.slot).each_within(everything, link => {
+      ends.push((@snapshots.at(link.source).depth, block.slot, link.span))
+    })
+  }
+
+  ends.sort_by(end => -end.0)
+  for (_, slot, span) in ends {
+    if @kept() <= @limit() / 2 { return }
+    @loosen_block(edit ledger, slot, span)
+    @follow_loose(edit ledger, :assumed)
+  }
+}
 
 // Credits a read of a live block to wherever its bytes came from.
 pub fn Copies.on_read(edit self, edit ledger: Ledger, slot: Size, span: Span) {
   if ledger.links(slot) is :empty { return }
-  loosen(edit ledger.links(slot), span, edit @snapshots, edit @loose)
-  @follow_loose(edit ledger)
+  @loosen_block(edit ledger, slot, span)
+  @follow_loose(edit ledger, :seen)
 }
 
 // Forgets where these bytes of a live block came from, as they've been overwritten or freed.
 pub fn Copies.forget(edit self, edit ledger: Ledger, slot: Size, span: Span) {
   if ledger.links(slot) is :empty { return }
-  loosen(edit ledger.links(slot), span, edit @snapshots, edit @loose)
+  @loosen_block(edit ledger, slot, span)
   while @loose.pop() is some(link) { @release(edit ledger, link.source) }
 }
 
@@ -48,11 +88,13 @@ pub fn Copies.pack(edit self, edit ledger: Ledger, slot: Size, span: Span, start
     })
   }
 
-  var snapshot = Snapshot { block: slot, links: :empty }
+  var snapshot = Snapshot { block: slot }
   ledger.hold(slot)
   ledger.links(slot).each_within(span, link => {
     @snapshots.hold(link.source)
     snapshot.links.add(link)
+    snapshot.depth = max(snapshot.depth, @snapshots.at(link.source).depth + 1)
+    @snapshot_links += 1
   })
 
   @parcel.add(Link { span, source: @snapshots.add(snapshot), shift: 0 }.moved(-start))
@@ -64,6 +106,7 @@ pub fn Copies.deliver(edit self, edit ledger: Ledger, slot: Size, span: Span, st
   positions = Span { from: span.from - start, to: span.to - start }
   loosen(edit @parcel, positions, edit @snapshots, edit @loose)
   for link in @loose { ledger.links(slot).add(link.moved(start)) }
+  @live_links += @loose.size
   @loose.clear()
 }
 
@@ -71,7 +114,7 @@ pub fn Copies.deliver(edit self, edit ledger: Ledger, slot: Size, span: Span, st
 pub fn Copies.end_copy(edit self, edit ledger: Ledger) {
   if @parcel is :empty { return }
   loosen(edit @parcel, everything, edit @snapshots, edit @loose)
-  @follow_loose(edit ledger)
+  @follow_loose(edit ledger, :seen)
 }
 
 pub const everything = Span { from: 0, to: 1 << 56 }
@@ -84,16 +127,31 @@ fn loosen(edit links: Links, span: Span, edit snapshots: Pool<Snapshot>, edit lo
   })
 }
 
+fn Copies.loosen_block(edit self, edit ledger: Ledger, slot: Size, span: Span) {
+  edit links = ledger.links(slot)
+  @live_links -= links.size()
+  loosen(edit links, span, edit @snapshots, edit @loose)
+  @live_links += links.size()
+}
+
 fn Copies.loosen_snapshot(edit self, snapshot: Size, span: Span) {
   var links = replace(edit @snapshots.at(snapshot).links, :empty)
+  @snapshot_links -= links.size()
   loosen(edit links, span, edit @snapshots, edit @loose)
+  @snapshot_links += links.size()
   @snapshots.at(snapshot).links = links
 }
 
-fn Copies.follow_loose(edit self, edit ledger: Ledger) {
+fn Copies.follow_loose(edit self, edit ledger: Ledger, reason: Evidence) {
+  var evidence = reason
+  ceiling = @kept() + @limit()
   while @loose.pop() is some(link) {
-    ledger.mark_read(@snapshots.at(link.source).block, link.origin())
-    @loosen_snapshot(link.source, link.origin())
+    ledger.mark_read(@snapshots.at(link.source).block, link.origin(), evidence)
+
+    // One read of scattered bytes could split every link of a long chain into as many pieces.
+    is_too_fine = @kept() > ceiling
+    if is_too_fine { evidence = :assumed }
+    @loosen_snapshot(link.source, if is_too_fine { everything } else { link.origin() })
 
     // What's left of a snapshot that nothing else leads to is dropped, and not followed.
     followed = @loose.size

@@ -57,10 +57,15 @@ pub fn Ledger.access(edit self, slot: Size, use: Use, from: Int, to: Int) -> Spa
   @sites[block.site].access(edit block, use, from, to)
 }
 
+pub type Evidence = seen | assumed
+
 // Records a read through a copy. The block may have shrunk or been freed since it was copied.
-pub fn Ledger.mark_read(edit self, slot: Size, span: Span) {
+pub fn Ledger.mark_read(edit self, slot: Size, span: Span, evidence: Evidence) {
+  if @is_known_read(slot, span) { return }
   edit block = @entries.at(slot).block
-  @sites[block.site].mark(edit block, :loaded, span)
+  edit site = @sites[block.site]
+  site.mark(edit block, :loaded, span)
+  if evidence is :assumed { site.has_assumed_reads = true }
 }
 
 // Returns true if `mark_read` would change nothing.

@@ -14,6 +14,8 @@ pub type LiveBlocks { by_last: sorted.SortedMap<u64, Placed> }
 
 pub fn LiveBlocks.new() -> LiveBlocks { LiveBlocks { by_last: sorted.SortedMap.new() } }
 
+pub fn LiveBlocks.size(self) -> Size { @by_last.size }
+
 pub fn LiveBlocks.all(self) -> List<Placed> { @by_last.values() }
 
 // Returns the lowest block that occupies any address from `first` to `last`.

@@ -2,19 +2,22 @@
 import cli
 import io
 import system
+import ./copies { Budget, default_base }
 import ./replay { Refusal, Replay }
 import ./trace
 
 // Replays a trace of allocations and accesses, and finds the bytes that do no work.
 data Options {
   file: cli.FileOrDash?,  // the trace, or standard input if it's left out
+  // keep N records of unread copies, besides those for the live heap
+  copy_budget: Size = default_base,
 }
 
 Options is cli.Cli { file as "TRACE" }
 
 fn main() -> u8 {
   options = cli.read<Options>("unread") catch e { return cli.report(e) }
-  var replay = Replay.new(), line_number = 0
+  var replay = Replay.new(Budget { base: options.copy_budget }), line_number = 0
   io.reader_or_stdin(options.file?.path()).each_line(line => {
     line_number += 1
     if trace.parse(line) is some(event) { replay.apply(event) }

@@ -1,5 +1,5 @@
 // Applies a trace's events, one at a time, to the blocks that they name.
-import ./copies { Copies, everything }
+import ./copies { Budget, Copies, everything }
 import ./ledger { Ledger }
 import ./live { LiveBlocks, Placed }
 import ./offsets { Span }
@@ -31,8 +31,13 @@ pub data Summary { counts: Counts, sites: List<Site> }
 
 pub type Replay { live: LiveBlocks, ledger: Ledger, copies: Copies, counts: Counts }
 
-pub fn Replay.new() -> Replay {
-  Replay { live: LiveBlocks.new(), ledger: Ledger.new(), copies: Copies.new(), counts: Counts {} }
+pub fn Replay.new(budget: Budget = Budget {}) -> Replay {
+  Replay {
+    live: LiveBlocks.new(),
+    ledger: Ledger.new(),
+    copies: Copies.new(budget),
+    counts: Counts {},
+  }
 }
 
 pub fn Replay.apply(edit self, event: Event) {
@@ -52,6 +57,8 @@ pub fn Replay.apply(edit self, event: Event) {
       @copies.end_copy(edit @ledger)
     }
   }
+
+  @copies.keep_within_budget(edit @ledger, @live)
 }
 
 // Blocks that are still live are judged as if they had been freed.

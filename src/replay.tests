@@ -2,19 +2,24 @@ import ./model { Generator, Model, most }
 import ./sizes { Bytes }
 import ./trace
 
+fn Replay.play(edit self, lines: Str) {
+  for line in lines.split(';') { @apply(trace.parse(line) else continue) }
+}
+
 fn replay_of(lines: Str) -> Summary {
   var replay = Replay.new()
-  for line in lines.split(';') { replay.apply(trace.parse(line) else continue) }
+  replay.play(lines)
   replay.finish()
 }
 
 // Returns the same random trace's results from the real replay and from the model.
-fn replay_both(seed: u32, length: u8) -> (Summary, Model) {
-  var generator = Generator.new(seed), replay = Replay.new(), model = Model {}
+fn replay_both(seed: u32, length: u8, budget: Budget = Budget {}) -> (Summary, Model) {
+  var generator = Generator.new(seed), replay = Replay.new(budget), model = Model {}
   for _ in 0..Int(length) + 10 {
     event = generator.event(model)
     if model.apply(event) {
       replay.apply(event)
+      expect replay.copies.kept() <= replay.copies.limit()
     } else {
       var doomed = copy replay
       expect doomed.apply(event) fails Refusal(_)
@@ -37,6 +42,7 @@ test "every site agrees with the model" (seed: u32, length: u8) {
     blocks = model.blocks_of(site.name)
     expect List.filled_by(site.sizes.largest, at => site.use_at(at)) == model.profile(site.name)
     expect site.reach == (blocks.flat_map(block => block.access_ends).max() else 0)
+    expect not site.has_assumed_reads
     expect site.overruns == blocks.sum(block => block.overruns)
     for use in Use.all {
       alike = blocks.filter(block => most(block.uses.values()) == use)
@@ -47,6 +53,64 @@ test "every site agrees with the model" (seed: u32, length: u8) {
       }
     }
   }
+}
+
+type Tiny = Int where 0 <= it <= 12
+
+test "on any budget, nothing that was read is called unread, and every guess is owned up to" (
+  seed: u32,
+  length: u8,
+  base: Tiny,
+) {
+  (summary, model) = replay_both(seed, length, Budget { base, per_live: 0 })
+  for site in summary.sites {
+    for offset, use in model.profile(site.name) {
+      is_guessed = site.has_assumed_reads and use != :untouched and site.use_at(offset) == :loaded
+      expect site.use_at(offset) == use or is_guessed
+    }
+
+    read_blocks = model.blocks_of(site.name).count(block => block.uses.values().has(:loaded))
+    expect site.blocks_with(:loaded) >= read_blocks
+    expect site.blocks_with(:loaded) == read_blocks or site.has_assumed_reads
+  }
+}
+
+test "an endless chain of copies is shed, and a short one beside it is still followed" {
+  var replay = Replay.new(Budget { base: 100 })
+  replay.play("alloc 1 8 short; alloc 9 8 short; write 1 8; copy 9 1 8; alloc 100 8 long")
+  for _ in 0..1000 {
+    replay.play("alloc 200 8 long; copy 200 100 8; free 100; realloc 200 100 8")
+    expect replay.copies.kept() <= 130
+  }
+
+  expect replay.finish().sites.map(site => (site.has_assumed_reads, site.spans(:loaded).size))
+    == [(false, 0), (true, 1)]
+}
+
+test "a chain that's within the budget is followed to its start, however long" {
+  var replay = Replay.new()
+  replay.play("alloc 100 8 first; write 100 8")
+
+  // Each step takes three records, once the read has split its link in two.
+  for _ in 0..80_000 {
+    replay.play("alloc 200 8 next; copy 200 100 8; free 100; realloc 200 100 8")
+  }
+
+  replay.play("read 102 1")
+  sites = replay.finish().sites
+  expect sites[0].spans(:loaded) == [Span { from: 2, to: 3 }] and not sites[0].has_assumed_reads
+  expect sites[1].blocks_with(:loaded) == 80_000
+}
+
+test "one read of scattered bytes can't multiply a chain" {
+  var replay = Replay.new(Budget { base: 1000, per_live: 0 })
+  replay.play("alloc 1000 400 a; alloc 2000 400 a; alloc 3000 200 b")
+  for _ in 0..100 { replay.play("copy 2000 1000 400; copy 1000 2000 400") }
+  for at in 0..200 { replay.play("copy {3000 + at} {1000 + 2 * at} 1") }
+  replay.copies.on_read(edit replay.ledger, 2, Span { from: 0, to: 200 })
+  expect replay.copies.kept() <= 2000
+  site = replay.finish().sites[0]
+  expect site.has_assumed_reads and every at in 0..200 { site.use_at(2 * at) == :loaded }
 }
 
 test "a reused address starts a new history" {

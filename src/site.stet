@@ -42,6 +42,8 @@ pub type Site {
   pub readonly reach: Int = 0,
   // How many accesses lay partly outside their block.
   pub readonly overruns: Int = 0,
+  // True if some bytes count as read only because their copies were too many to follow.
+  pub has_assumed_reads: Bool = false,
   offsets: List<OffsetSet> = Use.all.map(_ => OffsetSet.new()),
   block_counts: [Int; 4] = [0; 4],
   block_bytes: [FreedBytes; 4] = [FreedBytes {}; 4],
