@@ -3,36 +3,71 @@ import cli
 import io
 import system
 import ./copies { Budget, default_base }
-import ./replay { Refusal, Replay }
+import ./replay { Refusal, Replay, Summary }
+import ./report
 import ./trace
 
 // Replays a trace of allocations and accesses, and finds the bytes that do no work.
 data Options {
   file: cli.FileOrDash?,  // the trace, or standard input if it's left out
-  // keep N records of unread copies, besides those for the live heap
+  profiles: Bool,         // print every site's profile by offset
+  sites: List<Text>,      // print this site's profile
+  // keep up to N records of unread copies, plus some for the live heap
   copy_budget: Size = default_base,
 }
 
-Options is cli.Cli { file as "TRACE" }
+Options is cli.Cli {
+  file as "TRACE", profiles as "-p --profiles", sites as "--site NAME"
+}
+
+data BadLine { number: Int, message: Text }
+
+fn replay_trace(options: Options) -> Summary {
+  var replay = Replay.new(Budget { base: options.copy_budget }), number = 0
+  io.reader_or_stdin(options.file?.path()).each_line(line => {
+    number += 1
+    {
+      if trace.parse(line) is some(event) { replay.apply(event) }
+    } catch e {
+      message: Text = match e {
+        trace.Malformed(problem) => problem.message
+        Refusal(refusal) => refusal.message()
+      }
+
+      fail BadLine { number, message }
+    }
+  })
+
+  replay.finish()
+}
+
+fn print_report(summary: Summary, options: Options) {
+  io.with_stdout(add => {
+    add(report.heading(summary))
+    for site in summary.sites {
+      if options.profiles or options.sites.has(site.name) { report.profile(site, add) }
+    }
+  })
+}
 
 fn main() -> u8 {
   options = cli.read<Options>("unread") catch e { return cli.report(e) }
-  var replay = Replay.new(Budget { base: options.copy_budget }), line_number = 0
-  io.reader_or_stdin(options.file?.path()).each_line(line => {
-    line_number += 1
-    if trace.parse(line) is some(event) { replay.apply(event) }
-  }) catch e {
+  summary = replay_trace(options) catch e {
     return match e {
-      trace.Malformed(problem) => io.report(1, "unread: line {line_number}: {problem.message}")
-      Refusal(refusal) => {
-        io.report(1, "unread: line {line_number}: {system.unquoted_line(refusal.message())}")
+      BadLine(line) => {
+        io.report(1, "unread: line {line.number}: {system.unquoted_line(line.message)}")
       }
       io.Error(reason) => io.report(2, "unread: {reason}")
     }
   }
 
-  events = replay.finish().counts.events
-  io.with_stdout(add => add("{events.with_noun("event", "events")}\n")) catch e {
+  for name in options.sites {
+    if not summary.sites.any(site => site.name == name) {
+      return io.report(2, "unread: the trace has no site named {name}")
+    }
+  }
+
+  print_report(summary, options) catch e {
     return io.report(3, "unread: the report is incomplete: {e}")
   }
 

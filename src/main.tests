@@ -12,7 +12,7 @@ fn refusal(message: Str) -> CommandResult {
 test "a trace comes from a file or from standard input" with scenarios {
   with_tool(() => {
     from_file = run_command("in")
-    expect from_file == CommandResult { stdout: "2 events\n" }
+    expect from_file == CommandResult { stdout: "2 events, 1 block, 1 site\n" }
     expect run_command("", input: "alloc 16 8 a\r\n\r\nfree 16") == from_file
     expect run_command("-", input: "# a comment\nalloc 16 8 a\nfree 16\n") == from_file
     expect run_command("x")
@@ -30,5 +30,58 @@ test "a damaged trace is refused by line number, with no report" with scenarios 
       == refusal("line 2: this is inside the live block at 0x10, from a.c:1")
     write_file("latin", concat(["alloc 16 8 caf", [0xe9]]))
     expect run_command("latin") == refusal("line 1: the name of the call site isn't UTF-8")
+  })
+}
+
+// Returns what's printed for a trace whose lines are separated by semicolons.
+fn output(arguments: Str, lines: Str) -> Text {
+  result = run_command(arguments, input: lines.replace(";", "\n"))
+  expect result.exit_code == 0 and result.stderr == ""
+  result.stdout
+}
+
+test "a profile gives the use of each offset" with scenarios {
+  lines = "alloc 0 40 a; alloc 100 1200 a; alloc 2000 8 b; write 0 16; read 4 4; copy 2000 120 8"
+  with_tool(() => {
+    profile = """
+
+      a
+        2 blocks of 40 to 1,200 bytes; 1,240 at peak, 1,240 in total
+        blocks: 1 read; 1 copied out, never read
+        0..4        written, never read
+        4..8        read
+        8..16       written, never read
+        16..20      untouched
+        20..28      copied out, never read
+        28..1200    untouched
+
+      """
+    expect output("--site a", lines) == output("", lines) + profile
+    expect output("-p", lines) == output("--site b --site a", lines)
+    expect run_command("in --site c")
+      == CommandResult { exit_code: 2, stderr: "unread: the trace has no site named c\n" }
+  })
+}
+
+test "whatever makes a report less certain is listed at its top" with scenarios {
+  chain = "copy 200 100 8; copy 100 200 8;".repeat(20)
+  lines = "alloc 100 8 a; alloc 200 8 a; read 900 1; free 0; free 900; write 104 8; {chain}"
+  with_tool(() => {
+    expect output("--copy-budget 0", lines).lines()[..5] == [
+      "46 events, 2 blocks, 1 site",
+      "Accesses that met no live block: 1",
+      "Frees and reallocs of no live block: 1",
+      "Accesses that crossed the edge of a block from a: 1",
+      "Some bytes from a count as read, because their copies were too many to follow. "
+        + "A larger --copy-budget may find more to save.",
+    ]
+    expect not output("", lines).contains("too many")
+  })
+}
+
+test "a site's name can't control the terminal" with scenarios {
+  with_tool(() => {
+    expect not output("-p", "alloc 8 8 \u{1b}[2J; write 9 9").contains("\u{1b}")
+    expect not run_command("", input: "alloc 8 8 \u{1b}[2J\nfree 9").stderr.contains("\u{1b}")
   })
 }

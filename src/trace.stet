@@ -14,7 +14,7 @@ pub type Event =
   | store(Region)
   | transfer(to: Region, from: Region)
 
-pub table Malformed | message: LogLine {
+pub table Malformed | message: Str {
   unknown_event     | "expected alloc, realloc, free, read, write or copy"
   bad_address       | "expected an address of up to 64 bits, in decimal or after 0x"
   bad_size          | "expected a size from 0 to 2^56, in decimal or after 0x"

@@ -1,0 +1,60 @@
+// Puts what a trace showed into words.
+import io
+import printf
+import ./replay { Summary }
+import ./runs { Run }
+import ./site { Site, Use }
+
+pub fn heading(summary: Summary) -> Text {
+  counts = summary.counts
+  blocks = summary.sites.sum(site => site.blocks())
+  var text = "{counted(counts.events, "event")}, {counted(blocks, "block")}, "
+    + "{counted(summary.sites.size, "site")}\n"
+  if counts.outside > 0 {
+    text.add("Accesses that met no live block: {counts.outside.with_commas()}\n")
+  }
+
+  if counts.stray_frees > 0 {
+    text.add("Frees and reallocs of no live block: {counts.stray_frees.with_commas()}\n")
+  }
+
+  for site in summary.sites {
+    if site.overruns > 0 {
+      text.add("Accesses that crossed the edge of a block from {name_of(site)}: ")
+      text.add("{site.overruns.with_commas()}\n")
+    }
+
+    if site.has_assumed_reads {
+      text.add("Some bytes from {name_of(site)} count as read, because their copies were too many ")
+      text.add("to follow. A larger --copy-budget may find more to save.\n")
+    }
+  }
+
+  text
+}
+
+// A profile can be long, so it's passed to `add` a line at a time.
+pub fn profile(site: Site, add: fn([u8]) fails io.Error) {
+  sizes = site.sizes
+  range = if sizes.smallest < sizes.largest { "{sizes.smallest.with_commas()} to " } else { "" }
+  add("\n{name_of(site)}\n")
+  add("  {counted(site.blocks(), "block")} of {range}{counted(sizes.largest, "byte")}; ")
+  add("{grouped(sizes.allocated.at_peak)} at peak, {grouped(sizes.allocated.in_total)} in total\n")
+  uses = Use.all.reversed().filter(use => site.blocks_with(use) > 0)
+  add(
+    "  blocks: {uses.map(use => "{site.blocks_with(use).with_commas()} {use.label}").join("; ")}\n"
+  )
+  width = 2 * "{sizes.largest}".size + 2
+  for run in runs.of_site(site) { add("  {offsets(run).pad_end(width)}  {run.use.label}\n") }
+}
+
+fn offsets(run: Run) -> Text { "{run.span.from}..{run.span.to}" }
+
+// A name comes from the trace, and mustn't be able to control the terminal.
+fn name_of(site: Site) -> Text { printf.replace_control_chars(site.name) }
+
+fn counted(count: Int, noun: Str) -> Text {
+  "{count.with_commas()} {noun}{if count == 1 { "" } else { "s" }}"
+}
+
+fn grouped(bytes: i128) -> Text { bytes.text().with_commas() }
