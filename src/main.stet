@@ -13,6 +13,7 @@ data Options {
   profiles: Bool,         // print every site's profile by offset
   sites: List<Text>,      // print this site's profile
   // keep up to N records of unread copies, plus some for the live heap
+  flat: Bool,             // in a profile, list every record and not just one for all
   copy_budget: Size = default_base,
 }
 
@@ -45,7 +46,9 @@ fn print_report(summary: Summary, options: Options) {
   io.with_stdout(add => {
     add(report.heading(summary))
     for site in summary.sites {
-      if options.profiles or options.sites.has(site.name) { report.profile(site, add) }
+      if options.profiles or options.sites.has(site.name) {
+        report.profile(site, options.flat, add)
+      }
     }
   })
 }

@@ -85,3 +85,33 @@ test "a site's name can't control the terminal" with scenarios {
     expect not run_command("", input: "alloc 8 8 \u{1b}[2J\nfree 9").stderr.contains("\u{1b}")
   })
 }
+
+// A header of 16 bytes, and then 100 records of 24, in a block that has room for more.
+fn particles() -> Text {
+  var lines = "alloc 1000 4096 particles; write 1000 16; read 1000 16;"
+  for n in 0..100 {
+    lines.add("write {1016 + 24 * n} 12; read {1016 + 24 * n} 8;")
+  }
+
+  lines
+}
+
+test "a profile shows an array's records as one, unless it's flat" with scenarios {
+  with_tool(() => {
+    expect output("-p", particles()).ends_with("""
+        0..16       read
+        16..2416    100 records of 24 bytes:
+          +0..8     read
+          +8..12    written, never read
+          +12..24   untouched
+        2416..4096  untouched
+
+      """)
+    expect output("-p --flat", particles()).ends_with("""
+        2392..2400  read
+        2400..2404  written, never read
+        2404..4096  untouched
+
+      """)
+  })
+}

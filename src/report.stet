@@ -1,6 +1,8 @@
 // Puts what a trace showed into words.
 import io
 import printf
+import ./offsets { Span }
+import ./records
 import ./replay { Summary }
 import ./runs { Run }
 import ./site { Site, Use }
@@ -34,7 +36,7 @@ pub fn heading(summary: Summary) -> Text {
 }
 
 // A profile can be long, so it's passed to `add` a line at a time.
-pub fn profile(site: Site, add: fn([u8]) fails io.Error) {
+pub fn profile(site: Site, is_flat: Bool, add: fn([u8]) fails io.Error) {
   sizes = site.sizes
   range = if sizes.smallest < sizes.largest { "{sizes.smallest.with_commas()} to " } else { "" }
   add("\n{name_of(site)}\n")
@@ -45,10 +47,28 @@ pub fn profile(site: Site, add: fn([u8]) fails io.Error) {
     "  blocks: {uses.map(use => "{site.blocks_with(use).with_commas()} {use.label}").join("; ")}\n"
   )
   width = 2 * "{sizes.largest}".size + 2
-  for run in runs.of_site(site) { add("  {offsets(run).pad_end(width)}  {run.use.label}\n") }
+  all_runs = runs.of_site(site)
+  found = if is_flat { none } else { records.find(all_runs) }
+  array = found else return list_runs(all_runs, Span { from: 0, to: sizes.largest }, "", width, add)
+
+  list_runs(all_runs, Span { from: 0, to: array.start }, "", width, add)
+  add("  {offsets(array.span()).pad_end(width)}  {counted(array.count, "record")} of ")
+  add("{counted(array.stride, "byte")}:\n")
+  list_runs(array.fields, Span { from: 0, to: array.stride }, "  +", width - 3, add)
+  list_runs(all_runs, Span { from: array.span().to, to: sizes.largest }, "", width, add)
 }
 
-fn offsets(run: Run) -> Text { "{run.span.from}..{run.span.to}" }
+// Lists the parts of the runs that lie within a span.
+fn list_runs(parts: [Run], within: Span, prefix: Str, width: Int, add: fn([u8]) fails io.Error) {
+  for run in parts {
+    part = Span { from: max(run.span.from, within.from), to: min(run.span.to, within.to) }
+    if part.size() > 0 {
+      add("  {prefix}{offsets(part).pad_end(width)}  {run.use.label}\n")
+    }
+  }
+}
+
+fn offsets(span: Span) -> Text { "{span.from}..{span.to}" }
 
 // A name comes from the trace, and mustn't be able to control the terminal.
 fn name_of(site: Site) -> Text { printf.replace_control_chars(site.name) }
