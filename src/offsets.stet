@@ -150,7 +150,8 @@ fn list_word(word: u64, base: Int, edit spans: List<Span>) {
   }
 }
 
-fn push_joined(edit spans: List<Span>, span: Span) {
+// Adds a span to the end of a list, or lengthens the last one if they touch.
+pub fn push_joined(edit spans: List<Span>, span: Span) {
   if edit spans.last() is some(last) and last.to == span.from {
     last.to = span.to
   } else {

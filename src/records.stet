@@ -9,6 +9,13 @@ pub data Records { start: Size, stride: Size, count: Size, fields: List<Run> } w
 
 pub fn Records.span(self) -> Span { Span { from: @start, to: @start + @stride * @count } }
 
+// Returns how many of the offsets below this one lie in these fields of some record.
+pub fn Records.bytes_below(self, offset: Size, fields: [Span]) -> Int {
+  covered = offset.clamp(@start, @span().to) - @start
+  (whole, rest) = (covered / @stride, covered % @stride)
+  fields.sum(field => whole * field.size() + rest.clamp(field.from, field.to) - field.from)
+}
+
 // A pattern with more fields than this is taken for noise.
 const max_fields = 1024
 

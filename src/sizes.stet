@@ -96,15 +96,18 @@ pub fn Sizes.bytes_from(self, offset: Size) -> Bytes {
 }
 
 // Returns how many of the blocks' bytes lie in the spans, which must be in ascending order and not
-// overlap. Each block counts as the smallest of its class.
-pub fn Sizes.bytes_in(self, spans: [Span]) -> Bytes {
-  var size_before: List<Int> = [0]
-  for index, span in spans { size_before.push(size_before[index] + span.size()) }
+// overlap. `counted_below` picks the offsets that count, by saying how many lie below a given one.
+// Each block is taken to be the smallest of its class.
+pub fn Sizes.bytes_in(self, spans: [Span], counted_below: fn(Size) -> Int) -> Bytes {
+  var before: List<Int> = [0]
+  for index, span in spans {
+    before.push(before[index] + counted_below(span.to) - counted_below(span.from))
+  }
 
   @sum((size, tally) => {
     whole = spans.partition_point(span => span.to <= size)
-    part = if spans.get(whole) is some(span) { max(size - span.from, 0) } else { 0 }
-    i128(tally.blocks) * (size_before[whole] + part)
+    part_start = min(spans.get(whole)?.from else size, size)
+    i128(tally.blocks) * (before[whole] + counted_below(size) - counted_below(part_start))
   })
 }
 

@@ -1,0 +1,115 @@
+// Turns the sites' profiles into possible savings, and ranks them.
+import ./offsets { Span }
+import ./records { Records }
+import ./runs { Run }
+import ./site { Site, Use }
+import ./sizes { Bytes }
+
+// The two ways in which a byte can do no work.
+pub type Waste = untouched | unread
+
+fn waste_of(use: Use) -> Waste? {
+  match use {
+    :untouched => :untouched
+    :copied | :written => :unread
+    :loaded => none
+  }
+}
+
+pub type Advice =
+  | shrink(size: Int)
+  | fit_each_block
+  | drop_untouched_blocks(count: Int)
+  | drop_write_only_blocks(count: Int)
+  | drop_fields(Waste, fields: List<Span>, stride: Size)
+  | drop_bytes(Waste, spans: List<Span>)
+
+// `site` is an index into the sites that were ranked.
+pub data Saving { site: Size, advice: Advice, bytes: Bytes }
+
+pub type Measure = peak | total
+
+// Returns the largest saving first. Ties go by the other measure, and then by the order of the
+// sites.
+pub fn ranked(sites: [Site], measure: Measure) -> List<Saving> {
+  var savings = List<Saving>()
+  for number, site in sites { savings.append(of_site(site, number)) }
+  savings.sorted_by(saving => {
+    (at_peak, in_total) = (saving.bytes.at_peak, saving.bytes.in_total)
+    match measure {
+      :peak => (-at_peak, -in_total)
+      :total => (-in_total, -at_peak)
+    }
+  })
+}
+
+fn of_site(site: Site, number: Size) -> List<Saving> {
+  profile = runs.of_site(site)
+  array = records.find(profile)
+  var found = List<(Advice, Bytes)>()
+  if smaller_size(site, array) is some(size) {
+    found.push((:shrink(size), site.sizes.bytes_from(size)))
+  }
+
+  if site.uneven_tails() is some(bytes) { found.push((:fit_each_block, bytes)) }
+  found.push(
+    (:drop_untouched_blocks(site.blocks_with(:untouched)), site.bytes_of_blocks_with(:untouched))
+  )
+  found.push(
+    (:drop_write_only_blocks(site.blocks_with(:written)), site.bytes_of_blocks_with(:written))
+  )
+
+  // If every block that was touched is write-only, listing their unread bytes would add nothing.
+  is_write_only = site.blocks_with(:loaded) == 0 and site.blocks_with(:copied) == 0
+  for waste in Waste.all {
+    if waste is :unread and is_write_only { continue }
+    if array is some(repeated) { found.push(wasted_fields(site, repeated, waste)) }
+    found.push(wasted_bytes(site, profile, array, waste))
+  }
+
+  found.retain(((_, bytes)) => bytes.in_total > 0)
+  found.map(((advice, bytes)) => Saving { site: number, advice, bytes })
+}
+
+// Returns a size for the site's blocks that has room for every access, and doesn't cut a record in
+// two. It's none if that's no smaller than the largest block, or if no block was touched.
+fn smaller_size(site: Site, array: Records?) -> Int? {
+  claim if result is some(size) { site.reach <= size < site.sizes.largest }
+  claim if array is none and 0 < site.reach < site.sizes.largest { result == site.reach }
+
+  size = max(site.reach, array?.span().to else 0)
+  if 0 < size < site.sizes.largest { size } else { none }
+}
+
+fn wasted_fields(site: Site, array: Records, waste: Waste) -> (Advice, Bytes) {
+  fields = spans_of(array.fields, waste)
+  bytes = site.sizes.bytes_in([array.span()], offset => array.bytes_below(offset, fields))
+  (:drop_fields(waste, fields, array.stride), bytes)
+}
+
+// Finds the waste that's neither in a wasted field nor in the unused tail.
+fn wasted_bytes(site: Site, profile: [Run], array: Records?, waste: Waste) -> (Advice, Bytes) {
+  fields = array?.fields.filter(field => field.use != :loaded).map(field => field.span) else []
+  has_tail = profile.last()?.use == :untouched
+  var spans = spans_of(profile[..profile.size - Int(has_tail)], waste)
+  spans.retain(
+    span => others_below(span.to, array, fields) > others_below(span.from, array, fields)
+  )
+  bytes = site.sizes.bytes_in(spans, offset => others_below(offset, array, fields))
+  (:drop_bytes(waste, spans), bytes)
+}
+
+// Returns how many of the offsets below this one aren't in one of these fields of a record.
+fn others_below(offset: Size, array: Records?, fields: [Span]) -> Int {
+  offset - (array?.bytes_below(offset, fields) else 0)
+}
+
+// Runs that touch are joined.
+fn spans_of(profile: [Run], waste: Waste) -> List<Span> {
+  var spans = List<Span>()
+  for run in profile {
+    if waste_of(run.use) == waste { offsets.push_joined(edit spans, run.span) }
+  }
+
+  spans
+}

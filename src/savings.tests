@@ -1,0 +1,142 @@
+import ./model { Generator, Model, ModelBlock, most }
+import ./replay { Replay }
+import ./trace
+
+fn savings_of(lines: Str, measure: Measure = :peak) -> List<Saving> {
+  var replay = Replay.new()
+  for line in lines.split(';') { replay.apply(trace.parse(line) else continue) }
+  ranked(replay.finish().sites, measure)
+}
+
+fn advice_for(lines: Str) -> List<(Advice, i128)> {
+  savings_of(lines).map(saving => (saving.advice, saving.bytes.in_total))
+}
+
+fn span(from: Size, to: Size) -> Span { Span { from, to } }
+
+test "a block that's all read has nothing to save" {
+  expect advice_for("alloc 0 8 a; write 0 8; read 0 8; alloc 8 0 empty") == []
+}
+
+test "a smaller size has room for writes, copies and overruns, and not just for reads" {
+  for (access, size) in [
+    ("write 20 4", 24),
+    ("copy 900 20 4", 24),
+    ("copy 20 900 4", 24),
+    ("read 106 30", 36),
+  ] {
+    expect advice_for("alloc 0 64 a; alloc 100 8 a; read 0 1; {access}")
+      .has((:shrink(size), 64 - size))
+  }
+
+  expect not advice_for("alloc 0 64 a; write 60 8").any(((advice, _)) => advice is :shrink(_))
+}
+
+test "one block that's filled rules out a smaller size, but not a size for each" {
+  expect advice_for("alloc 0 64 a; read 0 64; free 0; alloc 0 64 a; read 0 4")
+    == [(:fit_each_block, 60)]
+}
+
+test "a smaller size ends with a whole record" {
+  lines = "alloc 0 100 a; read 0 4; read 16 4; read 32 4; read 48 4"
+  expect advice_for(lines) == [(:drop_fields(:untouched, [span(4, 16)], 16), 48), (:shrink(64), 36)]
+}
+
+test "records that aren't used are counted apart from fields that aren't" {
+  var lines = "alloc 0 160 a;"
+  for n in [0, 1, 2, 3, 5, 6, 7, 8, 9] { lines.add("write {16 * n} 6; read {16 * n} 4;") }
+  expect advice_for(lines) == [
+    (:drop_fields(:untouched, [span(6, 16)], 16), 100),
+    (:drop_fields(:unread, [span(4, 6)], 16), 20),
+    (:drop_bytes(:untouched, [span(54, 80)]), 4),
+  ]
+}
+
+test "savings are ranked by either measure" {
+  lines = "alloc 0 100 kept;" + "alloc 200 30 churned; write 200 30; free 200;".repeat(5)
+  kept = Saving {
+    site: 0,
+    advice: :drop_untouched_blocks(1),
+    bytes: Bytes { at_peak: 100, in_total: 100 },
+  }
+
+  churned = Saving {
+    site: 1,
+    advice: :drop_write_only_blocks(5),
+    bytes: Bytes { at_peak: 30, in_total: 150 },
+  }
+
+  expect savings_of(lines, :peak) == [kept, churned]
+  expect savings_of(lines, :total) == [churned, kept]
+}
+
+// Counts the blocks' bytes whose offsets pass a test.
+fn bytes_where(blocks: [ModelBlock], is_counted: fn(ModelBlock, Int) -> Bool) -> Bytes {
+  var bytes = Bytes {}
+  for block in blocks {
+    for at in 0..(block.sizes.max() else 0) {
+      if not is_counted(block, at) { continue }
+      bytes.at_peak += Int(at < block.size_at_peak)
+      bytes.in_total += block.sizes.count(size => at < size)
+    }
+  }
+
+  bytes
+}
+
+fn has(spans: [Span], at: Int) -> Bool { spans.any(span => span.from <= at < span.to) }
+
+test "the model bears out every piece of advice, and its size" (seed: u32, length: u8) {
+  var generator = Generator.new(seed), replay = Replay.new(), model = Model {}
+  for _ in 0..Int(length) + 10 {
+    event = generator.event(model)
+    if model.apply(event) { replay.apply(event) }
+  }
+
+  sites = replay.finish().sites
+  for saving in ranked(sites, :peak) {
+    site = sites[saving.site]
+    blocks = model.blocks_of(site.name)
+    uses = model.profile(site.name)
+    match saving.advice {
+      :shrink(size) => {
+        expect blocks.all(block => block.access_ends.all(end => end <= size))
+        expect saving.bytes == bytes_where(blocks, (_, at) => at >= size)
+      }
+      :fit_each_block => {
+        tails =
+          bytes_where(blocks, (block, at) => block.access_ends.max() is some(end) and at >= end)
+        expect saving.bytes.at_peak == tails.at_peak and saving.bytes.in_total <= tails.in_total
+      }
+      :drop_untouched_blocks(count) => {
+        expect count == blocks.count(block => block.uses.is_empty())
+        expect saving.bytes == bytes_where(blocks, (block, _) => block.uses.is_empty())
+      }
+      :drop_write_only_blocks(count) => {
+        write_only = blocks.filter(block => most(block.uses.values()) == :written)
+        expect count == write_only.size and saving.bytes == bytes_where(write_only, (_, _) => true)
+      }
+      :drop_fields(waste, fields, stride) => {
+        array = records.find(runs.of_site(site))?.span() else panic("fields come from records")
+        offsets = List
+          .filled_by(uses.size, at => at)
+          .filter(at => has([array], at) and has(fields, (at - array.from) % stride))
+        expect offsets.all(
+          at => uses[at] == :untouched or (waste is :unread and uses[at] != :loaded)
+        )
+        expect saving.bytes == bytes_where(blocks, (_, at) => offsets.has(at))
+      }
+      :drop_bytes(waste, spans) => {
+        for at, use in uses {
+          if has(spans, at) {
+            expect use != :loaded and (use == :untouched) == (waste is :untouched)
+          }
+        }
+
+        bytes = bytes_where(blocks, (_, at) => has(spans, at))
+        expect saving.bytes.at_peak <= bytes.at_peak and saving.bytes.in_total <= bytes.in_total
+        expect saving.bytes == bytes or records.find(runs.of_site(site)) is not none
+      }
+    }
+  }
+}
