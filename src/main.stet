@@ -5,20 +5,26 @@ import system
 import ./copies { Budget, default_base }
 import ./replay { Refusal, Replay, Summary }
 import ./report
+import ./savings { Measure }
 import ./trace
 
 // Replays a trace of allocations and accesses, and finds the bytes that do no work.
 data Options {
   file: cli.FileOrDash?,  // the trace, or standard input if it's left out
-  profiles: Bool,         // print every site's profile by offset
-  sites: List<Text>,      // print this site's profile
-  // keep up to N records of unread copies, plus some for the live heap
-  flat: Bool,             // in a profile, list every record and not just one for all
-  copy_budget: Size = default_base,
+  rank: Measure = :peak,  // rank by the bytes live at each site's peak, or by all that it allocated
+  top: Size?,  // list only the N largest savings
+  profiles: Bool,  // print every site's profile by offset
+  sites: List<Text>,  // print this site's profile
+  flat: Bool,  // in a profile, list every record and not just one for all
+  copy_budget: Size = default_base,  // remember up to N unread copies
 }
 
 Options is cli.Cli {
-  file as "TRACE", profiles as "-p --profiles", sites as "--site NAME"
+  file as "TRACE",
+  rank as "--rank",
+  top as "-n --top",
+  profiles as "-p --profiles",
+  sites as "--site NAME"
 }
 
 data BadLine { number: Int, message: Text }
@@ -43,8 +49,10 @@ fn replay_trace(options: Options) -> Summary {
 }
 
 fn print_report(summary: Summary, options: Options) {
+  ranked = savings.ranked(summary.sites, options.rank)
   io.with_stdout(add => {
     add(report.heading(summary))
+    add(report.ranking(summary.sites, ranked, options.top else ranked.size))
     for site in summary.sites {
       if options.profiles or options.sites.has(site.name) {
         report.profile(site, options.flat, add)

@@ -12,7 +12,17 @@ fn refusal(message: Str) -> CommandResult {
 test "a trace comes from a file or from standard input" with scenarios {
   with_tool(() => {
     from_file = run_command("in")
-    expect from_file == CommandResult { stdout: "2 events, 1 block, 1 site\n" }
+    expect from_file == CommandResult {
+      stdout: """
+        2 events, 1 block, 1 site
+
+        Possible savings, in bytes
+        #  at peak  in total  site  finding
+        1        8         8  a     untouched blocks: 1 of 1
+
+        """,
+    }
+
     expect run_command("", input: "alloc 16 8 a\r\n\r\nfree 16") == from_file
     expect run_command("-", input: "# a comment\nalloc 16 8 a\nfree 16\n") == from_file
     expect run_command("x")
@@ -113,5 +123,33 @@ test "a profile shows an array's records as one, unless it's flat" with scenario
         2404..4096  untouched
 
       """)
+  })
+}
+
+test "every kind of saving is put into words, largest first" with scenarios {
+  lines = particles()
+    + "alloc 9000 100 log; write 9000 100; free 9000;".repeat(30)
+    + "alloc 9000 64 names; read 9000 60; alloc 9100 50 names; read 9100 3;"
+    + "alloc 9200 40 config; write 9200 30; read 9203 1; read 9205 2; read 9210 4; read 9219 5;"
+    + "read 9239 1"
+  with_tool(() => {
+    expect output("", lines) == """
+      304 events, 34 blocks, 4 sites
+
+      Possible savings, in bytes
+      #  at peak  in total  site       finding
+      1    1,680     1,680  particles  unused tail: shrink from 4,096 bytes to 2,416
+      2    1,200     1,200  particles  untouched fields: +12..24 of each 24-byte record
+      3      400       400  particles  unread fields: +8..12 of each 24-byte record
+      4      100     3,000  log        write-only blocks: 30 of 30
+      5       51        51  names      uneven tails: size each block for what it holds
+      6       18        18  config     unread bytes: 0..3, 4..5, 7..10, 14..19 and 1 more
+      7        9         9  config     untouched bytes: 30..39
+      8        4         4  names      unused tail: shrink from up to 64 bytes to 60
+
+      """
+    expect output("--rank total --top 1", lines)
+      .ends_with("1      100     3,000  log   write-only blocks: 30 of 30\nand 7 more\n")
+    expect output("", "") == "0 events, 0 blocks, 0 sites\n\nNo savings found.\n"
   })
 }

@@ -1,10 +1,12 @@
 // Puts what a trace showed into words.
 import io
 import printf
+import unicode
 import ./offsets { Span }
 import ./records
 import ./replay { Summary }
 import ./runs { Run }
+import ./savings { Advice, Saving }
 import ./site { Site, Use }
 
 pub fn heading(summary: Summary) -> Text {
@@ -33,6 +35,55 @@ pub fn heading(summary: Summary) -> Text {
   }
 
   text
+}
+
+// Lists the first `top` of the savings.
+pub fn ranking(sites: [Site], ranked: [Saving], top: Size) -> Text {
+  if ranked.is_empty() { return "\nNo savings found.\n" }
+  var rows: List<List<Text>> = [["#", "at peak", "in total", "site", "finding"]]
+  for index, saving in ranked.first_items(top) {
+    site = sites[saving.site]
+    rows.push([
+      "{index + 1}",
+      grouped(saving.bytes.at_peak),
+      grouped(saving.bytes.in_total),
+      name_of(site),
+      finding(site, saving.advice),
+    ])
+  }
+
+  more = if ranked.size > top { "and {(ranked.size - top).with_commas()} more\n" } else { "" }
+  "\nPossible savings, in bytes\n{unicode.format_table(rows, [:right, :right, :right])}{more}"
+}
+
+fn finding(site: Site, advice: Advice) -> Text {
+  blocks = site.blocks().with_commas()
+  match advice {
+    :shrink(size) => "unused tail: shrink from {size_range(site)} to {size.with_commas()}"
+    :fit_each_block => "uneven tails: size each block for what it holds"
+    :drop_untouched_blocks(count) => "untouched blocks: {count.with_commas()} of {blocks}"
+    :drop_write_only_blocks(count) => "write-only blocks: {count.with_commas()} of {blocks}"
+    :drop_fields(waste, fields, stride) => {
+      "{waste.name} fields: {first_spans(fields, "+")} of each {stride.with_commas()}-byte record"
+    }
+    :drop_bytes(waste, spans) => "{waste.name} bytes: {first_spans(spans, "")}"
+  }
+}
+
+fn size_range(site: Site) -> Text {
+  bound = if site.sizes.smallest < site.sizes.largest { "up to " } else { "" }
+  "{bound}{counted(site.sizes.largest, "byte")}"
+}
+
+fn first_spans(spans: [Span], prefix: Str) -> Text {
+  shown = spans.first_items(4)
+  more = if spans.size > shown.size {
+    " and {(spans.size - shown.size).with_commas()} more"
+  } else {
+    ""
+  }
+
+  shown.map(span => "{prefix}{offsets(span)}").join(", ") + more
 }
 
 // A profile can be long, so it's passed to `add` a line at a time.
