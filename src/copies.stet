@@ -41,7 +41,7 @@ pub fn Copies.limit(self) -> Int { @budget.base + @budget.per_live * @most_live 
 
 // Call this after each event.
 pub fn Copies.keep_within_budget(edit self, edit ledger: Ledger, live: LiveBlocks) {
-  @most_live = max(@most_live, live.size() + @live_links)
+  @most_live = max(@most_live, live.size + @live_links)
   if @kept() > @limit() { @shed_longest_chains(edit ledger, live) }
 }
 

@@ -134,7 +134,7 @@ fn Replay.access(edit self, region: Region, access: Access) {
 
 // Returns the first block that has bytes in the region at `next` or later, and moves `next` past
 // it.
-fn Replay.next_block(self, region: Region, edit next: u64) -> Placed? {
+fn Replay.next_block(edit self, region: Region, edit next: u64) -> Placed? {
   while next < region.end() {
     block = try @live.first_within(next, region.end() - 1)
     next = block.region.start + u64(max(block.region.size, 1))
