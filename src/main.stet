@@ -3,10 +3,10 @@ import cli
 import io
 import system
 import ./copies { Budget, default_base }
-import ./replay { Refusal, Replay, Summary }
+import ./replay { Replay, Summary }
 import ./report
 import ./savings { Measure }
-import ./trace
+import ./stream { BadLine }
 
 // Replays a trace of allocations and accesses, and finds the bytes that do no work.
 data Options {
@@ -27,24 +27,10 @@ Options is cli.Cli {
   sites as "--site NAME"
 }
 
-data BadLine { number: Int, message: Text }
-
 fn replay_trace(options: Options) -> Summary {
-  var replay = Replay.new(Budget { base: options.copy_budget }), number = 0
-  io.reader_or_stdin(options.file?.path()).each_line(line => {
-    number += 1
-    {
-      if trace.parse(line) is some(event) { replay.apply(event) }
-    } catch e {
-      message: Text = match e {
-        trace.Malformed(problem) => problem.message
-        Refusal(refusal) => refusal.message()
-      }
-
-      fail BadLine { number, message }
-    }
-  })
-
+  var replay = Replay.new(Budget { base: options.copy_budget })
+  var reader = io.reader_or_stdin(options.file?.path())
+  stream.feed(edit replay, edit reader)
   replay.finish()
 }
 

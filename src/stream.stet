@@ -1,0 +1,78 @@
+// Streams a trace through a replay. One core parses lines while another applies their events.
+import io
+import ./replay { Refusal, Replay }
+import ./trace { Event, Malformed }
+
+pub data BadLine { number: Int, message: Text }
+
+// How many bytes are read at once, and how many of those pass between the cores at once.
+pub data Steps { window: Size = 1 << 20, batch: Size = 16 << 10 } where window > 0 and batch > 0
+
+const byte_order_mark: [u8] = [0xef, 0xbb, 0xbf]
+
+pub fn feed(edit replay: Replay, edit reader: io.Reader, steps: Steps = Steps {}) {
+  _ = reader.fill(byte_order_mark.size)
+  if reader.buffered().starts_with(byte_order_mark) { reader.skip(byte_order_mark.size) }
+
+  var lines_done = 0, wanted = steps.window
+  while reader.fill(wanted) >= wanted {
+    last_newline = reader.buffered().find_last('\n') else {
+      wanted = 2 * reader.buffered().size  // This line is longer than the window.
+      continue
+    }
+
+    feed_lines(edit replay, reader.buffered()[..last_newline + 1], steps.batch, edit lines_done)
+    reader.skip(last_newline + 1)
+    wanted = steps.window
+  }
+
+  feed_lines(edit replay, reader.buffered(), steps.batch, edit lines_done)
+}
+
+// An item for each line, up to the first one that's malformed.
+data Batch { events: List<Event?> = [], problem: Malformed? = none }
+
+fn feed_lines(edit replay: Replay, text: [u8], batch_size: Size, edit lines_done: Int) {
+  var batches = List.filled(8, Batch {}), at = 0
+  _ = batches.pipeline(
+    Int.max_value(),
+    (_, edit batch) => {
+      if at >= text.size { return false }
+      at = parse_batch(text, at, min(at + batch_size, text.size), edit batch)
+      true
+    },
+    (_, edit batch) => apply_batch(edit replay, batch, edit lines_done),
+  )
+}
+
+// Parses the lines that start from `from` up to `to`, and returns where the next one starts.
+fn parse_batch(text: [u8], from: Int, to: Int, edit batch: Batch) -> Int {
+  from text
+
+  batch.events.clear()
+  var at = from
+  while at < to {
+    line = text[at..][..text[at..].find_or_end('\n')]
+    batch.events.push(trace.parse(line.strip_suffix("\r") else line) catch problem {
+      batch.problem = problem
+      return text.size
+    })
+
+    at += line.size + 1
+  }
+
+  at
+}
+
+fn apply_batch(edit replay: Replay, batch: Batch, edit lines_done: Int) {
+  for event in batch.events {
+    lines_done += 1
+    replay.apply(event else continue) catch refusal {
+      fail BadLine { number: lines_done, message: refusal.message() }
+    }
+  }
+
+  if batch.problem is some(problem) {
+    fail BadLine { number: lines_done + 1, message: problem.message }
+  }
+}
