@@ -30,6 +30,15 @@ pub fn OffsetSet.add(edit self, span: Span) {
   @root.add(@root_bits, span.from, span.to)
 }
 
+// Adds `size` offsets, starting at `from` and going back to 0 at `period`.
+pub fn OffsetSet.add_wrapped(edit self, from: Size, size: Size, period: Size) {
+  require from < period, size > 0
+
+  to = from + min(size, period)
+  @add(Span { from, to: min(to, period) })
+  if to > period { @add(Span { from: 0, to: to - period }) }
+}
+
 pub fn OffsetSet.has_all(self, span: Span) -> Bool {
   require span.from < span.to
 

@@ -42,12 +42,10 @@ fn fold(runs: [Run], span: Span, stride: Size) -> List<Run> {
   var by_use = Use.all.map(_ => OffsetSet.new())
   for run in runs {
     from = max(run.span.from, span.from)
-    size = min(min(run.span.to, span.to) - from, stride)
-    if size <= 0 { continue }
-    offset = (from - span.from) % stride
-    edit set = by_use[Int(run.use)]
-    set.add(Span { from: offset, to: min(offset + size, stride) })
-    if offset + size > stride { set.add(Span { from: 0, to: offset + size - stride }) }
+    size = min(run.span.to, span.to) - from
+    if size > 0 {
+      by_use[Int(run.use)].add_wrapped((from - span.from) % stride, size, stride)
+    }
   }
 
   flatten(stride, use => by_use[Int(use)].spans())
