@@ -4,7 +4,7 @@
 // moment. The destination gets a link to the snapshot. A snapshot outlives its block for as long as
 // a link leads to it, and later changes to the block or its address don't affect it. A read follows
 // the links and removes them, since they have nothing more to tell.
-import ./ledger { Evidence, Ledger }
+import ./ledger { Ledger }
 import ./links { Link, Links }
 import ./live { LiveBlocks }
 import ./offsets { Span }
@@ -45,8 +45,8 @@ pub fn Copies.keep_within_budget(edit self, edit ledger: Ledger, live: LiveBlock
   if @kept() > @limit() { @shed_longest_chains(edit ledger, live) }
 }
 
-// Takes bytes as read, without waiting to see, until half the budget is free. That can hide a
-// saving, but never invents one.
+// Hands chains over to the ledger's summary, until half the budget is free. That can hide a saving,
+// but never invents one.
 fn Copies.shed_longest_chains(edit self, edit ledger: Ledger, live: LiveBlocks) {
   var ends = List<(Int, Size, Span)>()
   for block in live.all() {
@@ -59,7 +59,25 @@ fn Copies.shed_longest_chains(edit self, edit ledger: Ledger, live: LiveBlocks) 
   for (_, slot, span) in ends {
     if @kept() <= @limit() / 2 { return }
     @loosen_block(edit ledger, slot, span)
-    @follow_loose(edit ledger, :assumed)
+    @shed_loose(edit ledger, slot, 0)
+  }
+}
+
+// Summarizes the loose links from index `first` on, which were taken from a block or its snapshot,
+// and all that they lead to.
+fn Copies.shed_loose(edit self, edit ledger: Ledger, slot: Size, first: Size) {
+  @summarize_loose(edit ledger, slot, first)
+  while @loose.size > first and @loose.pop() is some(link) {
+    next = @loose.size
+    @loosen_snapshot(link.source, everything)
+    @summarize_loose(edit ledger, @snapshots.at(link.source).block, next)
+    @release(edit ledger, link.source)
+  }
+}
+
+fn Copies.summarize_loose(self, edit ledger: Ledger, slot: Size, first: Size) {
+  for link in @loose[first..] {
+    ledger.summarize_copy(@snapshots.at(link.source).block, link.origin(), slot, -link.shift)
   }
 }
 
@@ -67,7 +85,7 @@ fn Copies.shed_longest_chains(edit self, edit ledger: Ledger, live: LiveBlocks) 
 pub fn Copies.on_read(edit self, edit ledger: Ledger, slot: Size, span: Span) {
   if ledger.links(slot) is :empty { return }
   @loosen_block(edit ledger, slot, span)
-  @follow_loose(edit ledger, :seen)
+  @follow_loose(edit ledger)
 }
 
 // Forgets where these bytes of a live block came from, as they've been overwritten or freed.
@@ -114,7 +132,7 @@ pub fn Copies.deliver(edit self, edit ledger: Ledger, slot: Size, span: Span, st
 pub fn Copies.end_copy(edit self, edit ledger: Ledger) {
   if @parcel is :empty { return }
   loosen(edit @parcel, everything, edit @snapshots, edit @loose)
-  @follow_loose(edit ledger, :seen)
+  @follow_loose(edit ledger)
 }
 
 pub const everything = Span { from: 0, to: 1 << 56 }
@@ -142,16 +160,16 @@ fn Copies.loosen_snapshot(edit self, snapshot: Size, span: Span) {
   @snapshots.at(snapshot).links = links
 }
 
-fn Copies.follow_loose(edit self, edit ledger: Ledger, reason: Evidence) {
-  var evidence = reason
+fn Copies.follow_loose(edit self, edit ledger: Ledger) {
   ceiling = @kept() + @limit()
   while @loose.pop() is some(link) {
-    ledger.mark_read(@snapshots.at(link.source).block, link.origin(), evidence)
+    slot = @snapshots.at(link.source).block
+    ledger.mark_read(slot, link.origin())
+    first = @loose.size
+    @loosen_snapshot(link.source, link.origin())
 
     // One read of scattered bytes could split every link of a long chain into as many pieces.
-    is_too_fine = @kept() > ceiling
-    if is_too_fine { evidence = :assumed }
-    @loosen_snapshot(link.source, if is_too_fine { everything } else { link.origin() })
+    if @kept() > ceiling { @shed_loose(edit ledger, slot, first) }
 
     // What's left of a snapshot that nothing else leads to is dropped, and not followed.
     followed = @loose.size

@@ -1,4 +1,5 @@
 // Every site, and the blocks whose use isn't final yet.
+import ./flows { Flows }
 import ./links { Links }
 import ./offsets { Span }
 import ./pool { Pool }
@@ -10,6 +11,7 @@ pub type Ledger {
   numbers: Map<List<u8>, Size> = Map(),
   sites: List<Site> = [],
   entries: Pool<Entry> = Pool.new(),
+  flows: Flows = Flows.new(),
 }
 
 pub fn Ledger.new() -> Ledger { Ledger {} }
@@ -57,15 +59,17 @@ pub fn Ledger.access(edit self, slot: Size, use: Use, from: Int, to: Int) -> Spa
   @sites[block.site].access(edit block, use, from, to)
 }
 
-pub type Evidence = seen | assumed
-
 // Records a read through a copy. The block may have shrunk or been freed since it was copied.
-pub fn Ledger.mark_read(edit self, slot: Size, span: Span, evidence: Evidence) {
-  if @is_known_read(slot, span) { return }
+pub fn Ledger.mark_read(edit self, slot: Size, span: Span) {
   edit block = @entries.at(slot).block
-  edit site = @sites[block.site]
-  site.mark(edit block, :loaded, span)
-  if evidence is :assumed { site.has_assumed_reads = true }
+  @sites[block.site].mark(edit block, :loaded, span)
+}
+
+// Records a copy, `distance` further on in another block, that won't be followed any more.
+pub fn Ledger.summarize_copy(edit self, from: Size, span: Span, to: Size, distance: Int) {
+  if @is_known_read(from, span) { return }
+  @flows.add(@entries.at(from).block.site, span, @entries.at(to).block.site, distance)
+  @entries.at(from).block.has_lost_copy = true
 }
 
 // Returns true if `mark_read` would change nothing.
@@ -78,5 +82,9 @@ pub fn Ledger.links(self, slot: Size) -> edit Links { @entries.at(slot).links }
 
 pub fn Ledger.into_sites(take self) -> List<Site> {
   if @entries.size() > 0 { panic("every block is judged before the sites are reported") }
+  for number, spans in @flows.reads(number => @sites[number].spans(:loaded)) {
+    @sites[number].assume_read(spans)
+  }
+
   take @sites
 }

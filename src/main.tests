@@ -74,11 +74,12 @@ test "a profile gives the use of each offset" with scenarios {
 }
 
 test "whatever makes a report less certain is listed at its top" with scenarios {
-  chain = "copy 200 100 8; copy 100 200 8;".repeat(20)
-  lines = "alloc 100 8 a; alloc 200 8 a; read 900 1; free 0; free 900; write 104 8; {chain}"
+  chain = "copy 200 100 8; copy 101 200 7;".repeat(20)
+  lines =
+    "alloc 100 8 a; alloc 200 8 a; read 900 1; free 0; free 900; write 104 8; {chain} read 200 1"
   with_tool(() => {
     expect output("--copy-budget 0", lines).lines()[..5] == [
-      "46 events, 2 blocks, 1 site",
+      "47 events, 2 blocks, 1 site",
       "Accesses that met no live block: 1",
       "Frees and reallocs of no live block: 1",
       "Accesses that crossed the edge of a block from a: 1",

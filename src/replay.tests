@@ -69,22 +69,41 @@ test "on any budget, nothing that was read is called unread, and every guess is 
       expect site.use_at(offset) == use or is_guessed
     }
 
+    expect site.blocks() == model.blocks_of(site.name).size
     read_blocks = model.blocks_of(site.name).count(block => block.uses.values().has(:loaded))
     expect site.blocks_with(:loaded) >= read_blocks
     expect site.blocks_with(:loaded) == read_blocks or site.has_assumed_reads
   }
 }
 
-test "an endless chain of copies is shed, and a short one beside it is still followed" {
+test "an endless chain of copies is summarized, and a short one beside it is still followed" {
   var replay = Replay.new(Budget { base: 100 })
-  replay.play("alloc 1 8 short; alloc 9 8 short; write 1 8; copy 9 1 8; alloc 100 8 long")
+  replay.play("alloc 1 8 short; alloc 9 8 short; write 1 8; read 9 8; copy 9 1 8")
+  replay.play("alloc 100 8 long; write 100 8")
   for _ in 0..1000 {
     replay.play("alloc 200 8 long; copy 200 100 8; free 100; realloc 200 100 8")
     expect replay.copies.kept() <= 130
   }
 
-  expect replay.finish().sites.map(site => (site.has_assumed_reads, site.spans(:loaded).size))
-    == [(false, 0), (true, 1)]
+  var read_late = copy replay
+  expect replay.finish().sites.map(site => (site.has_assumed_reads, site.blocks_with(:written)))
+    == [(false, 1), (false, 1001)]
+
+  read_late.play("read 102 1")
+  long = read_late.finish().sites[1]
+  expect long.spans(:loaded) == [Span { from: 2, to: 3 }] and long.blocks_with(:loaded) == 1001
+}
+
+test "a field stays unread, however long its records are moved around" {
+  var replay = Replay.new(Budget { base: 0 })
+  replay.play("alloc 1000 240 queue; alloc 8 24 item")
+  for _ in 0..1000 {
+    replay.play("read 1000 8; copy 1000 1024 216; write 8 20; copy 1216 8 24")
+  }
+
+  [queue, item] = replay.finish().sites else panic("there are two sites")
+  expect queue.spans(:loaded) == List.filled_by(10, n => Span { from: 24 * n, to: 24 * n + 8 })
+  expect item.spans(:loaded) == [Span { from: 0, to: 8 }]
 }
 
 test "a chain that's within the budget is followed to its start, however long" {
@@ -110,7 +129,7 @@ test "one read of scattered bytes can't multiply a chain" {
   replay.copies.on_read(edit replay.ledger, 2, Span { from: 0, to: 200 })
   expect replay.copies.kept() <= 2000
   site = replay.finish().sites[0]
-  expect site.has_assumed_reads and every at in 0..200 { site.use_at(2 * at) == :loaded }
+  expect site.spans(:loaded) == List.filled_by(200, at => Span { from: 2 * at, to: 2 * at + 1 })
 }
 
 test "a reused address starts a new history" {

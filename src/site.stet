@@ -18,6 +18,8 @@ pub fn Use.at_least(self, other: Use) -> Use {
 pub type Block {
   pub readonly site: Size,
   pub readonly use: Use = :untouched,
+  // True if a copy of some of it is no longer being followed, and so might be read unseen.
+  pub has_lost_copy: Bool = false,
   reach: Int = 0,
   size: Gauge<Size>,
   allocated: i128 = 0,  // the sum of every size that it has had
@@ -35,6 +37,13 @@ fn FreedBytes.add(edit self, more: Bytes, peak: Peak) {
   @bytes.add(more)
 }
 
+type FreedBlocks { count: Int = 0, bytes: FreedBytes = FreedBytes {} }
+
+fn FreedBlocks.add(edit self, count: Int, bytes: Bytes, peak: Peak) {
+  @count += count
+  @bytes.add(bytes, peak)
+}
+
 pub type Site {
   pub readonly name: Text,
   pub readonly sizes: Sizes = Sizes.new(),
@@ -42,11 +51,12 @@ pub type Site {
   pub readonly reach: Int = 0,
   // How many accesses lay partly outside their block.
   pub readonly overruns: Int = 0,
-  // True if some bytes count as read only because their copies were too many to follow.
-  pub has_assumed_reads: Bool = false,
+  // True if some bytes or blocks count as read only because their copies were too many to follow.
+  pub readonly has_assumed_reads: Bool = false,
   offsets: List<OffsetSet> = Use.all.map(_ => OffsetSet.new()),
-  block_counts: [Int; 4] = [0; 4],
-  block_bytes: [FreedBytes; 4] = [FreedBytes {}; 4],
+  // By use. Blocks that have lost a copy are kept apart, since they may yet count as read.
+  judged: [FreedBlocks; 4] = [FreedBlocks {}; 4],
+  doubtful: List<FreedBlocks> = [],
   own_tails: FreedBytes = FreedBytes {},
   shortest_reach: Int = Int.max_value(),  // among the blocks in `own_tails`
 }
@@ -89,9 +99,29 @@ pub fn Site.free(edit self, edit block: Block) {
 
 // Counts a freed block by its use, once that can't change any more.
 pub fn Site.judge(edit self, block: Block) {
-  @block_counts[Int(block.use)] += 1
-  bytes = Bytes { at_peak: block.size.at(@sizes.peak), in_total: block.allocated }
-  @block_bytes[Int(block.use)].add(bytes, @sizes.peak)
+  is_doubtful = block.has_lost_copy and block.use != :loaded
+  if is_doubtful { @doubtful.grow_to(Use.all.size, FreedBlocks {}) }
+  edit alike = if is_doubtful { @doubtful[Int(block.use)] } else { @judged[Int(block.use)] }
+  alike.add(
+    1,
+    Bytes { at_peak: block.size.at(@sizes.peak), in_total: block.allocated },
+    @sizes.peak,
+  )
+}
+
+// Call this at the end, with the offsets at which a lost copy may have been read. If there are any,
+// every block that lost a copy counts as read.
+pub fn Site.assume_read(edit self, spans: [Span]) {
+  for span in spans {
+    if not @has_read(span) { @has_assumed_reads = true }
+    @offsets[Int(Use.loaded)].add(span)
+  }
+
+  for use, blocks in @doubtful.take() {
+    if not spans.is_empty() { @has_assumed_reads = true }
+    verdict = if spans.is_empty() { use } else { Int(Use.loaded) }
+    @judged[verdict].add(blocks.count, blocks.bytes.at(@sizes.peak), @sizes.peak)
+  }
 }
 
 // Records an access, whose offsets may lie outside the block, and returns the part that's inside.
@@ -117,11 +147,13 @@ pub fn Site.has_read(self, span: Span) -> Bool { @offsets[Int(Use.loaded)].has_a
 // Returns the offsets that had this use in some block, whatever other uses they had.
 pub fn Site.spans(self, use: Use) -> List<Span> { @offsets[Int(use)].spans() }
 
-pub fn Site.blocks(self) -> Int { @block_counts.sum() }
+pub fn Site.blocks(self) -> Int { @judged.sum(blocks => blocks.count) }
 
-pub fn Site.blocks_with(self, use: Use) -> Int { @block_counts[Int(use)] }
+pub fn Site.blocks_with(self, use: Use) -> Int { @judged[Int(use)].count }
 
-pub fn Site.bytes_of_blocks_with(self, use: Use) -> Bytes { @block_bytes[Int(use)].at(@sizes.peak) }
+pub fn Site.bytes_of_blocks_with(self, use: Use) -> Bytes {
+  @judged[Int(use)].bytes.at(@sizes.peak)
+}
 
 // Returns the bytes past each touched block's own furthest access. It's none if those blocks all
 // reached as far as the site did, since one size then suits them all.
