@@ -82,11 +82,22 @@ test "whatever makes a report less certain is listed at its top" with scenarios 
       "47 events, 2 blocks, 1 site",
       "Accesses that met no live block: 1",
       "Frees and reallocs of no live block: 1",
-      "Accesses that crossed the edge of a block from a: 1",
-      "Some bytes from a count as read, because their copies were too many to follow. "
-        + "A larger --copy-budget may find more to save.",
+      "Accesses that crossed the edge of a block: 1, at a",
+      "Some copies were too many to follow, so unread bytes may have been missed at a. "
+        + "A larger --copy-budget may help.",
     ]
+    expect output("--copy-budget 0 -p", lines).contains(
+      "  accesses that crossed an edge: 1\n  some reads are assumed, for copies too many to follow\n"
+    )
     expect not output("", lines).contains("too many")
+  })
+}
+
+test "a warning takes one line, however many sites it's about" with scenarios {
+  lines = List.filled_by(9, n => "alloc 8 8 s{n}; read 9 8; free 8").join(";")
+  with_tool(() => {
+    expect output("", lines).lines()[1]
+      == "Accesses that crossed the edge of a block: 9, at s0, s1, s2, s3 and 5 more"
   })
 }
 

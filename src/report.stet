@@ -22,19 +22,26 @@ pub fn heading(summary: Summary) -> Text {
     text.add("Frees and reallocs of no live block: {counts.stray_frees.with_commas()}\n")
   }
 
-  for site in summary.sites {
-    if site.overruns > 0 {
-      text.add("Accesses that crossed the edge of a block from {name_of(site)}: ")
-      text.add("{site.overruns.with_commas()}\n")
-    }
+  overruns = summary.sites.sum(site => site.overruns)
+  if overruns > 0 {
+    text.add("Accesses that crossed the edge of a block: {overruns.with_commas()}, ")
+    text.add("at {names_where(summary.sites, site => site.overruns > 0)}\n")
+  }
 
-    if site.has_assumed_reads {
-      text.add("Some bytes from {name_of(site)} count as read, because their copies were too many ")
-      text.add("to follow. A larger --copy-budget may find more to save.\n")
-    }
+  if summary.sites.any(site => site.has_assumed_reads) {
+    text.add("Some copies were too many to follow, so unread bytes may have been missed at ")
+    text.add("{names_where(summary.sites, site => site.has_assumed_reads)}. ")
+    text.add("A larger --copy-budget may help.\n")
   }
 
   text
+}
+
+fn names_where(sites: [Site], is_named: fn(Site) -> Bool) -> Text {
+  first_few(
+    sites.filter_map(site => if is_named(site) { name_of(site) } else { none }),
+    name => name,
+  )
 }
 
 // Lists the first `top` of the savings.
@@ -64,9 +71,10 @@ fn finding(site: Site, advice: Advice) -> Text {
     :drop_untouched_blocks(count) => "untouched blocks: {count.with_commas()} of {blocks}"
     :drop_write_only_blocks(count) => "write-only blocks: {count.with_commas()} of {blocks}"
     :drop_fields(waste, fields, stride) => {
-      "{waste.name} fields: {first_spans(fields, "+")} of each {stride.with_commas()}-byte record"
+      listed = first_few(fields, field => "+{offsets(field)}")
+      "{waste.name} fields: {listed} of each {stride.with_commas()}-byte record"
     }
-    :drop_bytes(waste, spans) => "{waste.name} bytes: {first_spans(spans, "")}"
+    :drop_bytes(waste, spans) => "{waste.name} bytes: {first_few(spans, offsets)}"
   }
 }
 
@@ -75,15 +83,14 @@ fn size_range(site: Site) -> Text {
   "{bound}{counted(site.sizes.largest, "byte")}"
 }
 
-fn first_spans(spans: [Span], prefix: Str) -> Text {
-  shown = spans.first_items(4)
-  more = if spans.size > shown.size {
-    " and {(spans.size - shown.size).with_commas()} more"
-  } else {
-    ""
+fn first_few<T>(items: [T], describe: fn(T) -> Text) -> Text {
+  shown = items.first_items(4)
+  var text = shown.map(describe).join(", ")
+  if items.size > shown.size {
+    text.add(" and {(items.size - shown.size).with_commas()} more")
   }
 
-  shown.map(span => "{prefix}{offsets(span)}").join(", ") + more
+  text
 }
 
 // A profile can be long, so it's passed to `add` a line at a time.
@@ -97,6 +104,14 @@ pub fn profile(site: Site, is_flat: Bool, add: fn([u8]) fails io.Error) {
   add(
     "  blocks: {uses.map(use => "{site.blocks_with(use).with_commas()} {use.label}").join("; ")}\n"
   )
+  if site.overruns > 0 {
+    add("  accesses that crossed an edge: {site.overruns.with_commas()}\n")
+  }
+
+  if site.has_assumed_reads {
+    add("  some reads are assumed, for copies too many to follow\n")
+  }
+
   width = 2 * "{sizes.largest}".size + 2
   all_runs = runs.of_site(site)
   found = if is_flat { none } else { records.find(all_runs) }
