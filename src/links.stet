@@ -26,7 +26,7 @@ pub fn Link.within(self, from: Int, to: Int) -> Link? {
 // Returns the link for the same bytes, after they've been copied this much further on.
 pub fn Link.moved(self, by: Int) -> Link {
   claim result.span.from == @span.from + by and result.span.to == @span.to + by
-  claim result.source == @source and result.origin() == @origin()
+  claim result.source == @source and result.span.from + result.shift == @span.from + @shift
 
   Link {
     span: Span { from: @span.from + by, to: @span.to + by },

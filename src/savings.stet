@@ -29,9 +29,18 @@ pub data Saving { site: Size, advice: Advice, bytes: Bytes }
 
 pub type Measure = peak | total
 
+// A suggested size is really smaller, and still has room for the furthest access.
+spec fn is_safe(advice: Advice, site: Site) -> Bool {
+  if advice is :shrink(size) { site.reach <= size < site.sizes.largest }
+}
+
 // Returns the largest saving first. Ties go by the other measure, and then by the order of the
 // sites.
 pub fn ranked(sites: [Site], measure: Measure) -> List<Saving> {
+  claim every saving in result {
+    saving.site < sites.size and is_safe(saving.advice, sites[saving.site])
+  }
+
   var savings = List<Saving>()
   for number, site in sites { savings.append(of_site(site, number)) }
   savings.sorted_by(saving => {
@@ -44,6 +53,8 @@ pub fn ranked(sites: [Site], measure: Measure) -> List<Saving> {
 }
 
 fn of_site(site: Site, number: Size) -> List<Saving> {
+  claim every saving in result { saving.site == number and is_safe(saving.advice, site) }
+
   profile = runs.of_site(site)
   array = records.find(profile)
   var found = List<(Advice, Bytes)>()
