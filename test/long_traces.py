@@ -1,0 +1,70 @@
+#!/usr/bin/env python3
+"""Pipes long and large traces through the built program, and checks its answers and its memory."""
+import os
+import subprocess
+
+
+def run(pieces):
+    """Returns the report for a trace, and the program's peak memory in megabytes."""
+    child = subprocess.Popen(
+        [os.environ["PROGRAM"]], stdin=subprocess.PIPE, stdout=subprocess.PIPE, text=True
+    )
+    child.stdin.writelines(pieces)
+    child.stdin.close()
+    report = child.stdout.read()
+    _, status, usage = os.wait4(child.pid, 0)
+    assert status == 0, f"the program ended with status {status}"
+    return report, usage.ru_maxrss / 1024
+
+
+def expect(report, *findings):
+    for finding in findings:
+        assert finding in report, f"expected {finding!r} in:\n{report}"
+
+
+def churn(rounds):
+    """Every block has a new address, and one of a million sizes."""
+    for n in range(rounds):
+        at, size = (n + 1) << 21, 200 + n * 7919 % 1_000_000
+        yield f"alloc {at} {size} buffer\nwrite {at} 100\nread {at} 60\nfree {at}\n"
+
+
+def chain(rounds):
+    """One value is handed from block to block, and only a part of the last copy is read."""
+    yield "alloc 4096 64 first\nwrite 4096 64\n"
+    for n in range(1, rounds + 1):
+        old, new = n << 12, (n + 1) << 12
+        yield f"alloc {new} 64 next\ncopy {new} {old} 64\nfree {old}\n"
+    yield f"read {new + 8} 8\n"
+
+
+for trace, findings in [
+    (churn, ["bytes to 100\n", "buffer  unread bytes: 60..100\n"]),
+    (chain, ["first  unread bytes: 0..8, 16..64\n", "next   unread bytes: 0..8, 16..64\n"]),
+]:
+    short_report, short_memory = run(trace(300_000))
+    long_report, long_memory = run(trace(2_400_000))
+    expect(short_report, *findings)
+    expect(long_report, *findings)
+    assert long_memory < short_memory + 10, (
+        f"{trace.__name__}: {short_memory:.0f} MB grew to {long_memory:.0f} MB"
+    )
+
+
+def large_heap(blocks):
+    """All the blocks are live at once, and are visited out of order."""
+    for n in range(blocks):
+        yield f"alloc {4096 + 48 * n} 40 node\n"
+    for n in range(blocks):
+        yield f"read {4096 + 48 * (n * 7919 % blocks)} 24\n"
+
+
+report, _ = run(large_heap(1_000_000))
+expect(report, "16,000,000  16,000,000  node  unused tail: shrink from 40 bytes to 24\n")
+
+largest = 1 << 56
+report, _ = run([
+    f"alloc 0 {largest} from\nalloc {largest} {largest} to\n",
+    f"write 0 {largest}\ncopy {largest} 0 {largest}\nread {2 * largest - 8} 8\n",
+])
+expect(report, f"from  unread bytes: 0..{largest - 8}\n", f"to    unread bytes: 0..{largest - 8}\n")
