@@ -165,3 +165,16 @@ test "every kind of saving is put into words, largest first" with scenarios {
     expect output("", "") == "0 events, 0 blocks, 0 sites\n\nNo savings found.\n"
   })
 }
+
+test "a small array's fields line up with its other offsets" with scenarios {
+  with_tool(() => {
+    lines = "alloc 0 99 a; read 0 12; read 24 12; read 48 12; read 72 12"
+    expect output("-p", lines).ends_with("""
+        0..96      4 records of 24 bytes:
+          +0..12   read
+          +12..24  untouched
+        96..99     untouched
+
+      """)
+  })
+}

@@ -112,16 +112,22 @@ pub fn profile(site: Site, is_flat: Bool, add: fn([u8]) fails io.Error) {
     add("  some reads are assumed, for copies too many to follow\n")
   }
 
-  width = 2 * "{sizes.largest}".size + 2
+  list_offsets(site, is_flat, add)
+}
+
+fn list_offsets(site: Site, is_flat: Bool, add: fn([u8]) fails io.Error) {
+  size = site.sizes.largest
   all_runs = runs.of_site(site)
   found = if is_flat { none } else { records.find(all_runs) }
-  array = found else return list_runs(all_runs, Span { from: 0, to: sizes.largest }, "", width, add)
+  array = found else return list_runs(all_runs, Span { from: 0, to: size }, "", widest(size), add)
 
+  indent = "  +"
+  width = max(widest(size), indent.size + widest(array.stride))
   list_runs(all_runs, Span { from: 0, to: array.start }, "", width, add)
   add("  {offsets(array.span()).pad_end(width)}  {counted(array.count, "record")} of ")
   add("{counted(array.stride, "byte")}:\n")
-  list_runs(array.fields, Span { from: 0, to: array.stride }, "  +", width - 3, add)
-  list_runs(all_runs, Span { from: array.span().to, to: sizes.largest }, "", width, add)
+  list_runs(array.fields, Span { from: 0, to: array.stride }, indent, width - indent.size, add)
+  list_runs(all_runs, Span { from: array.span().to, to: size }, "", width, add)
 }
 
 // Lists the parts of the runs that lie within a span.
@@ -133,6 +139,9 @@ fn list_runs(parts: [Run], within: Span, prefix: Str, width: Int, add: fn([u8]) 
     }
   }
 }
+
+// Returns the most columns that a span of offsets up to this one can take.
+fn widest(offset: Size) -> Int { offsets(Span { from: offset, to: offset }).size }
 
 fn offsets(span: Span) -> Text { "{span.from}..{span.to}" }
 
