@@ -101,8 +101,8 @@ A read takes longer for each unread copy that its bytes have been through.
 
 Proved:
 - Every suggested size is below the site's largest block, and at least the furthest end of any
-  access that was recorded for the site. Finding the block behind an access, and printing the size,
-  are only tested.
+  access that was recorded for the site. Finding the block behind an access, listing a size whenever
+  one would do, and printing it are only tested.
 - No line can crash the code that parses a line.
 - Some small helpers do as they say: a bit mask, clipping and moving the record of a copy, and
   remembering a value at a peak.
