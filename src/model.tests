@@ -1,11 +1,11 @@
-// A slow and obvious replay that keeps every byte and every block, and random traces to try it on.
-import random
+// A slow and obvious replay that keeps every byte and every block.
 import ./site { Use }
+import ./sizes { Bytes }
 import ./trace { Event, Region }
 
 pub data ModelBlock {
   site: Text,
-  start: Int,
+  start: i128,
   size: Int,
   is_live: Bool = true,
   sizes: List<Int>,             // every size that it has had
@@ -34,6 +34,38 @@ pub fn most(uses: [Use]) -> Use {
   :untouched
 }
 
+// Counts the blocks' bytes whose offsets pass a test.
+pub fn bytes_where(blocks: [ModelBlock], is_counted: fn(ModelBlock, Int) -> Bool) -> Bytes {
+  var bytes = Bytes {}
+  for block in blocks {
+    for at in 0..(block.sizes.max() else 0) {
+      if not is_counted(block, at) { continue }
+      bytes.at_peak += Int(at < block.size_at_peak)
+      bytes.in_total += block.sizes.count(size => at < size)
+    }
+  }
+
+  bytes
+}
+
+// Returns how far a saving may be understated: by 1/32 of each size that's that close to a smaller.
+pub fn allowance(blocks: [ModelBlock]) -> Bytes {
+  sizes = blocks.flat_map(block => block.sizes)
+  Bytes {
+    at_peak: blocks.sum(block => size_allowance(block.size_at_peak, sizes)),
+    in_total: sizes.sum(size => size_allowance(size, sizes)),
+  }
+}
+
+fn size_allowance(size: Int, sizes: [Int]) -> Int {
+  if sizes.any(other => 0 < 32 * (size - other) < size) { size / 32 } else { 0 }
+}
+
+pub fn is_within(counted: Bytes, exact: Bytes, allowed: Bytes) -> Bool {
+  exact.at_peak - allowed.at_peak <= counted.at_peak <= exact.at_peak
+    and exact.in_total - allowed.in_total <= counted.in_total <= exact.in_total
+}
+
 pub fn Model.blocks_of(self, site: Str) -> List<ModelBlock> {
   @blocks.filter(block => block.site == site)
 }
@@ -45,38 +77,53 @@ pub fn Model.profile(self, site: Str) -> List<Use> {
   List.filled_by(largest, offset => most(blocks.filter_map(block => block.uses.get(offset))))
 }
 
-fn Model.occupant(self, start: Int, size: Int) -> Int? {
-  @blocks.find_where(block => {
-    block.is_live
-      and start < block.start + max(block.size, 1)
-      and block.start < start + max(size, 1)
-  })
+fn ModelBlock.is_in_the_way(self, start: i128, size: Int) -> Bool {
+  @is_live and start < @start + max(@size, 1) and @start < start + max(size, 1)
+}
+
+fn Model.occupant(self, address: i128) -> Int? {
+  @blocks.find_where(block => block.is_in_the_way(address, 1))
+}
+
+// An event contradicts the earlier ones if it frees a block from the inside, or lands on another.
+fn Model.refuses(self, event: Event) -> Bool {
+  match event {
+    :alloc(to, _) => @is_taken(to, none)
+    :free(address) => @is_inside_block(address)
+    :realloc(from, to) => @is_inside_block(from) or @is_taken(to, @occupant(from))
+    :load(_) | :store(_) | :transfer(_, _) => false
+  }
+}
+
+fn Model.is_inside_block(self, address: i128) -> Bool {
+  @occupant(address) is some(index) and @blocks[index].start != address
+}
+
+fn Model.is_taken(self, region: Region, leaving: Int?) -> Bool {
+  for index, block in @blocks {
+    if leaving != index and block.is_in_the_way(region.start, region.size) { return true }
+  }
+
+  false
 }
 
 // Returns false, and changes nothing, if the event contradicts the earlier ones.
 pub fn Model.apply(edit self, event: Event) -> Bool {
-  var next = self
-  if not next.try_apply(event) { return false }
-  self = next
-  true
-}
-
-fn Model.try_apply(edit self, event: Event) -> Bool {
+  if @refuses(event) { return false }
   match event {
     :alloc(Region { start, size }, name) => {
-      if @occupant(Int(start), size) is not none { return false }
       site = name.utf8_lossy()
-      @blocks.push(ModelBlock { site, start: Int(start), size, sizes: [size] })
+      @blocks.push(ModelBlock { site, start, size, sizes: [size] })
       @note_peak(site)
     }
-    :free(address) => if not @free(Int(address)) { return false }
+    :free(address) => @free(address)
     :realloc(from, Region { start, size }) => {
-      moved = @occupant(Int(from), 1)
-      if not @free(Int(from)) or @occupant(Int(start), size) is not none { return false }
+      moved = @occupant(from)
+      @free(from)
       index = moved else return true
       @origins.retain((byte, _) => byte.block != index or byte.offset < size)
       edit block = @blocks[index]
-      (block.start, block.size, block.is_live) = (Int(start), size, true)
+      (block.start, block.size, block.is_live) = (i128(start), size, true)
       block.sizes.push(size)
       @note_peak(copy block.site)
     }
@@ -98,14 +145,12 @@ fn Model.try_apply(edit self, event: Event) -> Bool {
   true
 }
 
-fn Model.free(edit self, address: Int) -> Bool {
-  index = @occupant(address, 1) else {
-    if address != 0 { @stray_frees += 1 }
-    return true
+fn Model.free(edit self, address: i128) {
+  if @occupant(address) is some(index) {
+    @blocks[index].is_live = false
+  } else if address != 0 {
+    @stray_frees += 1
   }
-
-  @blocks[index].is_live = false
-  @blocks[index].start == address
 }
 
 fn Model.note_peak(edit self, site: Str) {
@@ -119,9 +164,9 @@ fn Model.note_peak(edit self, site: Str) {
   }
 }
 
-fn Model.byte_at(self, address: Int) -> Byte? {
+fn Model.byte_at(self, address: i128) -> Byte? {
   block = try @blocks.find_where(b => b.is_live and b.start <= address < b.start + b.size)
-  Byte { block, offset: address - @blocks[block].start }
+  Byte { block, offset: Int(address - @blocks[block].start) }
 }
 
 fn Model.mark(edit self, byte: Byte, use: Use) {
@@ -132,7 +177,7 @@ fn Model.mark(edit self, byte: Byte, use: Use) {
 // Returns, for each address, its byte and all the places that its value has been before.
 fn Model.places(self, region: Region) -> List<List<Byte>> {
   List.filled_by(region.size, at => {
-    byte = @byte_at(Int(region.start) + at) else return List<Byte>()
+    byte = @byte_at(i128(region.start) + at) else return List<Byte>()
     var places = copy (@origins.get(byte) else List<Byte>())
     places.push_unique(byte)
     places
@@ -142,7 +187,7 @@ fn Model.places(self, region: Region) -> List<List<Byte>> {
 // A value that leaves the heap may be read there, unseen.
 fn Model.put(edit self, region: Region, values: [List<Byte>]) {
   for at, places in values {
-    if @byte_at(Int(region.start) + at) is some(byte) {
+    if @byte_at(i128(region.start) + at) is some(byte) {
       @origins[byte] = places
     } else {
       for place in places { @mark(place, :loaded) }
@@ -151,10 +196,10 @@ fn Model.put(edit self, region: Region, values: [List<Byte>]) {
 }
 
 fn Model.access(edit self, region: Region, use: Use) {
-  (start, end) = (Int(region.start), Int(region.start) + region.size)
+  (start, end) = (i128(region.start), i128(region.start) + region.size)
   var met = Set<Int>()
-  for address in start..end {
-    byte = @byte_at(address) else continue
+  for at in 0..region.size {
+    byte = @byte_at(start + at) else continue
     @mark(byte, use)
     met.add(byte.block)
   }
@@ -162,50 +207,7 @@ fn Model.access(edit self, region: Region, use: Use) {
   if met.is_empty() and start < end { @outside += 1 }
   for index in met {
     edit block = @blocks[index]
-    block.access_ends.push(end - block.start)
+    block.access_ends.push(Int(end - block.start))
     if start < block.start or end > block.start + block.size { block.overruns += 1 }
   }
-}
-
-// Makes events in so few addresses that they're often reused. Reads are rare in some traces, or
-// nothing would stay unread.
-pub type Generator { rng: random.Rng, read_weight: Int, site_count: Int }
-
-const site_names: List<Text> = ["a", "b", "c", "d", "e", "f", "g", "h"]
-
-pub fn Generator.new(seed: u32) -> Generator {
-  var rng = random.new(seed)
-  Generator { read_weight: rng.below(5), site_count: 1 + rng.below(8), rng }
-}
-
-// Returns an event that suits the model's live blocks more often than not.
-pub fn Generator.event(edit self, model: Model) -> Event {
-  from constants
-
-  live = model.blocks.filter(block => block.is_live)
-  anywhere = Region { start: u64(8 * @rng.below(24)), size: @rng.below(33) }
-  (target, source) = (@part_of(live), @part_of(live))
-  start = if @rng.below(8) == 0 { target.start } else { u64(@rng.choice(live)?.start else 0) }
-  match @rng.below(20 + @read_weight) {
-    0..=4 => :alloc(anywhere, site_names[@rng.below(@site_count)].bytes)
-    5..=6 => :free(start)
-    7 => :realloc(start, anywhere)
-    8 => :realloc(start, Region { start, size: anywhere.size })
-    9..=11 => :store(target)
-    12..=19 => {
-      size = min(target.size, source.size)
-      :transfer(Region { ..target, size }, Region { ..source, size })
-    }
-    else => :load(target)
-  }
-}
-
-fn Generator.part_of(edit self, live: [ModelBlock]) -> Region {
-  if live.is_empty() or @rng.below(12) == 0 {
-    return Region { start: u64(@rng.below(200)), size: @rng.below(50) }
-  }
-
-  block = live[@rng.below(live.size)]
-  offset = @rng.below(block.size / 2 + 1)
-  Region { start: u64(block.start + offset), size: @rng.below(block.size - offset + 1) }
 }

@@ -1,4 +1,5 @@
-import ./model { Generator, Model, most }
+import ./generator { Generator, Shape }
+import ./model { Model, most }
 import ./sizes { Bytes }
 import ./trace
 
@@ -14,23 +15,33 @@ fn replay_of(lines: Str) -> Summary {
 
 // Returns the same random trace's results from the real replay and from the model.
 fn replay_both(seed: u32, length: u8, budget: Budget = Budget {}) -> (Summary, Model) {
-  var generator = Generator.new(seed), replay = Replay.new(budget), model = Model {}
-  for _ in 0..Int(length) + 10 {
-    event = generator.event(model)
-    if model.apply(event) {
-      replay.apply(event)
-      expect replay.copies.kept() <= replay.copies.limit()
-    } else {
-      var doomed = copy replay
-      expect doomed.apply(event) fails Refusal(_)
+  var generator = Generator.new(each(Shape.all), seed, length)
+  var replay = Replay.new(budget), model = Model {}
+  for _ in 0..generator.steps {
+    for event in generator.step(model) {
+      if model.apply(event) {
+        replay.apply(event)
+        expect replay.copies.kept() <= replay.copies.limit()
+      } else {
+        var doomed = copy replay
+        expect doomed.apply(event) fails Refusal(_)
+      }
     }
   }
 
   (replay.finish(), model)
 }
 
-fn Site.use_at(self, offset: Int) -> Use {
-  most(Use.all.filter(use => @spans(use).any(span => span.from <= offset < span.to)))
+// Returns the use of each offset, up to the size of the largest block.
+fn Site.uses(self) -> List<Use> {
+  var uses = List.filled(@sizes.largest, Use.untouched)
+  for use in Use.all {
+    for span in @spans(use) {
+      for at in span.from..span.to { uses[at] = most([uses[at], use]) }
+    }
+  }
+
+  uses
 }
 
 test "every site agrees with the model" (seed: u32, length: u8) {
@@ -40,7 +51,7 @@ test "every site agrees with the model" (seed: u32, length: u8) {
   expect summary.sites.sum(site => site.blocks()) == model.blocks.size
   for site in summary.sites {
     blocks = model.blocks_of(site.name)
-    expect List.filled_by(site.sizes.largest, at => site.use_at(at)) == model.profile(site.name)
+    expect site.uses() == model.profile(site.name)
     expect site.reach == (blocks.flat_map(block => block.access_ends).max() else 0)
     expect not site.has_assumed_reads
     expect site.overruns == blocks.sum(block => block.overruns)
@@ -64,9 +75,10 @@ test "on any budget, nothing that was read is called unread, and every guess is 
 ) {
   (summary, model) = replay_both(seed, length, Budget { base, per_live: 0 })
   for site in summary.sites {
+    uses = site.uses()
     for offset, use in model.profile(site.name) {
-      is_guessed = site.has_assumed_reads and use != :untouched and site.use_at(offset) == :loaded
-      expect site.use_at(offset) == use or is_guessed
+      is_guessed = site.has_assumed_reads and use != :untouched and uses[offset] == :loaded
+      expect uses[offset] == use or is_guessed
     }
 
     expect site.blocks() == model.blocks_of(site.name).size

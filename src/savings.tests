@@ -1,4 +1,5 @@
-import ./model { Generator, Model, ModelBlock, most }
+import ./generator { Generator, Shape }
+import ./model { Model, allowance, bytes_where, is_within, most }
 import ./replay { Replay }
 import ./trace
 
@@ -70,38 +71,44 @@ test "savings are ranked by either measure" {
   expect savings_of(lines, :total) == [churned, kept]
 }
 
-// Counts the blocks' bytes whose offsets pass a test.
-fn bytes_where(blocks: [ModelBlock], is_counted: fn(ModelBlock, Int) -> Bool) -> Bytes {
-  var bytes = Bytes {}
-  for block in blocks {
-    for at in 0..(block.sizes.max() else 0) {
-      if not is_counted(block, at) { continue }
-      bytes.at_peak += Int(at < block.size_at_peak)
-      bytes.in_total += block.sizes.count(size => at < size)
+fn has(spans: [Span], at: Int) -> Bool { spans.any(span => span.from <= at < span.to) }
+
+fn random_sites(shape: Shape, seed: u32, length: u8) -> (List<Site>, Model) {
+  var generator = Generator.new(shape, seed, length), replay = Replay.new(), model = Model {}
+  for _ in 0..generator.steps {
+    for event in generator.step(model) {
+      if model.apply(event) { replay.apply(event) }
     }
   }
 
-  bytes
+  (replay.finish().sites, model)
 }
 
-fn has(spans: [Span], at: Int) -> Bool { spans.any(span => span.from <= at < span.to) }
-
-test "the model bears out every piece of advice, and its size" (seed: u32, length: u8) {
-  var generator = Generator.new(seed), replay = Replay.new(), model = Model {}
-  for _ in 0..Int(length) + 10 {
-    event = generator.event(model)
-    if model.apply(event) { replay.apply(event) }
+test "the random traces have arrays, close sizes, large blocks and high addresses" {
+  var arrays = 0, close_sizes = 0, large = 0, at_the_top = 0
+  for seed in 0..20 {
+    (sites, _) = random_sites(:arrays, u32(seed), 128)
+    arrays += Int(sites.any(site => records.find(runs.of_site(site)) is not none))
+    (_, model) = random_sites(:large, u32(seed), 128)
+    close_sizes += Int(allowance(model.blocks_of("a")) != Bytes {})
+    large += Int(model.blocks.any(block => block.size > 4096 and not block.uses.is_empty()))
+    at_the_top += Int(model.blocks.any(block => block.start + block.size == u64.max_value()))
   }
 
-  sites = replay.finish().sites
+  expect arrays >= 10 and close_sizes >= 3 and large >= 10 and at_the_top >= 1
+}
+
+test "the model bears out every piece of advice, and its size" (seed: u32, length: u8) {
+  (sites, model) = random_sites(each(Shape.all), seed, length)
   for saving in ranked(sites, :peak) {
     site = sites[saving.site]
     blocks = model.blocks_of(site.name)
     uses = model.profile(site.name)
+    allowed = allowance(blocks)
     match saving.advice {
       :shrink(size) => {
         expect blocks.all(block => block.access_ends.all(end => end <= size))
-        expect saving.bytes == bytes_where(blocks, (_, at) => at >= size)
+        expect is_within(saving.bytes, bytes_where(blocks, (_, at) => at >= size), allowed)
       }
       :fit_each_block => {
         tails =
@@ -124,7 +131,7 @@ test "the model bears out every piece of advice, and its size" (seed: u32, lengt
         expect offsets.all(
           at => uses[at] == :untouched or (waste is :unread and uses[at] != :loaded)
         )
-        expect saving.bytes == bytes_where(blocks, (_, at) => offsets.has(at))
+        expect is_within(saving.bytes, bytes_where(blocks, (_, at) => offsets.has(at)), allowed)
       }
       :drop_bytes(waste, spans) => {
         for at, use in uses {
@@ -135,7 +142,8 @@ test "the model bears out every piece of advice, and its size" (seed: u32, lengt
 
         bytes = bytes_where(blocks, (_, at) => has(spans, at))
         expect saving.bytes.at_peak <= bytes.at_peak and saving.bytes.in_total <= bytes.in_total
-        expect saving.bytes == bytes or records.find(runs.of_site(site)) is not none
+        expect is_within(saving.bytes, bytes, allowed)
+          or records.find(runs.of_site(site)) is not none
       }
     }
   }

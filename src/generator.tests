@@ -1,0 +1,132 @@
+// Random traces to try the model on.
+import random
+import ./model { Model, ModelBlock }
+import ./trace { Event, Region }
+
+// Blocks start at only 24 addresses, `spacing` apart, so that addresses are often reused. A trace
+// has ten steps, and up to `more_steps` more.
+pub table Shape | largest: Int | spacing: Int | more_steps: Int {
+  tiny          | 32           | 8            | 255
+  medium        | 300          | 72           | 100
+  arrays        | 400          | 128          | 50
+  large         | 5000         | 1000         | 25
+}
+
+// One part of each record, and what's done with it.
+data Field { offset: Int, size: Int, is_read: Bool }
+
+// Reads are rare in some traces, or nothing would stay unread.
+pub type Generator {
+  pub readonly steps: Int,
+  rng: random.Rng,
+  shape: Shape,
+  base: i128,
+  read_weight: Int,
+  site_count: Int,
+  usual_size: Int,
+  header: Int,
+  stride: Int,
+  fields: List<Field>,
+}
+
+const site_names: List<Text> = ["a", "b", "c", "d", "e", "f", "g", "h"]
+const top: i128 = u64.max_value()
+
+pub fn Generator.new(shape: Shape, seed: u32, length: u8) -> Generator {
+  var rng = random.new(seed)
+
+  // The addresses start at 0, lie on both sides of a power of two, or reach the very top.
+  middle = 12 * shape.spacing
+  bases: List<i128> = [0, (1 << 32) - middle, top / 2 + 1 - middle, top - 23 * shape.spacing]
+  stride = 4 + rng.below(37)
+  Generator {
+    steps: 10 + Int(length) * shape.more_steps / 255,
+    shape,
+    base: bases[rng.below(bases.size)],
+    read_weight: rng.below(5),
+    site_count: 1 + rng.below(if shape is :tiny { 8 } else { 4 }),
+    usual_size: shape.largest - 8 - rng.below(shape.largest / 4),
+    header: 8 * rng.below(3),
+    stride,
+    fields: List.filled_by(1 + rng.below(3), _ => {
+      offset = rng.below(stride)
+      Field { offset, size: 1 + rng.below(min(stride - offset, 8)), is_read: rng.below(2) == 0 }
+    }),
+    rng,
+  }
+}
+
+// Returns events that suit the model's live blocks more often than not.
+pub fn Generator.step(edit self, model: Model) -> List<Event> {
+  from constants
+
+  live = model.blocks.filter(block => block.is_live)
+  if @shape is :arrays and @rng.below(2) == 0 and @rng.choice(live) is some(block) {
+    return @sweep(block)
+  }
+
+  anywhere = region(@base + @shape.spacing * @rng.below(24), @block_size())
+  (target, source) = (@part_of(live), @part_of(live))
+  start = if @rng.below(8) == 0 { target.start } else { u64(@rng.choice(live)?.start else 0) }
+  event: Event = match @rng.below(20 + @read_weight) {
+    0..=4 => :alloc(anywhere, site_names[@rng.below(@site_count)].bytes)
+    5..=6 => :free(start)
+    7 => :realloc(start, anywhere)
+    8 => :realloc(start, region(start, anywhere.size))
+    9..=11 => :store(target)
+    12..=19 => {
+      size = min(target.size, source.size)
+      :transfer(Region { ..target, size }, Region { ..source, size })
+    }
+    else => :load(target)
+  }
+
+  [event]
+}
+
+// A region is cut short at the top of the address space.
+fn region(start: i128, size: Int) -> Region {
+  Region { start: u64(min(start, top)), size: Int(min(i128(size), max(top - start, 0))) }
+}
+
+// Many of the larger sizes are so close together that they share a class.
+fn Generator.block_size(edit self) -> Int {
+  if @shape is not :tiny and @rng.below(2) == 0 { return @usual_size + @rng.below(9) }
+  @rng.below(@shape.largest + 1)
+}
+
+fn Generator.part_of(edit self, live: [ModelBlock]) -> Region {
+  if live.is_empty() or @rng.below(if @shape is :arrays { 40 } else { 12 }) == 0 {
+    return region(@base + @rng.below(25 * @shape.spacing), @rng.below(@shape.largest * 3 / 2 + 2))
+  }
+
+  block = live[@rng.below(live.size)]
+  if @shape is :arrays and @records_in(block) > 0 {
+    return @field_at(block, @rng.below(@records_in(block)), @fields[@rng.below(@fields.size)])
+  }
+
+  offset = @rng.below(block.size / 2 + 1)
+  region(block.start + offset, @rng.below(block.size - offset + 1))
+}
+
+fn Generator.records_in(self, block: ModelBlock) -> Int { max(block.size - @header, 0) / @stride }
+
+fn Generator.field_at(self, block: ModelBlock, record: Int, field: Field) -> Region {
+  region(block.start + @header + record * @stride + field.offset, field.size)
+}
+
+// Reads a block's header, and uses the fields of most of its first few records.
+fn Generator.sweep(edit self, block: ModelBlock) -> List<Event> {
+  from constants
+
+  var events: List<Event> = [:load(region(block.start, min(@header, block.size)))]
+  for record in 0..min(@records_in(block), 3 + @rng.below(12)) {
+    if @rng.below(10) == 0 { continue }
+    for field in @fields {
+      bytes = @field_at(block, record, field)
+      events.push(if field.is_read { :load(bytes) } else { :store(bytes) })
+    }
+  }
+
+  events
+}
