@@ -1,0 +1,293 @@
+// Gives random traces to the real main as text, and compares all that it prints with the model.
+// Only where each site's array lies is taken from the report, since that's a guess.
+import server/scenarios { CommandResult, run_command }
+import ./generator { Generator, Shape }
+import ./main
+import ./model { Model, ModelBlock, allowance, bytes_where, is_within, most }
+import ./site { Use }
+import ./sizes { Bytes }
+import ./trace { Event }
+
+fn line_for(event: Event) -> Text {
+  match event {
+    :alloc(block, site) => "alloc 0x{block.start.hex(1)} {block.size} {site.utf8_lossy()}\n"
+    :realloc(from, to) => "realloc {from} 0x{to.start.hex(1)} {to.size}\n"
+    :free(address) => "free {address}\n"
+    :load(bytes) => "read {bytes.start} {bytes.size}\n"
+    :store(bytes) => "write 0x{bytes.start.hex(1)} {bytes.size}\n"
+    :transfer(to, from) => "copy {to.start} {from.start} 0x{to.size.hex(1)}\n"
+  }
+}
+
+test "the printed report is the model's" (seed: u32, length: u8) with scenarios {
+  var generator = Generator.new(each(Shape.all), seed, length), model = Model {}
+  var lines = List<Text>(), contradiction: (Int, Text)? = none
+  for _ in 0..generator.steps {
+    for event in generator.step(model) {
+      if model.apply(event) {
+        lines.push(line_for(event))
+      } else {
+        contradiction = (lines.size, line_for(event))
+      }
+    }
+  }
+
+  scenarios.run(main.main, autostart: false, () => {
+    is_by_total = seed % 2 == 0
+    rank = if is_by_total { "total" } else { "peak" }
+    expect_report(
+      run_command("-p --rank {rank}", input: lines.join("")),
+      model,
+      lines.size,
+      is_by_total,
+    )
+    expect paragraphs(run_command("-p --flat", input: lines.join("")))[2..]
+      == site_names(model).map(site => profile(model, site, none))
+
+    (at, line) = contradiction else return
+    refused = run_command("", input: lines[..at].join("") + line + lines[at..].join(""))
+    expect refused.exit_code == 1 and refused.stdout == ""
+    expect refused.stderr.starts_with("unread: line {at + 1}: this ")
+  })
+}
+
+// Returns the lines of each paragraph, without the spaces that line them up.
+fn paragraphs(run: CommandResult) -> List<List<Text>> {
+  expect run.exit_code == 0 and run.stderr == ""
+  run.stdout.split_text("\n\n").map(part => part.lines().map(line => line.words().list().join(" ")))
+}
+
+fn expect_report(run: CommandResult, model: Model, events: Int, is_by_total: Bool) {
+  parts = paragraphs(run)
+  sites = site_names(model)
+  expect parts.size == 2 + sites.size
+  expect parts[0] == heading(model, events)
+
+  rows = if parts[1] == ["No savings found."] { List<Row>() } else { parts[1][2..].map(row_of) }
+  expect rows.map(row => row.rank) == List.filled_by(rows.size, index => index + 1)
+  expect rows == rows.sorted_by(row => {
+    (peak, total) = (-row.bytes.at_peak, -row.bytes.in_total)
+    place = sites.find(row.site) else panic("the trace has no site {row.site}")
+    if is_by_total { (total, peak, place) } else { (peak, total, place) }
+  })
+
+  for index, site in sites {
+    array = parts[2 + index].filter_map(array_of).first()
+    expect parts[2 + index] == profile(model, site, array)
+    expect_findings(rows.filter(row => row.site == site), findings(model, site, array))
+  }
+}
+
+// Every row has to be expected, and a finding has to be listed unless it may be understated to 0.
+fn expect_findings(rows: [Row], expected: [Finding]) {
+  listed = rows.map(row => row.words)
+  expect listed.sorted()
+    == expected.map(finding => finding.words).filter(words => listed.has(words)).sorted()
+  for finding in expected {
+    if rows.first_where(row => row.words == finding.words) is some(row) {
+      expect row.bytes.in_total > 0 and is_within(row.bytes, finding.bytes, finding.allowed)
+    } else {
+      expect finding.is_optional or finding.bytes.in_total <= finding.allowed.in_total
+    }
+  }
+}
+
+data Row { rank: Int, bytes: Bytes, site: Text, words: Text }
+
+fn number(word: Str) -> Int {
+  word.replace(",", "").to_int() else panic("{word} isn't a number")
+}
+
+fn row_of(line: Text) -> Row {
+  words = line.words().list()
+  Row {
+    rank: number(words[0]),
+    bytes: Bytes { at_peak: number(words[1]), in_total: number(words[2]) },
+    site: words[3],
+    words: words[4..].join(" "),
+  }
+}
+
+data Array { start: Int, count: Int, stride: Int }
+
+fn Array.end(self) -> Int { @start + @count * @stride }
+
+fn array_of(line: Text) -> Array? {
+  [span, count, "records", "of", stride, "bytes:"] = line.words().list() else return none
+  Array { start: number(span.cut('.').0), count: number(count), stride: number(stride) }
+}
+
+// Returns the most use that each offset of a record had in any of them.
+fn Array.folded(self, uses: [Use]) -> List<Use> {
+  List.filled_by(@stride, at => most(List.filled_by(@count, n => uses[@start + n * @stride + at])))
+}
+
+fn site_names(model: Model) -> List<Text> { Set.of(model.blocks.map(block => block.site)).keys() }
+
+fn counted(count: Int, noun: Str) -> Text { count.with_noun(noun, "{noun}s") }
+
+fn first_few(items: [Text]) -> Text {
+  items.first_items(4).join(", ") + if items.size > 4 { " and {items.size - 4} more" } else { "" }
+}
+
+fn heading(model: Model, events: Int) -> List<Text> {
+  sites = site_names(model)
+  var lines: List<Text> = [
+    "{counted(events, "event")}, {counted(model.blocks.size, "block")}, {counted(sites.size, "site")}",
+  ]
+  if model.outside > 0 {
+    lines.push("Accesses that met no live block: {model.outside}")
+  }
+
+  if model.stray_frees > 0 {
+    lines.push("Frees and reallocs of no live block: {model.stray_frees}")
+  }
+
+  overrun = sites.filter(site => model.blocks_of(site).any(block => block.overruns > 0))
+  if not overrun.is_empty() {
+    count = model.blocks.sum(block => block.overruns)
+    lines.push("Accesses that crossed the edge of a block: {count}, at {first_few(overrun)}")
+  }
+
+  lines
+}
+
+fn use_of(block: ModelBlock) -> Use { most(block.uses.values()) }
+
+fn profile(model: Model, site: Str, array: Array?) -> List<Text> {
+  (blocks, uses) = (model.blocks_of(site), model.profile(site))
+  smallest = blocks.flat_map(block => block.sizes).min() else 0
+  range = if smallest < uses.size { "{smallest.with_commas()} to " } else { "" }
+  bytes = bytes_where(blocks, (_, _) => true)
+  tallies = Use.all.reversed().filter_map(use => {
+    count = blocks.count(block => use_of(block) == use)
+    if count > 0 { "{count} {use.label}" } else { none }
+  })
+
+  var lines: List<Text> = [
+    site,
+    "{counted(blocks.size, "block")} of {range}{counted(uses.size, "byte")}; "
+      + "{Int(bytes.at_peak).with_commas()} at peak, {Int(bytes.in_total).with_commas()} in total",
+    "blocks: {tallies.join("; ")}",
+  ]
+  overruns = blocks.sum(block => block.overruns)
+  if overruns > 0 { lines.push("accesses that crossed an edge: {overruns}") }
+  records = array else return lines + run_lines(uses, 0, uses.size, "")
+  lines
+    + run_lines(uses, 0, records.start, "")
+    + [
+      "{records.start}..{records.end()} {records.count} records of {counted(records.stride, "byte")}:",
+    ]
+    + run_lines(records.folded(uses), 0, records.stride, "+")
+    + run_lines(uses, records.end(), uses.size, "")
+}
+
+fn run_lines(uses: [Use], from: Int, to: Int, prefix: Str) -> List<Text> {
+  var lines = List<Text>(), at = from
+  for alike in uses[from..to].chunks_by(use => use) {
+    lines.push("{prefix}{at}..{at + alike.size} {alike[0].label}")
+    at += alike.size
+  }
+
+  lines
+}
+
+// Returns where each stretch of offsets that pass the test starts and ends.
+fn stretches(size: Int, is_in: fn(Int) -> Bool) -> List<(Int, Int)> {
+  var found = List<(Int, Int)>()
+  for at in 0..size {
+    if not is_in(at) { continue }
+    if edit found.last() is some(last) and last.1 == at {
+      last.1 += 1
+    } else {
+      found.push((at, at + 1))
+    }
+  }
+
+  found
+}
+
+data Finding { words: Text, bytes: Bytes, allowed: Bytes = Bytes {}, is_optional: Bool = false }
+
+fn findings(model: Model, site: Str, array: Array?) -> List<Finding> {
+  (blocks, uses) = (model.blocks_of(site), model.profile(site))
+  reach = blocks.flat_map(block => block.access_ends).max() else 0
+  var found = List<Finding>()
+
+  size = max(reach, array?.end() else 0)
+  if 0 < size < uses.size {
+    bound = if blocks.any(block => block.sizes.any(n => n < uses.size)) { "up to " } else { "" }
+    found.push(Finding {
+      words: "unused tail: shrink from {bound}{counted(uses.size, "byte")} to {size.with_commas()}",
+      bytes: bytes_where(blocks, (_, at) => at >= size),
+      allowed: allowance(blocks),
+    })
+  }
+
+  var tails = Bytes {}, is_uneven = false, was_uneven = false
+  for block in blocks {
+    end = block.access_ends.max() else continue
+    tails.at_peak += max(block.size_at_peak - end, 0)
+    tails.in_total += max(block.size - end, 0)
+    if end < reach and end < max(block.size, block.size_at_peak) { is_uneven = true }
+    if end < reach and block.sizes.any(n => end < n) { was_uneven = true }
+  }
+
+  // If the shorter blocks had room to spare only before they shrank, either answer is true.
+  if was_uneven {
+    words = "uneven tails: size each block for what it holds"
+    found.push(Finding { words, bytes: tails, is_optional: not is_uneven })
+  }
+
+  for (use, word) in [(Use.untouched, "untouched"), (Use.written, "write-only")] {
+    alike = blocks.filter(block => use_of(block) == use)
+    found.push(Finding {
+      words: "{word} blocks: {alike.size} of {blocks.size}",
+      bytes: bytes_where(alike, (_, _) => true),
+    })
+  }
+
+  found.append(wasted(blocks, uses, array, "untouched", [:untouched]))
+  if blocks.any(block => use_of(block) is :loaded | :copied) {
+    found.append(wasted(blocks, uses, array, "unread", [:copied, :written]))
+  }
+
+  found
+}
+
+// Finds the fields, and then the other bytes, whose use is one of these.
+fn wasted(
+  blocks: [ModelBlock],
+  uses: [Use],
+  array: Array?,
+  word: Str,
+  waste: [Use],
+) -> List<Finding> {
+  var found = List<Finding>()
+  var field_uses = List<Use?>.filled(uses.size, none)
+  if array is some(records) {
+    record = records.folded(uses)
+    for at in records.start..records.end() {
+      field_uses[at] = record[(at - records.start) % records.stride]
+    }
+
+    fields = stretches(record.size, at => waste.has(record[at])).map(((a, b)) => "+{a}..{b}")
+    found.push(Finding {
+      words: "{word} fields: {first_few(fields)} of each {records.stride}-byte record",
+      bytes: bytes_where(blocks, (_, at) => field_uses[at] is some(use) and waste.has(use)),
+      allowed: allowance(blocks),
+    })
+  }
+
+  tail = (uses.find_last_where(use => use != :untouched) else -1) + 1
+  counts =
+    List.filled_by(tail, at => waste.has(uses[at]) and (field_uses[at] else :loaded) == :loaded)
+  spans = stretches(tail, at => waste.has(uses[at])).filter(((a, b)) => counts[a..b].has(true))
+  found.push(Finding {
+    words: "{word} bytes: {first_few(spans.map(((a, b)) => "{a}..{b}"))}",
+    bytes: bytes_where(blocks, (_, at) => at < tail and counts[at]),
+    allowed: allowance(blocks),
+  })
+
+  found
+}
