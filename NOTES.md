@@ -28,6 +28,7 @@
   room for the part that ran past the end.
 - Both ends of a copy are accesses, so a suggested size has room for them. The move in a `realloc`
   isn't one, and nor is an access of no bytes.
+- A line can be of any length. Only a site's name, with any blanks after it, is held whole.
 - An empty block occupies its address until it's freed.
 - Blocks that are live at the end of the trace are judged as if they were freed there.
 - An offset counts as read if it was read in any of the site's blocks, even before it was written.

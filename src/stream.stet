@@ -1,5 +1,6 @@
 // Streams a trace through a replay. One core parses lines while another applies their events.
 import io
+import ./padding
 import ./replay { Refusal, Replay }
 import ./trace { Event, Malformed }
 
@@ -14,19 +15,40 @@ pub fn feed(edit replay: Replay, edit reader: io.Reader, steps: Steps = Steps {}
   _ = reader.fill(byte_order_mark.size)
   if reader.buffered().starts_with(byte_order_mark) { reader.skip(byte_order_mark.size) }
 
-  var lines_done = 0, wanted = steps.window
-  while reader.fill(wanted) >= wanted {
-    last_newline = reader.buffered().find_last('\n') else {
-      wanted = 2 * reader.buffered().size  // This line is longer than the window.
-      continue
+  var lines_done = 0
+  while reader.fill(steps.window) >= steps.window {
+    if reader.buffered().find_last('\n') is some(last_newline) {
+      feed_lines(edit replay, reader.buffered()[..last_newline + 1], steps.batch, edit lines_done)
+      reader.skip(last_newline + 1)
+    } else {
+      feed_lines(
+        edit replay,
+        read_long_line(edit reader, steps.window),
+        steps.batch,
+        edit lines_done,
+      )
     }
-
-    feed_lines(edit replay, reader.buffered()[..last_newline + 1], steps.batch, edit lines_done)
-    reader.skip(last_newline + 1)
-    wanted = steps.window
   }
 
   feed_lines(edit replay, reader.buffered(), steps.batch, edit lines_done)
+}
+
+// Reads a line that's longer than the window, and returns a short one that means the same.
+fn read_long_line(edit reader: io.Reader, window: Size) -> List<u8> {
+  var line = List<u8>()
+  while reader.fill(window) > 0 {
+    if reader.buffered().find('\n') is some(newline) {
+      line.extend(reader.buffered()[..newline + 1])
+      reader.skip(newline + 1)
+      break
+    }
+
+    line.extend(reader.buffered())
+    reader.skip(reader.buffered().size)
+    padding.squeeze(edit line)
+  }
+
+  line
 }
 
 // An item for each line, up to the first one that's malformed.

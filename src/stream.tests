@@ -43,6 +43,14 @@ test "a line may be far longer than the window" {
   expect count_events(text, Steps { window: 16 }) == 2
 }
 
+test "a long line counts as one, and is refused as a short one would be" {
+  (blanks, zeros) = (" ".repeat(200_000), "0".repeat(200_000))
+  text = "#{zeros}\n{blanks}\nfree{blanks}{zeros}{blanks}\r\n"
+  expect count_events(text + each("", blanks), Steps { window: 16 }) == 1
+  expect count_events("{text}free 1{zeros}", Steps { window: 16 }) fails BadLine(bad)
+    and bad == BadLine { number: 4, message: Malformed.bad_address.message }
+}
+
 test "a byte-order mark is skipped" { expect count_events("\u{feff}free 0", Steps {}) == 1 }
 
 // Changes one byte of a valid trace, or cuts it short there.

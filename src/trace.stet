@@ -25,10 +25,10 @@ pub table Malformed | message: Str {
 
 const blank = ascii_set(" \t")
 
-type Fields { rest: [u8] }
+pub data Fields { rest: [u8] }
 
 // Returns the next field, which is empty at the end of the line.
-fn Fields.next(edit self) -> [u8] {
+pub fn Fields.next(edit self) -> [u8] {
   from_field = @rest[@rest.skip(0, blank)..]
   size = from_field.find_in_or_end(blank)
   @rest = from_field[size..]

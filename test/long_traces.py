@@ -68,3 +68,24 @@ report, _ = run([
     f"write 0 {largest}\ncopy {largest} 0 {largest}\nread {2 * largest - 8} 8\n",
 ])
 expect(report, f"from  unread bytes: 0..{largest - 8}\n", f"to    unread bytes: 0..{largest - 8}\n")
+
+
+def long_line(start, filler, end):
+    """One line of 100 MB, in a trace that's otherwise short."""
+    yield f"alloc 16 8 a\n{start}"
+    yield from [filler * (1_000_000 // len(filler))] * 100
+    yield f"{end}\nread 16 2\n"
+
+
+_, least_memory = run([])
+for start, filler, end in [
+    ("# ", "comment ", ""),
+    ("", " ", ""),
+    ("write 16", "\t", "2"),
+    ("write 0x", "0", "10 2"),
+    ("write 16 2", " ", ""),
+    ("alloc 32 0", " ", "b"),
+]:
+    report, memory = run(long_line(start, filler, end))
+    expect(report, "shrink from 8 bytes to 2\n")
+    assert memory < least_memory + 10, f"a long line of {start + filler!r} took {memory:.0f} MB"
