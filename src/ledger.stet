@@ -3,7 +3,8 @@ import ./flows { Flows }
 import ./links { Links }
 import ./offsets { Span }
 import ./pool { Pool }
-import ./site { Block, Site, Use }
+import ./runs { Use }
+import ./site { Block, Site }
 
 type Entry { block: Block, links: Links = :empty }
 
@@ -82,7 +83,7 @@ pub fn Ledger.links(self, slot: Size) -> edit Links { @entries.at(slot).links }
 
 pub fn Ledger.into_sites(take self) -> List<Site> {
   if @entries.size() > 0 { panic("every block is judged before the sites are reported") }
-  for number, spans in @flows.reads(number => @sites[number].spans(:loaded)) {
+  for number, spans in @flows.reads(number => @sites[number].profile.loaded.spans()) {
     @sites[number].assume_read(spans)
   }
 

@@ -1,5 +1,5 @@
 // A slow and obvious replay that keeps every byte and every block.
-import ./site { Use }
+import ./runs { Use }
 import ./sizes { Bytes }
 import ./trace { Event, Region }
 

@@ -9,7 +9,7 @@ pub fn Span.size(self) -> Int { @to - @from }
 // block depends on how finely it's used, and not on its size.
 pub type OffsetSet { root: Node = :empty, root_bits: Int = leaf_bits }
 
-// A node covers a power of two of offsets. Its list leaves out any empty items at the end.
+// A node covers a power of two of offsets. Its list may leave out empty items at the end.
 type Node = empty | full | leaf(List<u64>) | branch(List<Node>)
 
 const fanout_bits = 6
@@ -52,6 +52,23 @@ pub fn OffsetSet.spans(self) -> List<Span> {
   spans
 }
 
+// The offsets from some point up to `to`, each of which is in the set if its bit in the word is.
+// The word is all ones or all zeros, unless `to` is the next multiple of 64.
+pub data Stretch { word: u64, to: Int }
+
+pub fn OffsetSet.stretch_at(self, offset: Size) -> Stretch {
+  if offset >= 1 << @root_bits { return Stretch { word: 0, to: Int.max_value() } }
+  @root.stretch_at(@root_bits, offset)
+}
+
+pub fn has_bit(word: u64, offset: Size) -> Bool { (word >> (offset % 64)) & 1 == 1 }
+
+// Returns the first offset, from `from` up to `to`, whose bit in a stretch's word isn't set.
+pub fn end_of_ones(word: u64, from: Size, to: Int) -> Int {
+  zeros = ~word >> (from % 64)
+  if zeros == 0 { to } else { from + zeros.trailing_zeros() }
+}
+
 // Returns a word in which just the bits from `from` up to `to` are set.
 fn mask(from: Int, to: Int) -> u64 {
   require 0 <= from < to <= 64
@@ -88,7 +105,10 @@ fn Node.add(edit self, bits: Int, from: Int, to: Int) {
 // Returns true if this has filled the leaf.
 fn add_to_leaf(edit words: List<u64>, from: Int, to: Int) -> Bool {
   last = (to - 1) >> 6
-  words.grow_to(last + 1, 0)
+
+  // A list's room doubles, so from any other size a leaf could take more than a bit for each
+  // offset.
+  if last >= words.size { words.grow_to(1 << u64(last).bit_width(), 0) }
   var has_filled_word = false
   for index in (from >> 6)..=last {
     word = words[index] | word_mask(index, from, to)
@@ -135,6 +155,26 @@ fn Node.has_all(self, bits: Int, from: Int, to: Int) -> Bool {
   }
 
   true
+}
+
+fn Node.stretch_at(self, bits: Int, offset: Int) -> Stretch {
+  nothing = Stretch { word: 0, to: 1 << bits }
+  match self {
+    :empty => nothing
+    :full => Stretch { word: all_ones, to: 1 << bits }
+    :leaf(words) => {
+      index = offset >> 6
+      Stretch { word: words.get(index) else return nothing, to: 64 * (index + 1) }
+    }
+    :branch(children) => {
+      child_bits = bits - fanout_bits
+      index = offset >> child_bits
+      child = children.get(index) else return nothing
+      base = index << child_bits
+      inner = child.stretch_at(child_bits, offset - base)
+      Stretch { word: inner.word, to: base + inner.to }
+    }
+  }
 }
 
 fn Node.list_spans(self, bits: Int, base: Int, edit spans: List<Span>) {

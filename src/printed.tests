@@ -4,7 +4,7 @@ import server/scenarios { CommandResult, run_command }
 import ./generator { Generator, Shape }
 import ./main
 import ./model { Model, ModelBlock, allowance, bytes_where, is_within, most }
-import ./site { Use }
+import ./runs { Use }
 import ./sizes { Bytes }
 import ./trace { Event }
 

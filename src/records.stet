@@ -1,7 +1,6 @@
 // Finds an array of records in a profile, and what was done with each of their fields.
-import ./offsets { OffsetSet, Span }
-import ./runs { Run, flatten }
-import ./site { Use }
+import ./offsets { Span }
+import ./runs { Profile, Run }
 import ./stride
 
 // The fields cover one record, and each has the most use that it had in any of them.
@@ -9,8 +8,12 @@ pub data Records { start: Size, stride: Size, count: Size, fields: List<Run> } w
 
 pub fn Records.span(self) -> Span { Span { from: @start, to: @start + @stride * @count } }
 
-// Returns how many of the offsets below this one lie in these fields of some record.
-pub fn Records.bytes_below(self, offset: Size, fields: [Span]) -> Int {
+// Returns how many of the span's offsets lie in these fields of some record.
+pub fn Records.bytes_in(self, span: Span, fields: [Span]) -> Int {
+  @bytes_below(span.to, fields) - @bytes_below(span.from, fields)
+}
+
+fn Records.bytes_below(self, offset: Size, fields: [Span]) -> Int {
   covered = offset.clamp(@start, @span().to) - @start
   (whole, rest) = (covered / @stride, covered % @stride)
   fields.sum(field => whole * field.size() + rest.clamp(field.from, field.to) - field.from)
@@ -19,60 +22,65 @@ pub fn Records.bytes_below(self, offset: Size, fields: [Span]) -> Int {
 // A pattern with more fields than this is taken for noise.
 const max_fields = 1024
 
-pub fn find(runs: [Run]) -> Records? {
-  guess = try stride.guess(runs)
+// `size` is where the profile's untouched tail ends.
+pub fn find(profile: Profile, size: Size) -> Records? {
+  guess = try stride.guess(profile, size)
   pattern = Pattern {
     origin: guess.first,
     stride: guess.stride,
-    fields: fold(runs, Span { from: guess.first, to: guess.last }, guess.stride),
+    fields: try fold(profile, Span { from: guess.first, to: guess.last }, guess.stride),
   }
 
-  if not 1 < pattern.fields.size <= max_fields { return none }
+  if pattern.fields.size == 1 { return none }
 
-  start = pattern.start(runs[..runs.partition_point(run => run.span.to <= guess.first)])
-  touched = runs.last_where(run => run.use != :untouched) else panic("a pattern has two uses")
-  end = pattern.end(runs[runs.partition_point(run => run.span.to <= guess.last)..])
-  count = min((end - start) / guess.stride, (touched.span.to - start).ceil_div(guess.stride))
+  start = pattern.start(profile)
+  end = pattern.end(profile, Span { from: guess.last, to: size })
+  count = min((end - start) / guess.stride, (profile.end - start).ceil_div(guess.stride))
   span = Span { from: start, to: start + count * guess.stride }
-  Records { start, stride: guess.stride, count, fields: fold(runs, span, guess.stride) }
+  Records { start, stride: guess.stride, count, fields: try fold(profile, span, guess.stride) }
 }
 
-// Lays the records in the span on top of each other.
-fn fold(runs: [Run], span: Span, stride: Size) -> List<Run> {
-  var by_use = Use.all.map(_ => OffsetSet.new())
-  for run in runs {
-    from = max(run.span.from, span.from)
-    size = min(run.span.to, span.to) - from
-    if size > 0 {
-      by_use[Int(run.use)].add_wrapped((from - span.from) % stride, size, stride)
-    }
+// Lays the records in the span on top of each other. Returns none if that makes too many fields.
+fn fold(profile: Profile, span: Span, stride: Size) -> List<Run>? {
+  var record = Profile.new()
+  for run in profile.runs(span.from, span.to) {
+    from = (run.span.from - span.from) % stride
+    to = from + min(run.span.size(), stride)
+    record.add(run.use, Span { from, to: min(to, stride) })
+    if to > stride { record.add(run.use, Span { from: 0, to: to - stride }) }
   }
 
-  flatten(stride, use => by_use[Int(use)].spans())
+  var fields = List<Run>()
+  for field in record.runs(0, stride) {
+    if fields.size == max_fields { return none }
+    fields.push(field)
+  }
+
+  fields
 }
 
 // Fields that repeat without end on both sides of `origin`. A header or a trailer shows up as a
 // byte that has more use than the pattern gives it.
 type Pattern { origin: Size, stride: Size, fields: List<Run> }
 
-// Returns where the header ends, given the runs before the origin.
-fn Pattern.start(self, before: [Run]) -> Size {
-  for run in reverse before {
-    header_end = @misfits(run)?.to else continue
-    aligned = header_end.round_up(@stride.gcd(8))
-    return if aligned <= @origin { aligned } else { header_end }
+// Returns where the header ends.
+fn Pattern.start(self, profile: Profile) -> Size {
+  var header_end: Size = 0
+  for run in profile.runs(0, @origin) {
+    if @misfits(run) is some(header) { header_end = header.to }
   }
 
-  0
+  aligned = header_end.round_up(@stride.gcd(8))
+  if aligned <= @origin { aligned } else { header_end }
 }
 
-// Returns where the trailer starts, given the runs after the last repeat.
-fn Pattern.end(self, after: [Run]) -> Size {
-  for run in after {
+// Returns where the trailer starts, given the offsets after the last repeat.
+fn Pattern.end(self, profile: Profile, after: Span) -> Size {
+  for run in profile.runs(after.from, after.to) {
     if @misfits(run) is some(trailer) { return trailer.from }
   }
 
-  after[after.size - 1].span.to
+  after.to
 }
 
 // Returns a span from the first byte of the run that doesn't fit the pattern to the last.

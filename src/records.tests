@@ -1,14 +1,17 @@
 import random
 import ./model { most }
+import ./runs { Use }
 import ./samples { drawn }
 
 fn records_of(start: Size, count: Size, record: Str) -> Records {
-  Records { start, stride: record.size, count, fields: drawn(record) }
+  Records { start, stride: record.size, count, fields: drawn(record).runs(0, record.size).list() }
 }
+
+fn find_in(picture: Str) -> Records? { find(drawn(picture), picture.size) }
 
 test "an array starts at its block's start, wherever its used fields are" {
   record = each("rrrr........", "....rrrr....", "rrrr....rrrr", "wwwwrrrrcccc")
-  expect find(drawn(record.repeat(10))) == records_of(0, 10, record)
+  expect find_in(record.repeat(10)) == records_of(0, 10, record)
 }
 
 test "a header, a trailer and an unused tail aren't taken for records" {
@@ -16,12 +19,12 @@ test "a header, a trailer and an unused tail aren't taken for records" {
   picture = each("rrrrrrrrrrrrrrrr", "rrrrrrrrrrrr....")
     + record.repeat(10)
     + each("", ".".repeat(100), "r".repeat(12))
-  expect find(drawn(picture)) == records_of(16, 10, record)
+  expect find_in(picture) == records_of(16, 10, record)
 }
 
 test "a field that's used in just one record isn't called unused" {
   picture = "rrrr........".repeat(50) + "rrrr....ww.." + "rrrr........".repeat(50)
-  expect find(drawn(picture)) == records_of(0, 101, "rrrr....ww..")
+  expect find_in(picture) == records_of(0, 101, "rrrr....ww..")
 }
 
 test "elements that are all used alike have no fields to tell apart" {
@@ -30,7 +33,7 @@ test "elements that are all used alike have no fields to tell apart" {
     picture.add(if rng.below(2) == 0 { "rrrrrrrr" } else { "........" })
   }
 
-  expect find(drawn(picture)) is none
+  expect find_in(picture) is none
 }
 
 type Count = Int where 0 <= it <= 40
@@ -47,7 +50,7 @@ test "each field has the most use that it had in any record" (
   var uses = header + record.repeat(count) + trailer
   if uses.is_empty() { return }
   for (at, use) in damage.first_items(3) { uses[Int(at) % uses.size] = use }
-  records = find(drawn(letters(uses))) else return
+  records = find_in(letters(uses)) else return
   expect records.count >= 2 and records.span().to <= uses.size
   expect records.fields.flat_map(field => List.filled(field.span.size(), field.use))
     == List.filled_by(records.stride, offset => {

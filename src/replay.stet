@@ -3,7 +3,8 @@ import ./copies { Budget, Copies, everything }
 import ./ledger { Ledger }
 import ./live { LiveBlocks, Placed }
 import ./offsets { Span }
-import ./site { Site, Use }
+import ./runs { Use }
+import ./site { Site }
 import ./trace { Event, Region }
 
 // An event that can't follow the ones before it. The replay can't go on after one.

@@ -34,15 +34,10 @@ fn replay_both(seed: u32, length: u8, budget: Budget = Budget {}) -> (Summary, M
 
 // Returns the use of each offset, up to the size of the largest block.
 fn Site.uses(self) -> List<Use> {
-  var uses = List.filled(@sizes.largest, Use.untouched)
-  for use in Use.all {
-    for span in @spans(use) {
-      for at in span.from..span.to { uses[at] = most([uses[at], use]) }
-    }
-  }
-
-  uses
+  @profile.runs(0, @sizes.largest).list().flat_map(run => List.filled(run.span.size(), run.use))
 }
+
+fn Site.read_spans(self) -> List<Span> { @profile.loaded.spans() }
 
 test "every site agrees with the model" (seed: u32, length: u8) {
   (summary, model) = replay_both(seed, length)
@@ -103,7 +98,7 @@ test "an endless chain of copies is summarized, and a short one beside it is sti
 
   read_late.play("read 102 1")
   long = read_late.finish().sites[1]
-  expect long.spans(:loaded) == [Span { from: 2, to: 3 }] and long.blocks_with(:loaded) == 1001
+  expect long.read_spans() == [Span { from: 2, to: 3 }] and long.blocks_with(:loaded) == 1001
 }
 
 test "a field stays unread, however long its records are moved around" {
@@ -114,8 +109,8 @@ test "a field stays unread, however long its records are moved around" {
   }
 
   [queue, item] = replay.finish().sites else panic("there are two sites")
-  expect queue.spans(:loaded) == List.filled_by(10, n => Span { from: 24 * n, to: 24 * n + 8 })
-  expect item.spans(:loaded) == [Span { from: 0, to: 8 }]
+  expect queue.read_spans() == List.filled_by(10, n => Span { from: 24 * n, to: 24 * n + 8 })
+  expect item.read_spans() == [Span { from: 0, to: 8 }]
 }
 
 test "a chain that's within the budget is followed to its start, however long" {
@@ -129,7 +124,7 @@ test "a chain that's within the budget is followed to its start, however long" {
 
   replay.play("read 102 1")
   sites = replay.finish().sites
-  expect sites[0].spans(:loaded) == [Span { from: 2, to: 3 }] and not sites[0].has_assumed_reads
+  expect sites[0].read_spans() == [Span { from: 2, to: 3 }] and not sites[0].has_assumed_reads
   expect sites[1].blocks_with(:loaded) == 80_000
 }
 
@@ -141,20 +136,20 @@ test "one read of scattered bytes can't multiply a chain" {
   replay.copies.on_read(edit replay.ledger, 2, Span { from: 0, to: 200 })
   expect replay.copies.kept() <= 2000
   site = replay.finish().sites[0]
-  expect site.spans(:loaded) == List.filled_by(200, at => Span { from: 2 * at, to: 2 * at + 1 })
+  expect site.read_spans() == List.filled_by(200, at => Span { from: 2 * at, to: 2 * at + 1 })
 }
 
 test "a reused address starts a new history" {
   [first, second] = replay_of("alloc 16 8 a; write 16 8; free 16; alloc 16 8 b; read 16 4").sites
     else panic("there are two sites")
-  expect first.spans(:loaded) == [] and first.blocks_with(:written) == 1
-  expect second.spans(:written) == [] and second.reach == 4
+  expect first.read_spans() == [] and first.blocks_with(:written) == 1
+  expect second.profile.written.spans() == [] and second.reach == 4
 }
 
 test "a block that's moved keeps its history, and leaves none behind" {
   summary = replay_of("alloc 16 8 a; write 16 8; realloc 16 64 32; read 16 8; read 66 2")
   expect summary.counts.outside == 1
-  expect summary.sites[0].spans(:loaded) == [Span { from: 2, to: 4 }]
+  expect summary.sites[0].read_spans() == [Span { from: 2, to: 4 }]
   expect summary.sites[0].blocks() == 1 and summary.sites[0].reach == 8
 }
 
@@ -179,7 +174,7 @@ test "blocks at the top of the address space" {
 // allocated at 100, 200 and 300, by three sites.
 fn read_of_first(lines: Str) -> List<(Size, Size)> {
   summary = replay_of("alloc 100 16 a; alloc 200 16 b; alloc 300 16 c; write 100 16; {lines}")
-  summary.sites[0].spans(:loaded).map(span => (span.from, span.to))
+  summary.sites[0].read_spans().map(span => (span.from, span.to))
 }
 
 test "a byte is read through a chain of copies, even after it's freed" {

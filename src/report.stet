@@ -5,9 +5,9 @@ import unicode
 import ./offsets { Span }
 import ./records
 import ./replay { Summary }
-import ./runs { Run }
+import ./runs { Run, Use }
 import ./savings { Advice, Saving }
-import ./site { Site, Use }
+import ./site { Site }
 
 pub fn heading(summary: Summary) -> Text {
   counts = summary.counts
@@ -74,7 +74,7 @@ fn finding(site: Site, advice: Advice) -> Text {
       listed = first_few(fields, field => "+{offsets(field)}")
       "{waste.name} fields: {listed} of each {stride.with_commas()}-byte record"
     }
-    :drop_bytes(waste, spans) => "{waste.name} bytes: {first_few(spans, offsets)}"
+    :drop_bytes(waste, first, count) => "{waste.name} bytes: {some_of(first.map(offsets), count)}"
   }
 }
 
@@ -84,13 +84,12 @@ fn size_range(site: Site) -> Text {
 }
 
 fn first_few<T>(items: [T], describe: fn(T) -> Text) -> Text {
-  shown = items.first_items(4)
-  var text = shown.map(describe).join(", ")
-  if items.size > shown.size {
-    text.add(" and {(items.size - shown.size).with_commas()} more")
-  }
+  some_of(items.first_items(4).map(describe), items.size)
+}
 
-  text
+fn some_of(shown: [Text], count: Int) -> Text {
+  shown.join(", ")
+    + if count > shown.size { " and {(count - shown.size).with_commas()} more" } else { "" }
 }
 
 // A profile can be long, so it's passed to `add` a line at a time.
@@ -117,27 +116,23 @@ pub fn profile(site: Site, is_flat: Bool, add: fn([u8]) fails io.Error) {
 
 fn list_offsets(site: Site, is_flat: Bool, add: fn([u8]) fails io.Error) {
   size = site.sizes.largest
-  all_runs = runs.of_site(site)
-  found = if is_flat { none } else { records.find(all_runs) }
-  array = found else return list_runs(all_runs, Span { from: 0, to: size }, "", widest(size), add)
+  found = if is_flat { none } else { records.find(site.profile, size) }
+  array = found else {
+    for run in site.profile.runs(0, size) { add(run_line(run, "", widest(size))) }
+    return
+  }
 
   indent = "  +"
   width = max(widest(size), indent.size + widest(array.stride))
-  list_runs(all_runs, Span { from: 0, to: array.start }, "", width, add)
+  for run in site.profile.runs(0, array.start) { add(run_line(run, "", width)) }
   add("  {offsets(array.span()).pad_end(width)}  {counted(array.count, "record")} of ")
   add("{counted(array.stride, "byte")}:\n")
-  list_runs(array.fields, Span { from: 0, to: array.stride }, indent, width - indent.size, add)
-  list_runs(all_runs, Span { from: array.span().to, to: size }, "", width, add)
+  for field in array.fields { add(run_line(field, indent, width - indent.size)) }
+  for run in site.profile.runs(array.span().to, size) { add(run_line(run, "", width)) }
 }
 
-// Lists the parts of the runs that lie within a span.
-fn list_runs(parts: [Run], within: Span, prefix: Str, width: Int, add: fn([u8]) fails io.Error) {
-  for run in parts {
-    part = Span { from: max(run.span.from, within.from), to: min(run.span.to, within.to) }
-    if part.size() > 0 {
-      add("  {prefix}{offsets(part).pad_end(width)}  {run.use.label}\n")
-    }
-  }
+fn run_line(run: Run, prefix: Str, width: Int) -> Text {
+  "  {prefix}{offsets(run.span).pad_end(width)}  {run.use.label}\n"
 }
 
 // Returns the most columns that a span of offsets up to this one can take.

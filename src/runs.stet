@@ -1,37 +1,89 @@
-// A usage profile, as runs of offsets that had the same use.
-import ./offsets { Span }
-import ./site { Site, Use }
+// A usage profile, which is read as runs of offsets that had the same use.
+import ./offsets { OffsetSet, Span }
+
+// What was done with a byte or a block, from the least to the most. Only the most counts.
+pub table Use | label: Str {
+  untouched   | "untouched"
+  copied      | "copied out, never read"
+  written     | "written, never read"
+  loaded      | "read"
+}
+
+pub fn Use.at_least(self, other: Use) -> Use {
+  if Int(self) >= Int(other) { self } else { other }
+}
+
+// The offsets that had each use, whatever other uses they had.
+pub type Profile {
+  pub readonly copied: OffsetSet = OffsetSet.new(),
+  pub readonly written: OffsetSet = OffsetSet.new(),
+  pub readonly loaded: OffsetSet = OffsetSet.new(),
+  pub readonly end: Size = 0,  // Every offset from here on is untouched.
+}
+
+pub fn Profile.new() -> Profile { Profile {} }
+
+pub fn Profile.add(edit self, use: Use, span: Span) {
+  match use {
+    :untouched => return
+    :copied => @copied.add(span)
+    :written => @written.add(span)
+    :loaded => @loaded.add(span)
+  }
+
+  @end = max(@end, span.to)
+}
 
 pub data Run { span: Span, use: Use }
 
-// Returns the profile of a site, up to the size of its largest block.
-pub fn of_site(site: Site) -> List<Run> { flatten(site.sizes.largest, use => site.spans(use)) }
+// Returns runs that cover these offsets in order, and give each the most of its uses. Neighbors
+// always differ. They're made one at a time, as a list could take 200 bits for each offset.
+pub fn Profile.runs(self, from: Size, to: Size) -> Runs { Runs { profile: self, from, to } }
 
-// Returns runs that cover the offsets below `size` in order, and give each the most of its uses.
-// Neighbors always differ. `spans_with` must return spans in ascending order.
-pub fn flatten(size: Size, spans_with: fn(Use) -> List<Span>) -> List<Run> {
-  layers = Use.all.map(spans_with)
-  var runs = List<Run>(), cursors = List.filled(layers.size, 0), from: Size = 0
-  while from < size {
-    var use = Use.untouched, to = size
-    for index, spans in layers {
-      while spans.get(cursors[index]) is some(span) and span.to <= from { cursors[index] += 1 }
-      span = spans.get(cursors[index]) else continue
-      if span.from <= from { use = use.at_least(Use.all[index]) }
-      to = min(to, if span.from <= from { span.to } else { span.from })
+pub type Runs { profile: read Profile, from: Size, to: Size, patch: Patch = Patch {} }
+
+pub Runs is Iterator {
+  fn next(edit self) -> Run? {
+    if @from >= @to { return none }
+    if @from >= @patch.to { @patch = @profile.patch_at(@from) }
+    (from, use) = (@from, @patch.use_at(@from))
+    loop {
+      @from = min(offsets.end_of_ones(@patch.with_use(use), @from, @patch.to), @to)
+      if @from < @patch.to or @from == @to { break }
+      @patch = @profile.patch_at(@from)
     }
 
-    push_joined(edit runs, Run { span: Span { from, to }, use })
-    from = to
+    Run { span: Span { from, to: @from }, use }
   }
-
-  runs
 }
 
-pub fn push_joined(edit runs: List<Run>, run: Run) {
-  if edit runs.last() is some(last) and last.use == run.use and last.span.to == run.span.from {
-    last.span.to = run.span.to
-  } else {
-    runs.push(run)
+// A stretch of each of a profile's sets, all of which hold until `to`.
+data Patch { copied: u64 = 0, written: u64 = 0, loaded: u64 = 0, to: Int = 0 }
+
+fn Profile.patch_at(self, offset: Size) -> Patch {
+  copied = @copied.stretch_at(offset)
+  written = @written.stretch_at(offset)
+  loaded = @loaded.stretch_at(offset)
+  Patch {
+    copied: copied.word,
+    written: written.word,
+    loaded: loaded.word,
+    to: min(copied.to, min(written.to, loaded.to)),
+  }
+}
+
+fn Patch.use_at(self, offset: Size) -> Use {
+  if offsets.has_bit(@loaded, offset) { return :loaded }
+  if offsets.has_bit(@written, offset) { return :written }
+  if offsets.has_bit(@copied, offset) { :copied } else { :untouched }
+}
+
+// Returns a bit for each offset whose most use is this one.
+fn Patch.with_use(self, use: Use) -> u64 {
+  match use {
+    :loaded => @loaded
+    :written => @written & ~@loaded
+    :copied => @copied & ~(@written | @loaded)
+    :untouched => ~(@copied | @written | @loaded)
   }
 }

@@ -1,18 +1,39 @@
 import ./model { most }
 
-type Offset = Int where 0 <= it < 20
+// The offsets cross the edges of words and of a leaf, and leave long stretches that are all alike.
+type Near = Int where 0 <= it < 20
 
-test "each offset gets the most of its uses, in the fewest runs" (marks: List<(Offset, Use)>) {
-  runs = flatten(20, use => {
-    offsets = Set.of(marks.filter(mark => mark.1 == use).map(mark => mark.0)).keys().sorted()
-    offsets.map(at => Span { from: at, to: at + 1 })
-  })
+table Place | offset: Int {
+  start     | 0
+  word      | 54
+  later     | 250
+  leaf      | 4090
+  far       | 8400
+}
 
-  expect runs.flat_map(run => List.filled(run.span.size(), run.use))
-    == List.filled_by(20, at => most(marks.filter(mark => mark.0 == at).map(mark => mark.1)))
-  expect runs[0].span.from == 0
-  for index in 1..runs.size {
-    expect runs[index].span.from == runs[index - 1].span.to
-    expect runs[index].use != runs[index - 1].use
+data Mark { use: Use, from: (Place, Near), to: (Place, Near)? }
+
+fn Mark.span(self) -> Span {
+  from = @from.0.offset + @from.1
+  to = if @to is some((place, near)) { place.offset + near } else { from }
+  Span { from: min(from, to), to: max(from, to) + 1 }
+}
+
+test "each offset gets the most of its uses, in the fewest runs" (marks: List<Mark>, within: Mark) {
+  var profile = Profile.new(), uses = List.filled(8500, Use.untouched)
+  for mark in marks {
+    profile.add(mark.use, mark.span())
+    for at in mark.span().from..mark.span().to { uses[at] = most([uses[at], mark.use]) }
+  }
+
+  expect profile.end == (uses.find_last_where(use => use != :untouched) else -1) + 1
+  for span in [Span { from: 0, to: uses.size }, within.span()] {
+    runs = profile.runs(span.from, span.to).list()
+    expect runs.flat_map(run => List.filled(run.span.size(), run.use)) == uses[span.from..span.to]
+    expect runs[0].span.from == span.from
+    for index in 1..runs.size {
+      expect runs[index].span.from == runs[index - 1].span.to
+      expect runs[index].use != runs[index - 1].use
+    }
   }
 }

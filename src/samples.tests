@@ -1,19 +1,18 @@
 // Builds profiles for tests.
 import random
 import ./offsets { Span }
-import ./runs { Run, push_joined }
-import ./site { Use }
+import ./runs { Profile, Use }
 
 // The picture has a letter for each byte: r if it was read, w if it was written, c if it was copied
 // out, and a dot if it was untouched.
-pub fn drawn(picture: Str) -> List<Run> {
-  var runs = List<Run>()
+pub fn drawn(picture: Str) -> Profile {
+  var profile = Profile.new()
   for at, letter in picture.bytes {
     use = Use.all[".cwr".find(letter) else panic("there's no such use")]
-    push_joined(edit runs, Run { span: Span { from: at, to: at + 1 }, use })
+    profile.add(use, Span { from: at, to: at + 1 })
   }
 
-  runs
+  profile
 }
 
 // Draws a table in which each record is used with this chance.

@@ -1,8 +1,8 @@
 // Turns the sites' profiles into possible savings, and ranks them.
 import ./offsets { Span }
 import ./records { Records }
-import ./runs { Run }
-import ./site { Site, Use }
+import ./runs { Profile, Run, Use }
+import ./site { Site }
 import ./sizes { Bytes }
 
 // The two ways in which a byte can do no work.
@@ -16,13 +16,16 @@ fn waste_of(use: Use) -> Waste? {
   }
 }
 
+// A site can have millions of wasted spans, so only this many are kept, and the rest are counted.
+const spans_kept = 4
+
 pub type Advice =
   | shrink(size: Int)
   | fit_each_block
   | drop_untouched_blocks(count: Int)
   | drop_write_only_blocks(count: Int)
   | drop_fields(Waste, fields: List<Span>, stride: Size)
-  | drop_bytes(Waste, spans: List<Span>)
+  | drop_bytes(Waste, first: List<Span>, count: Int)
 
 // `site` is an index into the sites that were ranked.
 pub data Saving { site: Size, advice: Advice, bytes: Bytes }
@@ -55,8 +58,7 @@ pub fn ranked(sites: [Site], measure: Measure) -> List<Saving> {
 fn of_site(site: Site, number: Size) -> List<Saving> {
   claim every saving in result { saving.site == number and is_safe(saving.advice, site) }
 
-  profile = runs.of_site(site)
-  array = records.find(profile)
+  array = records.find(site.profile, site.sizes.largest)
   var found = List<(Advice, Bytes)>()
   if smaller_size(site, array) is some(size) {
     found.push((:shrink(size), site.sizes.bytes_from(size)))
@@ -75,7 +77,7 @@ fn of_site(site: Site, number: Size) -> List<Saving> {
   for waste in Waste.all {
     if waste is :unread and is_write_only { continue }
     if array is some(repeated) { found.push(wasted_fields(site, repeated, waste)) }
-    found.push(wasted_bytes(site, profile, array, waste))
+    found.push(wasted_bytes(site, array, waste))
   }
 
   found.retain(((_, bytes)) => bytes.in_total > 0)
@@ -94,25 +96,49 @@ fn smaller_size(site: Site, array: Records?) -> Int? {
 
 fn wasted_fields(site: Site, array: Records, waste: Waste) -> (Advice, Bytes) {
   fields = spans_of(array.fields, waste)
-  bytes = site.sizes.bytes_in([array.span()], offset => array.bytes_below(offset, fields))
+  bytes = site.sizes.bytes_counted(span => array.bytes_in(span, fields))
   (:drop_fields(waste, fields, array.stride), bytes)
 }
 
 // Finds the waste that's neither in a wasted field nor in the unused tail.
-fn wasted_bytes(site: Site, profile: [Run], array: Records?, waste: Waste) -> (Advice, Bytes) {
+fn wasted_bytes(site: Site, array: Records?, waste: Waste) -> (Advice, Bytes) {
   fields = array?.fields.filter(field => field.use != :loaded).map(field => field.span) else []
-  has_tail = profile.last()?.use == :untouched
-  var spans = spans_of(profile[..profile.size - Int(has_tail)], waste)
-  spans.retain(
-    span => others_below(span.to, array, fields) > others_below(span.from, array, fields)
-  )
-  bytes = site.sizes.bytes_in(spans, offset => others_below(offset, array, fields))
-  (:drop_bytes(waste, spans), bytes)
+  var first = List<Span>(), count = 0
+  each_wasted(site.profile, Span { from: 0, to: site.profile.end }, waste, span => {
+    if others_in(span, array, fields) == 0 { return }
+    if count < spans_kept { first.push(span) }
+    count += 1
+  })
+
+  if count == 0 { return (:drop_bytes(waste, first, count), Bytes {}) }
+  bytes = site.sizes.bytes_counted(within => {
+    var others = 0
+    each_wasted(site.profile, within, waste, span => others += others_in(span, array, fields))
+    others
+  })
+
+  (:drop_bytes(waste, first, count), bytes)
 }
 
-// Returns how many of the offsets below this one aren't in one of these fields of a record.
-fn others_below(offset: Size, array: Records?, fields: [Span]) -> Int {
-  offset - (array?.bytes_below(offset, fields) else 0)
+// Visits each whole span of this waste that's within a span, and before the unused tail.
+fn each_wasted(profile: Profile, within: Span, waste: Waste, visit: fn(Span)) {
+  var wasted = Span { from: within.from, to: within.from }
+  for run in profile.runs(within.from, min(within.to, profile.end)) {
+    if waste_of(run.use) == waste {
+      wasted.to = run.span.to
+      continue
+    }
+
+    if wasted.size() > 0 { visit(wasted) }
+    wasted = Span { from: run.span.to, to: run.span.to }
+  }
+
+  if wasted.size() > 0 { visit(wasted) }
+}
+
+// Returns how many of the span's offsets aren't in one of these fields of a record.
+fn others_in(span: Span, array: Records?, fields: [Span]) -> Int {
+  span.size() - (array?.bytes_in(span, fields) else 0)
 }
 
 // Runs that touch are joined.

@@ -49,7 +49,7 @@ test "records that aren't used are counted apart from fields that aren't" {
   expect advice_for(lines) == [
     (:drop_fields(:untouched, [span(6, 16)], 16), 100),
     (:drop_fields(:unread, [span(4, 6)], 16), 20),
-    (:drop_bytes(:untouched, [span(54, 80)]), 4),
+    (:drop_bytes(:untouched, [span(54, 80)], 1), 4),
   ]
 }
 
@@ -88,7 +88,7 @@ test "the random traces have arrays, close sizes, large blocks and high addresse
   var arrays = 0, close_sizes = 0, large = 0, at_the_top = 0
   for seed in 0..20 {
     (sites, _) = random_sites(:arrays, u32(seed), 128)
-    arrays += Int(sites.any(site => records.find(runs.of_site(site)) is not none))
+    arrays += Int(sites.any(site => records.find(site.profile, site.sizes.largest) is not none))
     (_, model) = random_sites(:large, u32(seed), 128)
     close_sizes += Int(allowance(model.blocks_of("a")) != Bytes {})
     large += Int(model.blocks.any(block => block.size > 4096 and not block.uses.is_empty()))
@@ -124,7 +124,8 @@ test "the model bears out every piece of advice, and its size" (seed: u32, lengt
         expect count == write_only.size and saving.bytes == bytes_where(write_only, (_, _) => true)
       }
       :drop_fields(waste, fields, stride) => {
-        array = records.find(runs.of_site(site))?.span() else panic("fields come from records")
+        array = records.find(site.profile, site.sizes.largest)?.span()
+          else panic("fields come from records")
         offsets = List
           .filled_by(uses.size, at => at)
           .filter(at => has([array], at) and has(fields, (at - array.from) % stride))
@@ -133,17 +134,26 @@ test "the model bears out every piece of advice, and its size" (seed: u32, lengt
         )
         expect is_within(saving.bytes, bytes_where(blocks, (_, at) => offsets.has(at)), allowed)
       }
-      :drop_bytes(waste, spans) => {
+      :drop_bytes(waste, spans, count) => {
         for at, use in uses {
           if has(spans, at) {
             expect use != :loaded and (use == :untouched) == (waste is :untouched)
           }
         }
 
-        bytes = bytes_where(blocks, (_, at) => has(spans, at))
+        // The spans that aren't kept come after those that are.
+        expect spans.size == min(count, spans_kept)
+        bytes = bytes_where(blocks, (_, at) => {
+          is_later = count > spans.size and spans[spans.size - 1].to <= at < site.profile.end
+          has(spans, at)
+            or (is_later
+              and uses[at] != :loaded
+              and (uses[at] == :untouched) == (waste is :untouched))
+        })
+
         expect saving.bytes.at_peak <= bytes.at_peak and saving.bytes.in_total <= bytes.in_total
         expect is_within(saving.bytes, bytes, allowed)
-          or records.find(runs.of_site(site)) is not none
+          or records.find(site.profile, site.sizes.largest) is not none
       }
     }
   }

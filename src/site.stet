@@ -1,18 +1,7 @@
 // What's known about a call site, and about each of its blocks.
-import ./offsets { OffsetSet, Span }
+import ./offsets { Span }
+import ./runs { Profile, Use }
 import ./sizes { Bytes, Gauge, Peak, Sizes }
-
-// What was done with a byte or a block, from the least to the most. Only the most counts.
-pub table Use | label: Str {
-  untouched   | "untouched"
-  copied      | "copied out, never read"
-  written     | "written, never read"
-  loaded      | "read"
-}
-
-pub fn Use.at_least(self, other: Use) -> Use {
-  if Int(self) >= Int(other) { self } else { other }
-}
 
 // A block's history. It has no address, so no other block can ever share it.
 pub type Block {
@@ -53,7 +42,7 @@ pub type Site {
   pub readonly overruns: Int = 0,
   // True if some bytes or blocks count as read only because their copies were too many to follow.
   pub readonly has_assumed_reads: Bool = false,
-  offsets: List<OffsetSet> = Use.all.map(_ => OffsetSet.new()),
+  pub readonly profile: Profile = Profile.new(),
   // By use. Blocks that have lost a copy are kept apart, since they may yet count as read.
   judged: [FreedBlocks; 4] = [FreedBlocks {}; 4],
   doubtful: List<FreedBlocks> = [],
@@ -114,7 +103,7 @@ pub fn Site.judge(edit self, block: Block) {
 pub fn Site.assume_read(edit self, spans: [Span]) {
   for span in spans {
     if not @has_read(span) { @has_assumed_reads = true }
-    @offsets[Int(Use.loaded)].add(span)
+    @profile.add(:loaded, span)
   }
 
   for use, blocks in @doubtful.take() {
@@ -139,13 +128,10 @@ pub fn Site.access(edit self, edit block: Block, use: Use, from: Int, to: Int) -
 
 pub fn Site.mark(edit self, edit block: Block, use: Use, span: Span) {
   block.use = block.use.at_least(use)
-  @offsets[Int(use)].add(span)
+  @profile.add(use, span)
 }
 
-pub fn Site.has_read(self, span: Span) -> Bool { @offsets[Int(Use.loaded)].has_all(span) }
-
-// Returns the offsets that had this use in some block, whatever other uses they had.
-pub fn Site.spans(self, use: Use) -> List<Span> { @offsets[Int(use)].spans() }
+pub fn Site.has_read(self, span: Span) -> Bool { @profile.loaded.has_all(span) }
 
 pub fn Site.blocks(self) -> Int { @judged.sum(blocks => blocks.count) }
 

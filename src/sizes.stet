@@ -43,6 +43,8 @@ fn Tally.plus(self, blocks: Int, size: Size) -> Tally {
   Tally { blocks: @blocks + blocks, bytes: @bytes + blocks * size }
 }
 
+fn Tally.bytes_from(self, offset: Size) -> i128 { max(@bytes - i128(@blocks) * offset, 0) }
+
 // The blocks whose sizes are within about 3% of each other. A count for each size would take memory
 // that grows with the trace.
 type SizeClass { smallest: Size, live: Gauge<Tally>, total: Tally = Tally {} }
@@ -92,31 +94,25 @@ pub fn Sizes.free(edit self, size: Size) {
 // Returns how many of the blocks' bytes lie at `offset` or beyond. It counts too few, and never too
 // many, if one class has sizes on both sides of the offset.
 pub fn Sizes.bytes_from(self, offset: Size) -> Bytes {
-  @sum((_, tally) => max(tally.bytes - i128(tally.blocks) * offset, 0))
-}
-
-// Returns how many of the blocks' bytes lie in the spans, which must be in ascending order and not
-// overlap. `counted_below` picks the offsets that count, by saying how many lie below a given one.
-// Each block is taken to be the smallest of its class.
-pub fn Sizes.bytes_in(self, spans: [Span], counted_below: fn(Size) -> Int) -> Bytes {
-  var before: List<Int> = [0]
-  for index, span in spans {
-    before.push(before[index] + counted_below(span.to) - counted_below(span.from))
-  }
-
-  @sum((size, tally) => {
-    whole = spans.partition_point(span => span.to <= size)
-    part_start = min(spans.get(whole)?.from else size, size)
-    i128(tally.blocks) * (before[whole] + counted_below(size) - counted_below(part_start))
-  })
-}
-
-// Adds up a function of each class's smallest size and its tally.
-fn Sizes.sum(self, count: fn(Size, Tally) -> i128) -> Bytes {
   var sum = Bytes {}
   for _, class in @classes {
-    sum.at_peak += count(class.smallest, class.live.at(@peak))
-    sum.in_total += count(class.smallest, class.total)
+    sum.at_peak += class.live.at(@peak).bytes_from(offset)
+    sum.in_total += class.total.bytes_from(offset)
+  }
+
+  sum
+}
+
+// Returns how many of the blocks' bytes are at offsets that count. `counted_in` says how many of a
+// span's do, and is asked about each offset once. Each block is taken to be the smallest of its
+// class.
+pub fn Sizes.bytes_counted(self, counted_in: fn(Span) -> Int) -> Bytes {
+  var sum = Bytes {}, size: Size = 0, counted = 0
+  for class in @classes.values().sorted_by(class => class.smallest) {
+    counted += counted_in(Span { from: size, to: class.smallest })
+    size = class.smallest
+    sum.at_peak += i128(class.live.at(@peak).blocks) * counted
+    sum.in_total += i128(class.total.blocks) * counted
   }
 
   sum

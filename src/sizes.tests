@@ -32,11 +32,13 @@ const spans = [Span { from: 3, to: 10 }, Span { from: 40, to: 41 }, Span { from:
 
 fn size_in_spans(size: Size) -> Int { spans.sum(span => max(min(span.to, size) - span.from, 0)) }
 
+fn counted_in(span: Span) -> Int { size_in_spans(span.to) - size_in_spans(span.from) }
+
 test "counts are exact if sizes differ by more than 3%" (steps: List<Step>, offset: Small) {
   (sizes, history) = play(steps, n => if n < 64 { n } else { n / 10 * 10 })
   expect sizes.allocated == history.bytes(size => size)
   expect sizes.bytes_from(offset) == history.bytes(size => max(size - offset, 0))
-  expect sizes.bytes_in(spans, at => at) == history.bytes(size_in_spans)
+  expect sizes.bytes_counted(counted_in) == history.bytes(size_in_spans)
   if not history.all.is_empty() {
     expect history.all.min() == sizes.smallest and history.all.max() == sizes.largest
   }
@@ -49,7 +51,7 @@ test "counts are never too high, and are low by at most 1/32 of the bytes" (
   (sizes, history) = play(steps, n => 250 + n % 30)
   for (counted, exact) in [
     (sizes.bytes_from(offset), history.bytes(size => max(size - offset, 0))),
-    (sizes.bytes_in(spans, at => at), history.bytes(size_in_spans)),
+    (sizes.bytes_counted(counted_in), history.bytes(size_in_spans)),
   ] {
     expect exact.at_peak - sizes.allocated.at_peak / 32 <= counted.at_peak <= exact.at_peak
     expect exact.in_total - sizes.allocated.in_total / 32 <= counted.in_total <= exact.in_total

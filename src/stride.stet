@@ -1,6 +1,6 @@
 // Guesses the size of the records in a profile. A wrong guess can hide a field, but can't misreport
 // one, since records.stet works out each field's use from every record.
-import ./runs { Run }
+import ./runs { Profile }
 
 // Where one use gives way to another. `kind` stands for the two uses.
 data Edge { at: Size, kind: Int }
@@ -11,9 +11,11 @@ pub data Guess { stride: Size, first: Size, last: Size }
 const sample_size = 1024
 const min_repeats = 3
 
-pub fn guess(runs: [Run]) -> Guess? {
-  if runs.size <= min_repeats { return none }
-  sample = List.filled_by(min(runs.size - 1, sample_size), index => edge_after(runs, index))
+// `size` is where the profile's untouched tail ends.
+pub fn guess(profile: Profile, size: Size) -> Guess? {
+  var sample = List<Edge>()
+  each_edge(profile, size, sample_size, edge => sample.push(edge))
+  if sample.size < min_repeats { return none }
   costs = candidates(sample).map(stride => (cost(sample, stride), stride))
   (best_cost, stride) = try costs.min_by(pair => pair)
   counts = fold(sample, stride)
@@ -23,17 +25,23 @@ pub fn guess(runs: [Run]) -> Guess? {
     and 2 * recurs.values().sum() > sample.size
   if not is_convincing { return none }
 
-  var first = runs[runs.size - 1].span.to, last: Size = 0
-  for index in 0..runs.size - 1 {
-    edge = edge_after(runs, index)
+  var first = size, last: Size = 0
+  each_edge(profile, size, size, edge => {
     if recurs.has(edge.folded(stride)) { (first, last) = (min(first, edge.at), edge.at) }
-  }
+  })
 
   Guess { stride, first, last }
 }
 
-fn edge_after(runs: [Run], index: Int) -> Edge {
-  Edge { at: runs[index].span.to, kind: 4 * Int(runs[index].use) + Int(runs[index + 1].use) }
+// Visits the first `count` of the edges below `size`, in order.
+fn each_edge(profile: Profile, size: Size, count: Size, visit: fn(Edge)) {
+  var runs = profile.runs(0, size)
+  var before = runs.next() else return
+  for _ in 0..count {
+    after = runs.next() else return
+    visit(Edge { at: before.span.to, kind: 4 * Int(before.use) + Int(after.use) })
+    before = after
+  }
 }
 
 fn Edge.folded(self, stride: Size) -> Edge { Edge { at: @at % stride, kind: @kind } }

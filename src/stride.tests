@@ -1,7 +1,7 @@
 import random
 import ./samples { drawn, sparse_table }
 
-fn stride_of(picture: Str) -> Size? { guess(drawn(picture))?.stride }
+fn stride_of(picture: Str) -> Size? { guess(drawn(picture), picture.size)?.stride }
 
 test "an array's stride is found, with or without a header" {
   record = each(

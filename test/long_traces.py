@@ -4,10 +4,10 @@ import os
 import subprocess
 
 
-def run(pieces):
+def run(pieces, *options):
     """Returns the report for a trace, and the program's peak memory in megabytes."""
     child = subprocess.Popen(
-        [os.environ["PROGRAM"]], stdin=subprocess.PIPE, stdout=subprocess.PIPE, text=True
+        [os.environ["PROGRAM"], *options], stdin=subprocess.PIPE, stdout=subprocess.PIPE, text=True
     )
     child.stdin.writelines(pieces)
     child.stdin.close()
@@ -89,3 +89,21 @@ for start, filler, end in [
     report, memory = run(long_line(start, filler, end))
     expect(report, "shrink from 8 bytes to 2\n")
     assert memory < least_memory + 10, f"a long line of {start + filler!r} took {memory:.0f} MB"
+
+
+def table(offsets):
+    """The 16-byte records at these offsets have three uses each, in a block of 64 MB."""
+    yield f"alloc 0 64000000 table\nalloc {1 << 40} 6 item\n"
+    for at in offsets:
+        yield f"write {at} 12\nread {at} 8\ncopy {1 << 40} {at + 8} 6\n"
+
+
+# README.md allows 3.5 bits for each byte, which is 27 MB here. The second trace uses only the last
+# two words of each bitmap, so that every bitmap has to grow when it's nearly at its full size.
+for offsets, finding in [
+    (range(0, 64_000_000, 16), "24,000,000  table  unread fields: +8..14 of each 16-byte record\n"),
+    ((at for at in range(0, 64_000_000, 64) if at % 4096 >= 3968), "table  unread fields: "),
+]:
+    report, memory = run(table(offsets), "--profiles")
+    expect(report, finding)
+    assert memory < least_memory + 27, f"a 64 MB table took {memory:.0f} MB"
