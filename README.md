@@ -85,8 +85,8 @@ copies, and even after the source is freed. Bytes that are copied out of the hea
 
 Memory goes on the live blocks, on the copies in them that are still unread, and on a profile for
 each site, which takes about 1 KB and up to 3.5 bits for each byte of its largest block. When
-chains of unread copies outgrow their budget, the longest are merged into a summary by site. That
-may count a byte as read when it wasn't, but never the reverse, and the report names the sites.
+chains of unread copies outgrow their budget, the longest are merged into a summary by site, which
+can take as much again as the profile. That may count a byte as read when it wasn't, but never the reverse, and the report names the sites.
 
 | Trace, on a small virtual machine | Time | Memory |
 |-|-|-|

@@ -7,7 +7,7 @@
 import ./ledger { Ledger }
 import ./links { Link, Links }
 import ./live { LiveBlocks }
-import ./offsets { Span }
+import ./offsets { Span, everything }
 import ./pool { Pool }
 
 // A snapshot holds its block's slot in the ledger, and each link holds its snapshot.
@@ -134,8 +134,6 @@ pub fn Copies.end_copy(edit self, edit ledger: Ledger) {
   loosen(edit @parcel, everything, edit @snapshots, edit @loose)
   @follow_loose(edit ledger)
 }
-
-pub const everything = Span { from: 0, to: 1 << 56 }
 
 // Moves the parts of the links that lie in the span to `loose`.
 fn loosen(edit links: Links, span: Span, edit snapshots: Pool<Snapshot>, edit loose: List<Link>) {

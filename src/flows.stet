@@ -56,55 +56,55 @@ fn common_period(period: Size, gap: i128) -> Size {
   if period == 0 { Size.of(gap.abs()) else 1 } else { period.gcd(Int(gap.floor_mod(period))) }
 }
 
-// Given what each site is known to have had read, returns the summarized spans that count as read.
-pub fn Flows.reads(self, known_reads: fn(Size) -> List<Span>) -> Map<Size, List<Span>> {
-  var reads = Map<Size, List<Span>>()
+// Given what each site is known to have had read, returns the summarized offsets that count as
+// read.
+pub fn Flows.reads(self, known_reads: fn(Size) -> OffsetSet) -> Map<Size, OffsetSet> {
+  var reads = Map<Size, OffsetSet>()
   for _, group in @groups {
     period: Size = if group.period == 0 { 1 << 56 } else { group.period }
     var positions = OffsetSet.new()
     for site in group.sites {
-      for span in known_reads(site) {
+      known = known_reads(site)
+      for span in known.spans() {
         position = Int((@members[site].base + span.from).floor_mod(period))
         positions.add_wrapped(position, span.size(), period)
       }
     }
 
-    pattern = positions.spans()
+    pattern = Pattern { pieces: positions.spans().count(), positions, period }
     for site in group.sites {
-      var spans = List<Span>()
+      var matches = OffsetSet.new()
       for span in @members[site].copied.spans() {
-        list_matches(span, @members[site].base, pattern, period, edit spans)
+        pattern.add_matches(span, @members[site].base, edit matches)
       }
 
-      reads[site] = spans
+      reads[site] = matches
     }
   }
 
   reads
 }
 
+// Positions that repeat with a period, and how many separate spans they make in each.
+data Pattern { positions: OffsetSet, pieces: Int, period: Size }
+
 // A span that would be cut into more pieces than this counts as read from end to end.
 const max_pieces = 1 << 22
 
-// Lists the parts of the span whose positions are in the pattern, which repeats with this period.
-fn list_matches(span: Span, base: i128, pattern: [Span], period: Size, edit matches: List<Span>) {
-  first = pattern.first() else return
-  if first.size() == period or span.size() / period > max_pieces / pattern.size {
-    return offsets.push_joined(edit matches, span)
-  }
+// Adds the parts of the span whose positions are in the pattern.
+fn Pattern.add_matches(self, span: Span, base: i128, edit matches: OffsetSet) {
+  if @pieces == 0 { return }
+  is_full = @positions.has_all(Span { from: 0, to: @period })
+  if is_full or span.size() / @period > max_pieces / @pieces { return matches.add(span) }
 
-  var at: Int = span.from
+  var at = span.from
   while at < span.to {
-    position = Int((base + at).floor_mod(period))
-    next = pattern.get(pattern.partition_point(part => part.to <= position)) else {
-      at += period - position
-      continue
+    position = Int((base + at).floor_mod(@period))
+    size = min(@period - position, span.to - at)
+    for part in @positions.spans(Span { from: position, to: position + size }) {
+      matches.add(Span { from: at + part.from - position, to: at + part.to - position })
     }
 
-    from = at + max(next.from - position, 0)
-    at += next.to - position
-    if from < span.to {
-      offsets.push_joined(edit matches, Span { from, to: min(at, span.to) })
-    }
+    at += size
   }
 }

@@ -83,8 +83,8 @@ pub fn Ledger.links(self, slot: Size) -> edit Links { @entries.at(slot).links }
 
 pub fn Ledger.into_sites(take self) -> List<Site> {
   if @entries.size() > 0 { panic("every block is judged before the sites are reported") }
-  for number, spans in @flows.reads(number => @sites[number].profile.loaded.spans()) {
-    @sites[number].assume_read(spans)
+  for number, assumed in @flows.reads(number => @sites[number].profile.loaded) {
+    @sites[number].assume_read(assumed)
   }
 
   take @sites

@@ -45,11 +45,33 @@ pub fn OffsetSet.has_all(self, span: Span) -> Bool {
   span.to <= 1 << @root_bits and @root.has_all(@root_bits, span.from, span.to)
 }
 
-// Returns the set as spans in ascending order, no two of which touch.
-pub fn OffsetSet.spans(self) -> List<Span> {
-  var spans = List<Span>()
-  @root.list_spans(@root_bits, 0, edit spans)
-  spans
+pub fn OffsetSet.is_empty(self) -> Bool { @root is :empty }
+
+pub const everything = Span { from: 0, to: 1 << 56 }
+
+// Returns a part of the set as spans in ascending order, no two of which touch.
+pub fn OffsetSet.spans(self, within: Span = everything) -> Spans {
+  Spans { set: self, from: within.from, to: within.to }
+}
+
+pub type Spans { set: read OffsetSet, from: Size, to: Size }
+
+pub Spans is Iterator {
+  fn next(edit self) -> Span? {
+    @skip(0)
+    from = @from
+    @skip(all_ones)
+    if from < @from { Span { from, to: @from } } else { none }
+  }
+}
+
+// Moves past the offsets whose bits are the same as in this word.
+fn Spans.skip(edit self, word: u64) {
+  while @from < @to {
+    stretch = @set.stretch_at(@from)
+    @from = min(end_of_ones(~(stretch.word ^ word), @from, stretch.to), @to)
+    if @from < stretch.to { return }
+  }
 }
 
 // The offsets from some point up to `to`, each of which is in the set if its bit in the word is.
@@ -174,28 +196,6 @@ fn Node.stretch_at(self, bits: Int, offset: Int) -> Stretch {
       inner = child.stretch_at(child_bits, offset - base)
       Stretch { word: inner.word, to: base + inner.to }
     }
-  }
-}
-
-fn Node.list_spans(self, bits: Int, base: Int, edit spans: List<Span>) {
-  match self {
-    :empty => {}
-    :full => push_joined(edit spans, Span { from: base, to: base + (1 << bits) })
-    :leaf(words) => for index, word in words { list_word(word, base + 64 * index, edit spans) }
-    :branch(children) => for index, child in children {
-      child_bits = bits - fanout_bits
-      child.list_spans(child_bits, base + (index << child_bits), edit spans)
-    }
-  }
-}
-
-fn list_word(word: u64, base: Int, edit spans: List<Span>) {
-  var rest = word
-  while rest != 0 {
-    from = rest.trailing_zeros()
-    to = from + (~(rest >> from)).trailing_zeros()
-    push_joined(edit spans, Span { from: base + from, to: base + to })
-    rest &= ~mask(from, to)
   }
 }
 

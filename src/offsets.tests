@@ -34,7 +34,7 @@ test "a set holds just what was added" (pairs: List<(Edge, Edge)>) {
     set.add(span)
     added.push(span)
     expect set.has_all(span)
-    expect set.spans() == plain_union(added)
+    expect set.spans().list() == plain_union(added)
   }
 }
 
@@ -50,16 +50,16 @@ test "a part that's filled piece by piece collapses, but not while a byte is mis
     if from != missing { set.add(Span { from, to: from + 1 }) }
   }
 
-  expect set.spans().sum(span => span.size()) == size - 1
+  expect set.spans().list().sum(span => span.size()) == size - 1
   expect not set.has_all(Span { from: 0, to: size })
   set.add(Span { from: missing, to: missing + 1 })
   expect set.root is :full
-  expect set.spans() == [Span { from: 0, to: size }]
+  expect set.spans().list() == [Span { from: 0, to: size }]
 }
 
 test "the largest block fits" {
   var set = OffsetSet.new()
   set.add(Span { from: (1 << 56) - 1, to: 1 << 56 })
   set.add(Span { from: 0, to: (1 << 56) - 1 })
-  expect set.spans() == [Span { from: 0, to: 1 << 56 }]
+  expect set.spans().list() == [Span { from: 0, to: 1 << 56 }]
 }

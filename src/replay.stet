@@ -1,8 +1,8 @@
 // Applies a trace's events, one at a time, to the blocks that they name.
-import ./copies { Budget, Copies, everything }
+import ./copies { Budget, Copies }
 import ./ledger { Ledger }
 import ./live { LiveBlocks, Placed }
-import ./offsets { Span }
+import ./offsets { Span, everything }
 import ./runs { Use }
 import ./site { Site }
 import ./trace { Event, Region }

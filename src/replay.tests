@@ -37,7 +37,7 @@ fn Site.uses(self) -> List<Use> {
   @profile.runs(0, @sizes.largest).list().flat_map(run => List.filled(run.span.size(), run.use))
 }
 
-fn Site.read_spans(self) -> List<Span> { @profile.loaded.spans() }
+fn Site.read_spans(self) -> List<Span> { @profile.loaded.spans().list() }
 
 test "every site agrees with the model" (seed: u32, length: u8) {
   (summary, model) = replay_both(seed, length)
@@ -143,7 +143,7 @@ test "a reused address starts a new history" {
   [first, second] = replay_of("alloc 16 8 a; write 16 8; free 16; alloc 16 8 b; read 16 4").sites
     else panic("there are two sites")
   expect first.read_spans() == [] and first.blocks_with(:written) == 1
-  expect second.profile.written.spans() == [] and second.reach == 4
+  expect second.profile.written.spans().list() == [] and second.reach == 4
 }
 
 test "a block that's moved keeps its history, and leaves none behind" {

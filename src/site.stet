@@ -1,5 +1,5 @@
 // What's known about a call site, and about each of its blocks.
-import ./offsets { Span }
+import ./offsets { OffsetSet, Span }
 import ./runs { Profile, Use }
 import ./sizes { Bytes, Gauge, Peak, Sizes }
 
@@ -100,15 +100,15 @@ pub fn Site.judge(edit self, block: Block) {
 
 // Call this at the end, with the offsets at which a lost copy may have been read. If there are any,
 // every block that lost a copy counts as read.
-pub fn Site.assume_read(edit self, spans: [Span]) {
-  for span in spans {
+pub fn Site.assume_read(edit self, assumed: OffsetSet) {
+  for span in assumed.spans() {
     if not @has_read(span) { @has_assumed_reads = true }
     @profile.add(:loaded, span)
   }
 
   for use, blocks in @doubtful.take() {
-    if not spans.is_empty() { @has_assumed_reads = true }
-    verdict = if spans.is_empty() { use } else { Int(Use.loaded) }
+    if not assumed.is_empty() { @has_assumed_reads = true }
+    verdict = if assumed.is_empty() { use } else { Int(Use.loaded) }
     @judged[verdict].add(blocks.count, blocks.bytes.at(@sizes.peak), @sizes.peak)
   }
 }

@@ -5,8 +5,8 @@ test "an access is marked inside its block, but reaches as far as it went" {
   expect site.access(edit block, :loaded, 12, 20) == Span { from: 12, to: 16 }
   _ = site.access(edit block, :written, 4, 6)
   expect site.reach == 20 and site.overruns == 2 and block.use == :loaded
-  expect site.profile.written.spans() == [Span { from: 0, to: 6 }]
-  expect site.profile.loaded.spans() == [Span { from: 12, to: 16 }]
+  expect site.profile.written.spans().list() == [Span { from: 0, to: 6 }]
+  expect site.profile.loaded.spans().list() == [Span { from: 12, to: 16 }]
 }
 
 test "a block counts toward the peak only if it was live then" {

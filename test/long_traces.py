@@ -107,3 +107,17 @@ for offsets, finding in [
     report, memory = run(table(offsets), "--profiles")
     expect(report, finding)
     assert memory < least_memory + 27, f"a 64 MB table took {memory:.0f} MB"
+
+
+def summarized_table():
+    """The records are moved along by one, until the copies are too many to follow."""
+    yield "alloc 0 64000000 table\n"
+    for at in range(0, 64_000_000, 16):
+        yield f"write {at} 12\nread {at} 8\n"
+    yield from ["copy 0 16 63999984\n"] * 100
+
+
+# A summary is allowed as much again.
+report, memory = run(summarized_table(), "--copy-budget", "0")
+expect(report, "32,000,000  table  unread fields: +8..16 of each 16-byte record\n")
+assert memory < least_memory + 2 * 27, f"a 64 MB table and its summary took {memory:.0f} MB"
