@@ -1,6 +1,7 @@
 #!/usr/bin/env python3
 """Pipes long and large traces through the built program, and checks its answers and its memory."""
 import os
+import random
 import subprocess
 
 
@@ -38,9 +39,53 @@ def chain(rounds):
     yield f"read {new + 8} 8\n"
 
 
+def queue(rounds):
+    """A block's records are moved down by one, and the first is read only at the end."""
+    yield "alloc 4096 2400 queue\nwrite 4096 2400\n"
+    yield from ("copy 4096 4120 2376\nwrite 6472 24\n" for _ in range(rounds))
+    yield "read 4096 8\n"
+
+
+def in_place(rounds):
+    """A block is copied onto itself."""
+    yield "alloc 4096 64 same\nwrite 4096 64\n"
+    yield from ("copy 4096 4096 64\n" for _ in range(rounds))
+    yield "read 4104 8\n"
+
+
+def shuffle(rounds):
+    """Records are swapped within a block, through a spare one, and their keys are read."""
+    rng = random.Random(1)
+    yield "alloc 0 24024 sorted\nwrite 0 24024\n"
+    for _ in range(rounds // 3):
+        a, b = 24 * rng.randrange(1000), 24 * rng.randrange(1000)
+        yield f"read {a} 8\ncopy 24000 {a} 24\ncopy {a} {b} 24\ncopy {b} 24000 24\n"
+
+
+def ragged(rounds):
+    """Pieces of any length are copied within a block, so that earlier copies are cut up."""
+    rng = random.Random(1)
+    yield "alloc 0 20000 text\nwrite 0 20000\n"
+    for _ in range(rounds):
+        yield f"copy {rng.randrange(19000)} {rng.randrange(19000)} {rng.randrange(200)}\n"
+
+
+def resized(rounds):
+    """One large block keeps moving and changing its size, among events that meet no block."""
+    yield "alloc 0 5000 vector\nwrite 0 8\n"
+    for n in range(rounds):
+        old, new = n << 21, (n + 1) << 21
+        yield f"realloc {old} {new} {5000 + n * 7919 % 1_000_000}\nfree {old}\nread {old} 8\n"
+
+
 for trace, findings in [
     (churn, ["bytes to 100\n", "buffer  unread bytes: 60..100\n"]),
     (chain, ["first  unread bytes: 0..8, 16..64\n", "next   unread bytes: 0..8, 16..64\n"]),
+    (queue, ["queue  unread fields: +8..24 of each 24-byte record\n"]),
+    (in_place, ["same  unread bytes: 0..8, 16..64\n"]),
+    (shuffle, ["sorted  unread fields: +8..24 of each 24-byte record\n"]),
+    (ragged, ["text  write-only blocks: 1 of 1\n"]),
+    (resized, ["bytes to 8\n"]),
 ]:
     short_report, short_memory = run(trace(300_000))
     long_report, long_memory = run(trace(2_400_000))
