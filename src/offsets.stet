@@ -5,9 +5,12 @@ pub data Span { from: Size, to: Size }
 
 pub fn Span.size(self) -> Int { @to - @from }
 
+pub spec fn Span.has(self, at: Int) -> Bool { @from <= at < @to }
+
 // A tree of bitmaps, in which a part that's empty or full takes no memory. So the cost of a huge
 // block depends on how finely it's used, and not on its size.
 pub type OffsetSet { root: Node = :empty, root_bits: Int = leaf_bits }
+  claim is_level(@root_bits) and @root.fits(@root_bits)
 
 // A node covers a power of two of offsets. Its list may leave out empty items at the end.
 type Node = empty | full | leaf(List<u64>) | branch(List<Node>)
@@ -17,12 +20,58 @@ const fanout = 1 << fanout_bits
 const leaf_bits = 6 + fanout_bits
 const all_ones = u64.max_value()
 
-pub fn OffsetSet.new() -> OffsetSet { OffsetSet {} }
+pub spec fn OffsetSet.has(self, at: Size) -> Bool {
+  opaque
+  at < 1 << @root_bits and @root.has(@root_bits, at)
+}
+
+spec fn is_level(bits: Int) -> Bool { leaf_bits <= bits <= 60 and bits % fanout_bits == 0 }
+
+spec fn Node.fits(self, bits: Int) -> Bool {
+  match self {
+    :empty | :full => true
+    :leaf(words) => bits == leaf_bits and words.size <= fanout
+    :branch(children) => bits > leaf_bits
+      and children.size <= fanout
+      and every child in children { child.fits(bits - fanout_bits) }
+  }
+}
+
+spec fn Node.has(self, bits: Int, at: Int) -> Bool {
+  match self {
+    :empty => false
+    :full => true
+    :leaf(words) => leaf_has(words, at)
+    :branch(children) => branch_has(children, bits - fanout_bits, at)
+  }
+}
+
+spec fn branch_has(children: [Node], child_bits: Int, at: Int) -> Bool {
+  if not is_level(child_bits) or at < 0 { return false }
+  index = at >> child_bits
+  index < children.size and children[index].has(child_bits, at - (index << child_bits))
+}
+
+spec fn leaf_has(words: [u64], at: Int) -> Bool {
+  0 <= at < 64 * words.size and (words[at / 64] >> (at % 64)) & 1 == 1
+}
+
+pub fn OffsetSet.new() -> OffsetSet {
+  claim every at: Size { not result.has(at) }
+
+  OffsetSet {}
+}
 
 pub fn OffsetSet.add(edit self, span: Span) {
   require span.from < span.to
+  claim every at: Size { @has(at) == ((old self).has(at) or span.has(at)) }
 
   while span.to > 1 << @root_bits {
+    invariant is_level(@root_bits) and @root.fits(@root_bits)
+    invariant every at: Size {
+      (at < 1 << @root_bits and @root.has(@root_bits, at)) == (old self).has(at)
+    }
+
     if @root is not :empty { @root = :branch([replace(edit @root, :empty)]) }
     @root_bits += fanout_bits
   }
@@ -41,6 +90,9 @@ pub fn OffsetSet.add_wrapped(edit self, from: Size, size: Size, period: Size) {
 
 pub fn OffsetSet.has_all(self, span: Span) -> Bool {
   require span.from < span.to
+  claim if result {
+    every at in span.from..span.to { @has(at) }
+  }
 
   span.to <= 1 << @root_bits and @root.has_all(@root_bits, span.from, span.to)
 }
@@ -58,18 +110,19 @@ pub type Spans { set: read OffsetSet, from: Size, to: Size }
 
 pub Spans is Iterator {
   fn next(edit self) -> Span? {
-    @skip(0)
+    @skip(false)
     from = @from
-    @skip(all_ones)
+    @skip(true)
     if from < @from { Span { from, to: @from } } else { none }
   }
 }
 
-// Moves past the offsets whose bits are the same as in this word.
-fn Spans.skip(edit self, word: u64) {
+// Moves past the offsets that are in the set, or past those that aren't.
+fn Spans.skip(edit self, is_in: Bool) {
   while @from < @to {
     stretch = @set.stretch_at(@from)
-    @from = min(end_of_ones(~(stretch.word ^ word), @from, stretch.to), @to)
+    word = if is_in { stretch.word } else { ~stretch.word }
+    @from = min(end_of_ones(word, @from, stretch.to), @to)
     if @from < stretch.to { return }
   }
 }
@@ -78,8 +131,17 @@ fn Spans.skip(edit self, word: u64) {
 // The word is all ones or all zeros, unless `to` is the next multiple of 64.
 pub data Stretch { word: u64, to: Int }
 
+pub spec fn Stretch.is_for(self, offset: Int) -> Bool {
+  offset < @to and @to % 64 == 0 and (@word == 0 or @word == all_ones or @to <= offset + 64)
+}
+
 pub fn OffsetSet.stretch_at(self, offset: Size) -> Stretch {
-  if offset >= 1 << @root_bits { return Stretch { word: 0, to: Int.max_value() } }
+  claim result.is_for(offset)
+  claim every at: Size {
+    if offset <= at < result.to { @has(at) == has_bit(result.word, at) }
+  }
+
+  if offset >= 1 << @root_bits { return Stretch { word: 0, to: 1 << 60 } }
   @root.stretch_at(@root_bits, offset)
 }
 
@@ -87,6 +149,12 @@ pub fn has_bit(word: u64, offset: Size) -> Bool { (word >> (offset % 64)) & 1 ==
 
 // Returns the first offset, from `from` up to `to`, whose bit in a stretch's word isn't set.
 pub fn end_of_ones(word: u64, from: Size, to: Int) -> Int {
+  proved require Stretch { word, to }.is_for(from)
+  claim from <= result <= to and (result > from or not has_bit(word, from))
+  claim every at: Size {
+    if from <= at < result { has_bit(word, at) }
+  }
+
   zeros = ~word >> (from % 64)
   if zeros == 0 { to } else { from + zeros.trailing_zeros() }
 }
@@ -101,10 +169,20 @@ fn mask(from: Int, to: Int) -> u64 {
 
 // Returns the bits of the word with this index that lie between two offsets.
 fn word_mask(index: Int, from: Int, to: Int) -> u64 {
+  claim every bit in 0..64 {
+    ((result >> bit) & 1 == 1) == (from <= 64 * index + bit < to)
+  }
+
   mask(max(from - 64 * index, 0), min(to - 64 * index, 64))
 }
 
 fn Node.add(edit self, bits: Int, from: Int, to: Int) {
+  proved require is_level(bits) and @fits(bits) and 0 <= from < to <= 1 << bits
+  claim @fits(bits)
+  claim every at in 0..1 << bits {
+    @has(bits, at) == ((old self).has(bits, at) or from <= at < to)
+  }
+
   if self is :full { return }
   if to - from == 1 << bits {
     self = :full
@@ -126,13 +204,28 @@ fn Node.add(edit self, bits: Int, from: Int, to: Int) {
 
 // Returns true if this has filled the leaf.
 fn add_to_leaf(edit words: List<u64>, from: Int, to: Int) -> Bool {
+  proved require words.size <= fanout and 0 <= from < to <= 1 << leaf_bits
+  claim words.size <= fanout
+  claim every at in 0..1 << leaf_bits {
+    leaf_has(words, at) == (leaf_has(old words, at) or from <= at < to)
+  }
+
+  claim if result {
+    every at in 0..1 << leaf_bits { leaf_has(words, at) }
+  }
+
   last = (to - 1) >> 6
 
   // A list's room doubles, so from any other size a leaf could take more than a bit for each
   // offset.
   if last >= words.size { words.grow_to(1 << u64(last).bit_width(), 0) }
   var has_filled_word = false
-  for index in (from >> 6)..=last {
+  for index in (from >> 6)..last + 1 {
+    invariant last < words.size <= fanout
+    invariant every at in 0..1 << leaf_bits {
+      leaf_has(words, at) == (leaf_has(old words, at) or (from <= at < to and at < 64 * index))
+    }
+
     word = words[index] | word_mask(index, from, to)
     if word == all_ones and word != words[index] { has_filled_word = true }
     words[index] = word
@@ -143,10 +236,29 @@ fn add_to_leaf(edit words: List<u64>, from: Int, to: Int) -> Bool {
 
 // Returns true if this has filled the branch.
 fn add_to_branch(edit children: List<Node>, child_bits: Int, from: Int, to: Int) -> Bool {
+  proved require is_level(child_bits) and 0 <= from < to <= fanout << child_bits
+  proved require children.size <= fanout and every child in children { child.fits(child_bits) }
+  claim children.size <= fanout and every child in children { child.fits(child_bits) }
+  claim every at in 0..fanout << child_bits {
+    branch_has(children, child_bits, at)
+      == (branch_has(old children, child_bits, at) or from <= at < to)
+  }
+
+  claim if result {
+    every at in 0..fanout << child_bits { branch_has(children, child_bits, at) }
+  }
+
   last = (to - 1) >> child_bits
-  while children.size <= last { children.push(:empty) }
+  children.grow_to(last + 1, :empty)
   var has_filled_child = false
-  for index in (from >> child_bits)..=last {
+  for index in (from >> child_bits)..last + 1 {
+    invariant last < children.size <= fanout and every child in children { child.fits(child_bits) }
+    invariant every at in 0..fanout << child_bits {
+      branch_has(children, child_bits, at)
+        == (branch_has(old children, child_bits, at)
+          or (from <= at < to and at >> child_bits < index))
+    }
+
     edit child = children[index]
     if child is :full { continue }
     base = index << child_bits
@@ -158,15 +270,26 @@ fn add_to_branch(edit children: List<Node>, child_bits: Int, from: Int, to: Int)
 }
 
 fn Node.has_all(self, bits: Int, from: Int, to: Int) -> Bool {
+  proved require is_level(bits) and @fits(bits) and 0 <= from < to <= 1 << bits
+  claim if result {
+    every at in from..to { @has(bits, at) }
+  }
+
   match self {
     :empty => return false
     :full => {}
-    :leaf(words) => for index in (from >> 6)..=((to - 1) >> 6) {
+    :leaf(words) => for index in (from >> 6)..((to - 1) >> 6) + 1 {
+      invariant every at in from..min(to, 64 * index) { leaf_has(words, at) }
+
       if index >= words.size or word_mask(index, from, to) & ~words[index] != 0 { return false }
     }
     :branch(children) => {
       child_bits = bits - fanout_bits
-      for index in (from >> child_bits)..=((to - 1) >> child_bits) {
+      for index in (from >> child_bits)..((to - 1) >> child_bits) + 1 {
+        invariant every at in from..to {
+          if at >> child_bits < index { branch_has(children, child_bits, at) }
+        }
+
         child = children.get(index) else return false
         base = index << child_bits
         if not child.has_all(child_bits, max(from - base, 0), min(to - base, 1 << child_bits)) {
@@ -180,6 +303,10 @@ fn Node.has_all(self, bits: Int, from: Int, to: Int) -> Bool {
 }
 
 fn Node.stretch_at(self, bits: Int, offset: Int) -> Stretch {
+  proved require is_level(bits) and @fits(bits) and 0 <= offset < 1 << bits
+  claim result.is_for(offset) and result.to <= 1 << bits
+  claim every at in offset..result.to { @has(bits, at) == ((result.word >> (at % 64)) & 1 == 1) }
+
   nothing = Stretch { word: 0, to: 1 << bits }
   match self {
     :empty => nothing

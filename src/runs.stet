@@ -1,5 +1,5 @@
 // A usage profile, which is read as runs of offsets that had the same use.
-import ./offsets { OffsetSet, Span }
+import ./offsets { OffsetSet, Span, Stretch }
 
 // What was done with a byte or a block, from the least to the most. Only the most counts.
 pub table Use | label: Str {
@@ -20,10 +20,28 @@ pub type Profile {
   pub readonly loaded: OffsetSet = OffsetSet.new(),
   pub readonly end: Size = 0,  // Every offset from here on is untouched.
 }
+  claim every at: Size {
+    if at >= @end { @use_at(at) is :untouched }
+  }
 
-pub fn Profile.new() -> Profile { Profile {} }
+pub spec fn Profile.use_at(self, at: Size) -> Use {
+  if @loaded.has(at) { return :loaded }
+  if @written.has(at) { return :written }
+  if @copied.has(at) { :copied } else { :untouched }
+}
+
+pub fn Profile.new() -> Profile {
+  claim every at: Size { result.use_at(at) is :untouched }
+
+  Profile {}
+}
 
 pub fn Profile.add(edit self, use: Use, span: Span) {
+  claim every at: Size {
+    @use_at(at)
+      == if span.has(at) { (old self).use_at(at).at_least(use) } else { (old self).use_at(at) }
+  }
+
   match use {
     :untouched => return
     :copied => @copied.add(span)
@@ -40,14 +58,33 @@ pub data Run { span: Span, use: Use }
 // always differ. They're made one at a time, as a list could take 200 bits for each offset.
 pub fn Profile.runs(self, from: Size, to: Size) -> Runs { Runs { profile: self, from, to } }
 
-pub type Runs { profile: read Profile, from: Size, to: Size, patch: Patch = Patch {} }
+pub type Runs {
+  pub readonly profile: read Profile,
+  pub readonly from: Size,
+  pub readonly to: Size,
+  patch: Patch = Patch {},
+}
+  claim @from >= @patch.to or @patch.describes(@profile, @from)
 
 pub Runs is Iterator {
   fn next(edit self) -> Run? {
+    claim identical(@profile, old @profile) and @to == old @to
+    claim (result is none) == (old @from >= @to)
+    claim if result is some(run) {
+      run.span.from == old @from
+        and run.span.to == @from
+        and old @from < @from <= @to
+        and every at in run.span.from..run.span.to { @profile.use_at(at) == run.use }
+    }
+
     if @from >= @to { return none }
     if @from >= @patch.to { @patch = @profile.patch_at(@from) }
     (from, use) = (@from, @patch.use_at(@from))
     loop {
+      invariant from <= @from < @to and @patch.describes(@profile, @from)
+      invariant every at in from..@from { @profile.use_at(at) == use }
+      invariant from < @from or @patch.use_at(from) == use
+
       @from = min(offsets.end_of_ones(@patch.with_use(use), @from, @patch.to), @to)
       if @from < @patch.to or @from == @to { break }
       @patch = @profile.patch_at(@from)
@@ -60,7 +97,15 @@ pub Runs is Iterator {
 // A stretch of each of a profile's sets, all of which hold until `to`.
 data Patch { copied: u64 = 0, written: u64 = 0, loaded: u64 = 0, to: Int = 0 }
 
+spec fn Patch.describes(self, profile: Profile, from: Size) -> Bool {
+  (every use: Use { Stretch { word: @with_use(use), to: @to }.is_for(from) }) and every at: Size {
+    if from <= at < @to { profile.use_at(at) == @use_at(at) }
+  }
+}
+
 fn Profile.patch_at(self, offset: Size) -> Patch {
+  claim result.describes(self, offset)
+
   copied = @copied.stretch_at(offset)
   written = @written.stretch_at(offset)
   loaded = @loaded.stretch_at(offset)
@@ -80,6 +125,8 @@ fn Patch.use_at(self, offset: Size) -> Use {
 
 // Returns a bit for each offset whose most use is this one.
 fn Patch.with_use(self, use: Use) -> u64 {
+  claim every at: Size { offsets.has_bit(result, at) == (@use_at(at) == use) }
+
   match use {
     :loaded => @loaded
     :written => @written & ~@loaded
