@@ -19,11 +19,22 @@ fn Records.bytes_below(self, offset: Size, fields: [Span]) -> Int {
   fields.sum(field => whole * field.size() + rest.clamp(field.from, field.to) - field.from)
 }
 
+// No byte of any record in the span had more use than its field is given.
+pub spec fn covers(fields: [Run], profile: Profile, span: Span, stride: Int) -> Bool {
+  stride > 0 and every field in fields {
+    every at in span.from..span.to {
+      if field.span.has((at - span.from) % stride) { profile.use_at(at).is_at_most(field.use) }
+    }
+  }
+}
+
 // A pattern with more fields than this is taken for noise.
 const max_fields = 1024
 
 // `size` is where the profile's untouched tail ends.
 pub fn find(profile: Profile, size: Size) -> Records? {
+  claim if result is some(array) { covers(array.fields, profile, array.span(), array.stride) }
+
   guess = try stride.guess(profile, size)
   pattern = Pattern {
     origin: guess.first,
@@ -42,21 +53,45 @@ pub fn find(profile: Profile, size: Size) -> Records? {
 
 // Lays the records in the span on top of each other. Returns none if that makes too many fields.
 fn fold(profile: Profile, span: Span, stride: Size) -> List<Run>? {
+  require stride > 0
+  claim if result is some(fields) { covers(fields, profile, span, stride) }
+
   var record = Profile.new()
   for run in profile.runs(span.from, span.to) {
-    from = (run.span.from - span.from) % stride
-    to = from + min(run.span.size(), stride)
-    record.add(run.use, Span { from, to: min(to, stride) })
-    if to > stride { record.add(run.use, Span { from: 0, to: to - stride }) }
+    invariant identical(_rest.profile, profile) and span.from <= _rest.from and _rest.to == span.to
+    invariant every at in span.from.._rest.from {
+      profile.use_at(at).is_at_most(record.use_at((at - span.from) % stride))
+    }
+
+    add_wrapped(edit record, run, span.from, stride)
   }
 
   var fields = List<Run>()
   for field in record.runs(0, stride) {
+    invariant identical(_rest.profile, record)
+    invariant every done in fields {
+      every at in done.span.from..done.span.to { record.use_at(at) == done.use }
+    }
+
     if fields.size == max_fields { return none }
     fields.push(field)
   }
 
   fields
+}
+
+// Adds a run to one record, of those that begin at `start`.
+fn add_wrapped(edit record: Profile, run: Run, start: Size, stride: Size) {
+  require start <= run.span.from < run.span.to, stride > 0
+  claim every at: Size { (old record).use_at(at).is_at_most(record.use_at(at)) }
+  claim every at in run.span.from..run.span.to {
+    run.use.is_at_most(record.use_at((at - start) % stride))
+  }
+
+  from = (run.span.from - start) % stride
+  to = from + min(run.span.size(), stride)
+  record.add(run.use, Span { from, to: min(to, stride) })
+  if to > stride { record.add(run.use, Span { from: 0, to: to - stride }) }
 }
 
 // Fields that repeat without end on both sides of `origin`. A header or a trailer shows up as a

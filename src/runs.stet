@@ -13,6 +13,8 @@ pub fn Use.at_least(self, other: Use) -> Use {
   if Int(self) >= Int(other) { self } else { other }
 }
 
+pub spec fn Use.is_at_most(self, other: Use) -> Bool { Int(self) <= Int(other) }
+
 // The offsets that had each use, whatever other uses they had.
 pub type Profile {
   pub readonly copied: OffsetSet = OffsetSet.new(),

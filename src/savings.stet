@@ -24,7 +24,7 @@ pub type Advice =
   | fit_each_block
   | drop_untouched_blocks(count: Int)
   | drop_write_only_blocks(count: Int)
-  | drop_fields(Waste, fields: List<Span>, stride: Size)
+  | drop_fields(Waste, fields: List<Span>, stride: Size, array: Span)
   | drop_bytes(Waste, first: List<Span>, count: Int)
 
 // `site` is an index into the sites that were ranked.
@@ -32,9 +32,28 @@ pub data Saving { site: Size, advice: Advice, bytes: Bytes }
 
 pub type Measure = peak | total
 
-// A suggested size is really smaller, and still has room for the furthest access.
-spec fn is_safe(advice: Advice, site: Site) -> Bool {
-  if advice is :shrink(size) { site.reach <= size < site.sizes.largest }
+// A byte that was read is never waste, and one that had any use isn't untouched.
+pub spec fn is_wasted(use: Use, waste: Waste) -> Bool {
+  use is not :loaded and (waste is :unread or use is :untouched)
+}
+
+spec fn is_all_wasted(span: Span, profile: Profile, waste: Waste) -> Bool {
+  every at in span.from..span.to { is_wasted(profile.use_at(at), waste) }
+}
+
+// A suggested size is really smaller, and still has room for the furthest access. The bytes and
+// fields that are called waste are so in the site's profile, in every record.
+pub spec fn is_safe(advice: Advice, site: Site) -> Bool {
+  match advice {
+    :shrink(size) => site.reach <= size < site.sizes.largest
+    :drop_bytes(waste, spans, _) => every span in spans { is_all_wasted(span, site.profile, waste) }
+    :drop_fields(waste, fields, stride, array) => stride > 0 and every field in fields {
+      every at in array.from..array.to {
+        if field.has((at - array.from) % stride) { is_wasted(site.profile.use_at(at), waste) }
+      }
+    }
+    :fit_each_block | :drop_untouched_blocks(_) | :drop_write_only_blocks(_) => true
+  }
 }
 
 // Returns the largest saving first. Ties go by the other measure, and then by the order of the
@@ -95,16 +114,23 @@ fn smaller_size(site: Site, array: Records?) -> Int? {
 }
 
 fn wasted_fields(site: Site, array: Records, waste: Waste) -> (Advice, Bytes) {
+  proved require records.covers(array.fields, site.profile, array.span(), array.stride)
+  claim is_safe(result.0, site)
+
   fields = spans_of(array.fields, waste)
   bytes = site.sizes.bytes_counted(span => array.bytes_in(span, fields))
-  (:drop_fields(waste, fields, array.stride), bytes)
+  (:drop_fields(waste, fields, array.stride, array.span()), bytes)
 }
 
 // Finds the waste that's neither in a wasted field nor in the unused tail.
 fn wasted_bytes(site: Site, array: Records?, waste: Waste) -> (Advice, Bytes) {
+  claim is_safe(result.0, site)
+
   fields = array?.fields.filter(field => field.use != :loaded).map(field => field.span) else []
   var first = List<Span>(), count = 0
   each_wasted(site.profile, Span { from: 0, to: site.profile.end }, waste, span => {
+    invariant every kept in first { is_all_wasted(kept, site.profile, waste) }
+
     if others_in(span, array, fields) == 0 { return }
     if count < spans_kept { first.push(span) }
     count += 1
@@ -124,6 +150,9 @@ fn wasted_bytes(site: Site, array: Records?, waste: Waste) -> (Advice, Bytes) {
 fn each_wasted(profile: Profile, within: Span, waste: Waste, visit: fn(Span)) {
   var wasted = Span { from: within.from, to: within.from }
   for run in profile.runs(within.from, min(within.to, profile.end)) {
+    invariant identical(_rest.profile, profile) and wasted.to == _rest.from
+    invariant is_all_wasted(wasted, profile, waste)
+
     if waste_of(run.use) == waste {
       wasted.to = run.span.to
       continue
@@ -143,6 +172,12 @@ fn others_in(span: Span, array: Records?, fields: [Span]) -> Int {
 
 // Runs that touch are joined.
 fn spans_of(profile: [Run], waste: Waste) -> List<Span> {
+  claim every span in result {
+    every at in span.from..span.to {
+      any run in profile { run.span.has(at) and is_wasted(run.use, waste) }
+    }
+  }
+
   var spans = List<Span>()
   for run in profile {
     if waste_of(run.use) == waste { offsets.push_joined(edit spans, run.span) }

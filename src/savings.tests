@@ -40,15 +40,16 @@ test "one block that's filled rules out a smaller size, but not a size for each"
 
 test "a smaller size ends with a whole record" {
   lines = "alloc 0 100 a; read 0 4; read 16 4; read 32 4; read 48 4"
-  expect advice_for(lines) == [(:drop_fields(:untouched, [span(4, 16)], 16), 48), (:shrink(64), 36)]
+  expect advice_for(lines)
+    == [(:drop_fields(:untouched, [span(4, 16)], 16, span(0, 64)), 48), (:shrink(64), 36)]
 }
 
 test "records that aren't used are counted apart from fields that aren't" {
   var lines = "alloc 0 160 a;"
   for n in [0, 1, 2, 3, 5, 6, 7, 8, 9] { lines.add("write {16 * n} 6; read {16 * n} 4;") }
   expect advice_for(lines) == [
-    (:drop_fields(:untouched, [span(6, 16)], 16), 100),
-    (:drop_fields(:unread, [span(4, 6)], 16), 20),
+    (:drop_fields(:untouched, [span(6, 16)], 16, span(0, 160)), 100),
+    (:drop_fields(:unread, [span(4, 6)], 16, span(0, 160)), 20),
     (:drop_bytes(:untouched, [span(54, 80)], 1), 4),
   ]
 }
@@ -123,9 +124,7 @@ test "the model bears out every piece of advice, and its size" (seed: u32, lengt
         write_only = blocks.filter(block => most(block.uses.values()) == :written)
         expect count == write_only.size and saving.bytes == bytes_where(write_only, (_, _) => true)
       }
-      :drop_fields(waste, fields, stride) => {
-        array = records.find(site.profile, site.sizes.largest)?.span()
-          else panic("fields come from records")
+      :drop_fields(waste, fields, stride, array) => {
         offsets = List
           .filled_by(uses.size, at => at)
           .filter(at => has([array], at) and has(fields, (at - array.from) % stride))
