@@ -1,17 +1,14 @@
 // Every site, and the blocks whose use isn't final yet.
 import ./flows { Flows }
-import ./links { Links }
 import ./offsets { Span }
 import ./pool { Pool }
 import ./runs { Use }
 import ./site { Block, Site }
 
-type Entry { block: Block, links: Links = :empty }
-
 pub type Ledger {
   numbers: Map<List<u8>, Size> = Map(),
   sites: List<Site> = [],
-  entries: Pool<Entry> = Pool.new(),
+  blocks: Pool<Block> = Pool.new(),
   flows: Flows = Flows.new(),
 }
 
@@ -26,63 +23,61 @@ pub fn Ledger.site_number(edit self, name: [u8]) -> Size? {
   number
 }
 
-pub fn Ledger.site_name(self, slot: Size) -> Str { @sites[@entries.at(slot).block.site].name }
+pub fn Ledger.site_name(self, slot: Size) -> Str { @sites[@blocks.at(slot).site].name }
 
 // Starts a new history, and returns its slot.
 pub fn Ledger.allocate(edit self, site: Size, size: Size) -> Size {
-  @entries.add(Entry { block: @sites[site].allocate(site, size) })
+  @blocks.add(@sites[site].allocate(site, size))
 }
 
 pub fn Ledger.resize(edit self, slot: Size, size: Size) {
-  edit block = @entries.at(slot).block
+  edit block = @blocks.at(slot)
   @sites[block.site].resize(edit block, size)
 }
 
 pub fn Ledger.free(edit self, slot: Size) {
-  edit block = @entries.at(slot).block
+  edit block = @blocks.at(slot)
   @sites[block.site].free(edit block)
   @release(slot)
 }
 
 // Puts off judging a block, even if it's freed, because a copy of it may yet be read.
-pub fn Ledger.hold(edit self, slot: Size) { @entries.hold(slot) }
+pub fn Ledger.hold(edit self, slot: Size) { @blocks.hold(slot) }
 
 pub fn Ledger.release(edit self, slot: Size) {
-  if @entries.release(slot) {
-    block = @entries.at(slot).block
+  if @blocks.release(slot) {
+    block = @blocks.at(slot)
     @sites[block.site].judge(block)
   }
 }
 
 // Records an access, whose offsets may lie outside the block, and returns the part that's inside.
 pub fn Ledger.access(edit self, slot: Size, use: Use, from: Int, to: Int) -> Span {
-  edit block = @entries.at(slot).block
+  edit block = @blocks.at(slot)
   @sites[block.site].access(edit block, use, from, to)
 }
 
 // Records a read through a copy. The block may have shrunk or been freed since it was copied.
 pub fn Ledger.mark_read(edit self, slot: Size, span: Span) {
-  edit block = @entries.at(slot).block
+  edit block = @blocks.at(slot)
   @sites[block.site].mark(edit block, :loaded, span)
 }
 
 // Records a copy, `distance` further on in another block, that won't be followed any more.
 pub fn Ledger.summarize_copy(edit self, from: Size, span: Span, to: Size, distance: Int) {
   if @is_known_read(from, span) { return }
-  @flows.add(@entries.at(from).block.site, span, @entries.at(to).block.site, distance)
-  @entries.at(from).block.has_lost_copy = true
+  @flows.add(@blocks.at(from).site, span, @blocks.at(to).site, distance)
+  @blocks.at(from).has_lost_copy = true
 }
 
 // Returns true if `mark_read` would change nothing.
 pub fn Ledger.is_known_read(self, slot: Size, span: Span) -> Bool {
-  block = @entries.at(slot).block
+  block = @blocks.at(slot)
   block.use is :loaded and @sites[block.site].has_read(span)
 }
 
-pub fn Ledger.links(self, slot: Size) -> edit Links { @entries.at(slot).links }
-
 pub fn Ledger.into_sites(take self) -> List<Site> {
-  if @entries.size() > 0 { panic("every block is judged before the sites are reported") }
+  if @blocks.size() > 0 { panic("every block is judged before the sites are reported") }
   for number, assumed in @flows.reads(number => @sites[number].profile.loaded) {
     @sites[number].assume_read(assumed)
   }

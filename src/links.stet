@@ -65,30 +65,32 @@ pub fn Links.add(edit self, link: Link) {
   }
 }
 
-// Visits the part of each link that lies in the span, in ascending order.
-pub fn Links.each_within(self, span: Span, visit: fn(Link)) {
+// Adds links whose bytes have been copied this much further on.
+pub fn Links.add_all(edit self, links: [Link], by: Int) {
+  for link in links { @add(link.moved(by)) }
+}
+
+// Lists the part of each link that lies in the span, in ascending order.
+pub fn Links.list_within(self, span: Span, edit parts: List<Link>) {
+  parts.clear()
   match self {
     :empty => {}
-    :one(link) => if link.within(span.from, span.to) is some(part) { visit(part) }
+    :one(link) => if link.within(span.from, span.to) is some(part) { parts.push(part) }
     :many(by_end) => for entry in by_end.iter().greater_than(span.from) {
-      visit(entry.value.within(span.from, span.to) else return)
+      parts.push(entry.value.within(span.from, span.to) else return)
     }
   }
 }
 
-// Removes the part of each link that lies in the span, and visits it, in ascending order. `visit`
-// is also told how many links are left of that one: up to two, with one on each side.
-pub fn Links.cut(edit self, span: Span, visit: fn(Link, Int)) {
-  while @take_first_within(span) is some(link) {
-    var remnants = 0
-    for remnant in [link.within(0, span.from), link.within(span.to, link.span.to)] {
-      @add(remnant else continue)
-      remnants += 1
-    }
-
-    visit(link.within(span.from, span.to) else panic("the link is in the span"), remnants)
-    if link.span.to >= span.to { return }
-  }
+// Removes the part of the first link that lies in the span. Returns it, and how many links are left
+// of that one: up to two, with one on each side.
+pub fn Links.cut_first(edit self, span: Span) -> (Link, Size)? {
+  link = try @take_first_within(span)
+  (before, after) = (link.within(0, span.from), link.within(span.to, link.span.to))
+  if before is some(remnant) { @add(remnant) }
+  if after is some(remnant) { @add(remnant) }
+  part = link.within(span.from, span.to) else panic("the link is in the span")
+  (part, Int(before is not none) + Int(after is not none))
 }
 
 fn Links.take_first_within(edit self, span: Span) -> Link? {

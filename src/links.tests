@@ -13,7 +13,7 @@ fn bytes_of(links: [Link]) -> List<(Int, Int, Int)> {
 
 fn Links.list(self, span: Span) -> List<Link> {
   var links = List<Link>()
-  @each_within(span, link => links.push(link))
+  @list_within(span, edit links)
   links
 }
 
@@ -25,10 +25,10 @@ test "links agree with a list of bytes" (steps: List<Step>) {
     expect bytes_of(links.list(span)) == inside
 
     var removed = List<Link>(), count = links.size()
-    links.cut(span, (part, remnants) => {
+    while links.cut_first(span) is some((part, remnants)) {
       removed.push(part)
       count += remnants - 1
-    })
+    }
 
     expect bytes_of(removed) == inside and links.size() == count
     bytes.retain(byte => not inside.has(byte))
