@@ -3,7 +3,47 @@ import sorted
 import ./offsets { Span }
 
 // Says that the byte at each offset in the span came from `offset + shift` in the source.
-pub data Link { span: Span, source: Size, shift: Int } where span.from < span.to
+pub data Link { span: Span, source: Size, shift: Int }
+  where span.from < span.to and -span.from <= shift <= (1 << 56) - span.to
+
+// The place that one byte came from.
+pub data Hop { source: Size, at: Size }
+
+pub spec fn Link.hop(self, at: Int) -> Hop? {
+  if @span.has(at) { Hop { source: @source, at: at + @shift } } else { none }
+}
+
+pub spec fn ascends(links: [Link]) -> Bool {
+  every j in 0..links.size {
+    every i in 0..j { links[i].span.to <= links[j].span.from }
+  }
+}
+
+// Returns where a byte came from, by the last of the links that has it.
+pub spec fn hop_in(links: [Link], at: Int) -> Hop? {
+  opaque
+
+  claim if result is not none {
+    any link in links { link.hop(at) == result }
+  }
+
+  claim if result is none {
+    every link in links { not link.span.has(at) }
+  }
+
+  claim if ascends(links) {
+    every link in links {
+      if link.span.has(at) { link.hop(at) == result }
+    }
+  }
+
+  last = links.last() else return none
+  last.hop(at) else hop_in(links[..links.size - 1], at)
+}
+
+pub spec fn count_in(links: [Link], source: Int) -> Int {
+  links.count(link => link.source == source)
+}
 
 // Returns the part of the link that lies between two offsets.
 pub fn Link.within(self, from: Int, to: Int) -> Link? {
@@ -41,50 +81,205 @@ pub fn Link.origin(self) -> Span { Span { from: @span.from + @shift, to: @span.t
 // Links that don't overlap. Most blocks have one or none, which needs no allocation.
 pub type Links = empty | one(Link) | many(Box<ByEnd>)
 
-type ByEnd = sorted.SortedMap<Int, Link>
+type ByEnd { links: sorted.SortedMap<Int, Link> = sorted.SortedMap.new() }
+  claim @links.is_valid() and every entry in @links.entries() { entry.key == entry.value.span.to }
+  claim every a in @links.entries() {
+    every b in @links.entries() {
+      if a.key < b.key { a.key <= b.value.span.from }
+    }
+  }
+
+spec fn ByEnd.hop(self, at: Int) -> Hop? {
+  opaque
+
+  claim if result is not none {
+    any entry in @links.entries() { entry.value.hop(at) == result }
+  }
+
+  claim every entry in @links.entries() {
+    if entry.value.span.has(at) { entry.value.hop(at) == result }
+  }
+
+  (try @links.entries().first_where(entry => entry.value.span.has(at))).value.hop(at)
+}
+
+spec fn ByEnd.count_to(self, source: Int) -> Int {
+  @links.entries().count(entry => entry.value.source == source)
+}
+
+// Returns where the byte at this offset came from.
+pub spec fn Links.hop(self, at: Int) -> Hop? {
+  claim if result is some(hop) { @count_to(hop.source) > 0 and 0 <= at < 1 << 56 }
+
+  match self {
+    :empty => none
+    :one(link) => link.hop(at)
+    :many(by_end) => by_end.hop(at)
+  }
+}
+
+pub spec fn Links.count_to(self, source: Int) -> Int {
+  claim result >= 0
+
+  match self {
+    :empty => 0
+    :one(link) => Int(link.source == source)
+    :many(by_end) => by_end.count_to(source)
+  }
+}
 
 pub fn Links.size(self) -> Int {
   match self {
     :empty => 0
     :one(_) => 1
-    :many(by_end) => by_end.size
+    :many(by_end) => by_end.links.size
   }
 }
 
-// The link mustn't overlap any that's there.
+fn ByEnd.add(edit self, link: Link) {
+  proved require every at: Size {
+    if link.span.has(at) { @hop(at) is none }
+  }
+
+  claim every at: Size { @hop(at) == (link.hop(at) else (old self).hop(at)) }
+  claim every source: Size {
+    @count_to(source) == (old self).count_to(source) + Int(link.source == source)
+  }
+
+  prove every entry in @links.entries() {
+    @hop(max(entry.value.span.from, link.span.from)) is none
+      or not link.span.has(max(entry.value.span.from, link.span.from))
+  }
+
+  prove every entry in @links.entries() {
+    entry.key <= link.span.from or link.span.to <= entry.value.span.from
+  }
+
+  _ = @links.put(link.span.to, link)
+}
+
 pub fn Links.add(edit self, link: Link) {
+  proved require every at: Size {
+    if link.span.has(at) { @hop(at) is none }
+  }
+
+  claim every at: Size { @hop(at) == (link.hop(at) else (old self).hop(at)) }
+  claim every source: Size {
+    @count_to(source) == (old self).count_to(source) + Int(link.source == source)
+  }
+
   match edit self {
     :empty => self = :one(link)
     :one(first) => {
-      var by_end: ByEnd = sorted.SortedMap.new()
-      _ = by_end.put(first.span.to, first)
-      _ = by_end.put(link.span.to, link)
+      var by_end = ByEnd {}
+      by_end.add(first)
+      by_end.add(link)
       self = :many(Box.of(by_end))
     }
-    :many(by_end) => _ = by_end.put(link.span.to, link)
+    :many(by_end) => by_end.add(link)
   }
 }
 
 // Adds links whose bytes have been copied this much further on.
 pub fn Links.add_all(edit self, links: [Link], by: Int) {
-  for link in links { @add(link.moved(by)) }
+  proved require ascends(links)
+  proved require every at: Size { @hop(at) is none or hop_in(links, at - by) is none }
+  claim every at: Size { @hop(at) == (hop_in(links, at - by) else (old self).hop(at)) }
+  claim every at: Size {
+    if hop_in(links, at) is not none { 0 <= at + by < 1 << 56 }
+  }
+
+  claim every source: Size {
+    @count_to(source) == (old self).count_to(source) + count_in(links, source)
+  }
+
+  for done, link in links {
+    invariant every at: Size {
+      @hop(at) == (hop_in(links[..done], at - by) else (old self).hop(at))
+    }
+
+    invariant every source: Size {
+      @count_to(source) == (old self).count_to(source) + count_in(links[..done], source)
+    }
+
+    invariant every added in links[..done] {
+      0 <= added.span.from + by and added.span.to + by <= 1 << 56
+    }
+
+    @add(link.moved(by))
+  }
 }
 
 // Lists the part of each link that lies in the span, in ascending order.
 pub fn Links.list_within(self, span: Span, edit parts: List<Link>) {
+  claim ascends(parts)
+  claim every at: Size {
+    hop_in(parts, at) == if span.has(at) { @hop(at) } else { none }
+  }
+
   parts.clear()
   match self {
     :empty => {}
     :one(link) => if link.within(span.from, span.to) is some(part) { parts.push(part) }
-    :many(by_end) => for entry in by_end.iter().greater_than(span.from) {
-      parts.push(entry.value.within(span.from, span.to) else return)
+    :many(by_end) => by_end.list_within(span, edit parts)
+  }
+}
+
+fn ByEnd.list_within(self, span: Span, edit parts: List<Link>) {
+  proved require parts.size == 0
+  claim ascends(parts)
+  claim every at: Size {
+    hop_in(parts, at) == if span.has(at) { @hop(at) } else { none }
+  }
+
+  spec var done: Int = span.from
+  for entry in @links.iter().greater_than(span.from) {
+    invariant ascends(parts) and done >= span.from and every part in parts { part.span.to <= done }
+    invariant every at: Size {
+      hop_in(parts, at) == if span.has(at) and at < done { @hop(at) } else { none }
     }
+
+    invariant every later in _rest.entries() {
+      later.key > done
+        and @links.entries().has(later)
+        and (parts.size == 0 or later.value.span.from >= done)
+    }
+
+    invariant every other in @links.entries() { other.key <= done or _rest.entries().has(other) }
+    invariant every j in 0.._rest.entries().size {
+      every i in 0..j { _rest.entries()[i].key < _rest.entries()[j].key }
+    }
+
+    parts.push(entry.value.within(span.from, span.to) else return)
+    spec done = entry.key
   }
 }
 
 // Removes the part of the first link that lies in the span. Returns it, and how many links are left
 // of that one: up to two, with one on each side.
 pub fn Links.cut_first(edit self, span: Span) -> (Link, Size)? {
+  claim if result is none {
+    identical(self, old self) and every at: Size {
+      if span.has(at) { @hop(at) is none }
+    }
+  }
+
+  claim if result is some((part, remnants)) {
+    span.from <= part.span.from
+      and part.span.to <= span.to
+      and (every at: Size {
+        if span.from <= at < part.span.to {
+          @hop(at) is none and (old self).hop(at) == part.hop(at)
+        } else {
+          @hop(at) == (old self).hop(at)
+        }
+      })
+      and every source: Size {
+        @count_to(source)
+          == (old self).count_to(source) + if part.source == source { remnants - 1 } else { 0 }
+      }
+  }
+
   link = try @take_first_within(span)
   (before, after) = (link.within(0, span.from), link.within(span.to, link.span.to))
   if before is some(remnant) { @add(remnant) }
@@ -94,6 +289,29 @@ pub fn Links.cut_first(edit self, span: Span) -> (Link, Size)? {
 }
 
 fn Links.take_first_within(edit self, span: Span) -> Link? {
+  claim if result is none {
+    identical(self, old self) and every at: Size {
+      if span.has(at) { @hop(at) is none }
+    }
+  }
+
+  claim if result is some(link) {
+    max(link.span.from, span.from) < min(link.span.to, span.to)
+      and (every at: Size {
+        if span.from <= at < link.span.from { @hop(at) is none }
+      })
+      and (every at: Size {
+        if link.span.has(at) {
+          @hop(at) is none and (old self).hop(at) == link.hop(at)
+        } else {
+          @hop(at) == (old self).hop(at)
+        }
+      })
+      and every source: Size {
+        @count_to(source) == (old self).count_to(source) - Int(link.source == source)
+      }
+  }
+
   match edit self {
     :empty => none
     :one(only) => {
@@ -103,12 +321,17 @@ fn Links.take_first_within(edit self, span: Span) -> Link? {
       link
     }
     :many(by_end) => {
-      var later = by_end.iter().greater_than(span.from)
-      link = copy (try later.next()).value
-      _ = try link.within(span.from, span.to)
-      _ = by_end.remove(link.span.to)
-      if by_end.is_empty() { self = :empty }
+      link = try by_end.take_first_within(span)
+      if by_end.links.is_empty() { self = :empty }
       link
     }
   }
+}
+
+fn ByEnd.take_first_within(edit self, span: Span) -> Link? {
+  var later = @links.iter().greater_than(span.from)
+  link = copy (try later.next()).value
+  _ = try link.within(span.from, span.to)
+  _ = @links.remove(link.span.to)
+  link
 }
