@@ -1,11 +1,12 @@
 fn span(from: Size, to: Size) -> Span { Span { from, to } }
 
 fn Flows.listed_reads(self, known_reads: fn(Size) -> List<Span>) -> Map<Size, List<Span>> {
-  reads = @reads(site => {
-    var set = OffsetSet.new()
-    for known in known_reads(site) { set.add(known) }
-    set
-  })
+  reads = @reads(List.filled_by(4, number => {
+    var site = Site.new(""), set = OffsetSet.new()
+    for known in known_reads(number) { set.add(known) }
+    site.assume_read(set)
+    site
+  }))
 
   Map.of_pairs(reads.map((site, set) => (site, set.spans().list())))
 }
@@ -34,13 +35,13 @@ test "a huge span is never cut into records" {
 }
 
 type SiteNumber = Int where 0 <= it <= 3
-type Offset = Int where 0 <= it <= 12
-data Move { from_site: SiteNumber, from: Offset, to_site: SiteNumber, to: Offset, more: Offset }
+type Small = Int where 0 <= it <= 12
+data Move { from_site: SiteNumber, from: Small, to_site: SiteNumber, to: Small, more: Small }
 
 test "no read is missed, whatever order the copies were made in" (
   moves: List<Move>,
   read_site: SiteNumber,
-  read_offset: Offset,
+  read_offset: Small,
 ) {
   var flows = Flows.new()
   for move in moves.first_items(5) {

@@ -1,5 +1,5 @@
 // Every site, and the blocks whose use isn't final yet.
-import ./flows { Flows }
+import ./flows { Flows, Place }
 import ./offsets { Span }
 import ./pool { Pool }
 import ./runs { Use }
@@ -7,9 +7,14 @@ import ./site { Block, Site }
 
 pub type Ledger {
   numbers: Map<List<u8>, Size> = Map(),
-  sites: List<Site> = [],
+  pub readonly sites: List<Site> = [],
   blocks: Pool<Block> = Pool.new(),
   flows: Flows = Flows.new(),
+}
+
+pub spec fn Ledger.counts_as_read(self, place: Place) -> Bool {
+  opaque
+  place.is_read(@sites) or any other: Place { @flows.leads(place, other) and other.is_read(@sites) }
 }
 
 pub fn Ledger.new() -> Ledger { Ledger {} }
@@ -77,8 +82,23 @@ pub fn Ledger.is_known_read(self, slot: Size, span: Span) -> Bool {
 }
 
 pub fn Ledger.into_sites(take self) -> List<Site> {
+  claim result.size == (old @sites).size
+    and every number, site in result { site.extends((old @sites)[number]) }
+  claim every place: Place {
+    if place.site < result.size and (old self).counts_as_read(place) { place.is_read(result) }
+  }
+
   if @blocks.size() > 0 { panic("every block is judged before the sites are reported") }
-  for number, assumed in @flows.reads(number => @sites[number].profile.loaded) {
+  reads = @flows.reads(@sites)
+  for number, assumed in reads {
+    invariant @sites.size == (old @sites).size
+      and every index, site in @sites { site.extends((old @sites)[index]) }
+    invariant every place: Place {
+      if not _rest.has(place.site) and reads.get(place.site) is some(set) and set.has(place.at) {
+        place.is_read(@sites)
+      }
+    }
+
     @sites[number].assume_read(assumed)
   }
 

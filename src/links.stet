@@ -1,13 +1,13 @@
 // Which of a block's bytes were copied in, and from where.
 import sorted
-import ./offsets { Span }
+import ./offsets { Offset, Span }
 
 // Says that the byte at each offset in the span came from `offset + shift` in the source.
 pub data Link { span: Span, source: Size, shift: Int }
   where span.from < span.to and -span.from <= shift <= (1 << 56) - span.to
 
 // The place that one byte came from.
-pub data Hop { source: Size, at: Size }
+pub data Hop { source: Size, at: Offset }
 
 pub spec fn Link.hop(self, at: Int) -> Hop? {
   if @span.has(at) { Hop { source: @source, at: at + @shift } } else { none }

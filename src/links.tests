@@ -1,5 +1,5 @@
-type Offset = Int where 0 <= it <= 12
-data Step { a: Offset, b: Offset, is_refilled: Bool }
+type Small = Int where 0 <= it <= 12
+data Step { a: Small, b: Small, is_refilled: Bool }
 
 // Returns each linked offset, with its source and its offset there.
 fn bytes_of(links: [Link]) -> List<(Int, Int, Int)> {

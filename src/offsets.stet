@@ -1,5 +1,7 @@
 // Sets of offsets within a block.
 
+pub type Offset = Int where 0 <= it < 1 << 56
+
 // The offsets from `from` up to, but not including, `to`.
 pub data Span { from: Size, to: Size }
 
@@ -82,6 +84,11 @@ pub fn OffsetSet.add(edit self, span: Span) {
 // Adds `size` offsets, starting at `from` and going back to 0 at `period`.
 pub fn OffsetSet.add_wrapped(edit self, from: Size, size: Size, period: Size) {
   require from < period, size > 0
+  claim every at: Size {
+    if (old self).has(at) { @has(at) }
+  }
+
+  claim every step in 0..size { @has((from + step) % period) }
 
   to = from + min(size, period)
   @add(Span { from, to: min(to, period) })
@@ -97,7 +104,13 @@ pub fn OffsetSet.has_all(self, span: Span) -> Bool {
   span.to <= 1 << @root_bits and @root.has_all(@root_bits, span.from, span.to)
 }
 
-pub fn OffsetSet.is_empty(self) -> Bool { @root is :empty }
+pub fn OffsetSet.is_empty(self) -> Bool {
+  claim if result {
+    every at: Size { not @has(at) }
+  }
+
+  @root is :empty
+}
 
 pub const everything = Span { from: 0, to: 1 << 56 }
 
@@ -106,10 +119,19 @@ pub fn OffsetSet.spans(self, within: Span = everything) -> Spans {
   Spans { set: self, from: within.from, to: within.to }
 }
 
-pub type Spans { set: read OffsetSet, from: Size, to: Size }
+pub type Spans { pub readonly set: read OffsetSet, pub readonly from: Size, pub readonly to: Size }
 
 pub Spans is Iterator {
   fn next(edit self) -> Span? {
+    claim identical(@set, old @set) and @to == old @to and @from >= old @from
+    claim if result is some(span) {
+      old @from <= span.from < span.to and span.to == @from and @from <= @to
+    } else {
+      @from >= @to
+    }
+
+    claim every at in old @from..@from { @set.has(at) == (result is some(span) and span.has(at)) }
+
     @skip(false)
     from = @from
     @skip(true)
@@ -119,7 +141,16 @@ pub Spans is Iterator {
 
 // Moves past the offsets that are in the set, or past those that aren't.
 fn Spans.skip(edit self, is_in: Bool) {
+  claim identical(@set, old @set) and @to == old @to and old @from <= @from <= max(old @from, @to)
+  claim every at in old @from..@from { @set.has(at) == is_in }
+  claim @from >= @to or @set.has(@from) != is_in
+
   while @from < @to {
+    invariant identical(@set, old @set)
+      and @to == old @to
+      and old @from <= @from <= max(old @from, @to)
+    invariant every at in old @from..@from { @set.has(at) == is_in }
+
     stretch = @set.stretch_at(@from)
     word = if is_in { stretch.word } else { ~stretch.word }
     @from = min(end_of_ones(word, @from, stretch.to), @to)
@@ -150,7 +181,7 @@ pub fn has_bit(word: u64, offset: Size) -> Bool { (word >> (offset % 64)) & 1 ==
 // Returns the first offset, from `from` up to `to`, whose bit in a stretch's word isn't set.
 pub fn end_of_ones(word: u64, from: Size, to: Int) -> Int {
   proved require Stretch { word, to }.is_for(from)
-  claim from <= result <= to and (result > from or not has_bit(word, from))
+  claim from <= result <= to and (result == to or (word >> (result % 64)) & 1 == 0)
   claim every at: Size {
     if from <= at < result { has_bit(word, at) }
   }

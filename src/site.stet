@@ -1,5 +1,5 @@
 // What's known about a call site, and about each of its blocks.
-import ./offsets { OffsetSet, Span }
+import ./offsets { Offset, OffsetSet, Span }
 import ./runs { Profile, Use }
 import ./sizes { Bytes, Gauge, Peak, Sizes }
 
@@ -49,7 +49,14 @@ pub type Site {
   own_tails: FreedBytes = FreedBytes {},
   shortest_reach: Int = Int.max_value(),  // among the blocks in `own_tails`
 }
-  claim every method { @reach >= old @reach }
+  claim every method { @extends(old self) }
+
+// A site never forgets an access.
+pub spec fn Site.extends(self, earlier: Site) -> Bool {
+  @name == earlier.name
+    and @reach >= earlier.reach
+    and every at: Offset { earlier.profile.use_at(at).is_at_most(@profile.use_at(at)) }
+}
 
 pub fn Site.new(name: Str) -> Site { Site { name } }
 
@@ -101,7 +108,16 @@ pub fn Site.judge(edit self, block: Block) {
 // Call this at the end, with the offsets at which a lost copy may have been read. If there are any,
 // every block that lost a copy counts as read.
 pub fn Site.assume_read(edit self, assumed: OffsetSet) {
+  claim every at: Offset {
+    if assumed.has(at) { @profile.loaded.has(at) }
+  }
+
   for span in assumed.spans() {
+    invariant identical(_rest.set, assumed) and _rest.to == 1 << 56 and @extends(old self)
+    invariant every at in 0.._rest.from {
+      if assumed.has(at) { @profile.loaded.has(at) }
+    }
+
     if not @has_read(span) { @has_assumed_reads = true }
     @profile.add(:loaded, span)
   }
