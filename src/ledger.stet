@@ -1,6 +1,6 @@
 // Every site, and the blocks whose use isn't final yet.
 import ./flows { Flows, Place }
-import ./offsets { Span }
+import ./offsets { Offset, Span }
 import ./pool { Pool }
 import ./runs { Use }
 import ./site { Block, Site }
@@ -8,8 +8,65 @@ import ./site { Block, Site }
 pub type Ledger {
   numbers: Map<List<u8>, Size> = Map(),
   pub readonly sites: List<Site> = [],
-  blocks: Pool<Block> = Pool.new(),
+  pub readonly blocks: Pool<Block> = Pool.new(),
   flows: Flows = Flows.new(),
+}
+  claim every slot: Size {
+    @pins(slot) >= 0 and if @block(slot) is some(block) { block.site < @sites.size }
+  }
+  // Each name has one site.
+  claim every name, number in @numbers {
+    number < @sites.size and @sites[number].name.bytes == name
+  }
+  claim every number, site in @sites { @numbers.get(site.name.bytes) == number }
+  claim every method except [into_sites] { @extends(old self) }
+
+pub spec fn Ledger.block(self, slot: Size) -> Block? { @blocks.entries.get(slot)?.value }
+
+// Returns how many of a slot's holds are for copies, and not for its block being live.
+pub spec fn Ledger.pins(self, slot: Size) -> Int {
+  @blocks.holds(slot) - Int(@block(slot)?.is_live else false)
+}
+
+pub spec fn Ledger.place(self, slot: Size, at: Offset) -> Place {
+  Place { site: @block(slot)?.site else 0, at }
+}
+
+// True if this ledger has all the accesses and summarized copies that the earlier one has.
+pub spec fn Ledger.extends(self, earlier: Ledger) -> Bool {
+  opaque
+  @sites.size >= earlier.sites.size
+    and (every number, site in earlier.sites { @sites[number].extends(site) })
+    and every from: Place, to: Place {
+      if earlier.flows.leads(from, to) { @flows.leads(from, to) }
+    }
+}
+
+pub proof fn extends_itself(ledger: Ledger) {
+  about ledger.extends(ledger)
+  claim ledger.extends(ledger)
+}
+
+pub proof fn extends_on(a: Ledger, b: Ledger, c: Ledger) {
+  about a.extends(b), b.extends(c)
+  claim if a.extends(b) and b.extends(c) { a.extends(c) }
+}
+
+pub spec fn Ledger.keeps_block(self, earlier: Ledger, slot: Size) -> Bool {
+  was = earlier.block(slot) else return @block(slot) is none
+  @block(slot) is some(now) and now.is_left_as(was)
+}
+
+pub spec fn Ledger.keeps_blocks(self, earlier: Ledger) -> Bool {
+  every slot: Size { @keeps_block(earlier, slot) }
+}
+
+pub spec fn Ledger.keeps_blocks_but(self, earlier: Ledger, changed: Size) -> Bool {
+  every slot: Size { slot == changed or @keeps_block(earlier, slot) }
+}
+
+pub spec fn Ledger.keeps_pins(self, earlier: Ledger) -> Bool {
+  every slot: Size { @pins(slot) == earlier.pins(slot) }
 }
 
 pub spec fn Ledger.counts_as_read(self, place: Place) -> Bool {
@@ -21,6 +78,9 @@ pub fn Ledger.new() -> Ledger { Ledger {} }
 
 // Returns none if the name isn't UTF-8.
 pub fn Ledger.site_number(edit self, name: [u8]) -> Size? {
+  claim (result is not none) == is_utf8(name)
+  claim if result is some(number) { number < @sites.size and @sites[number].name.bytes == name }
+
   if @numbers.get(name) is some(number) { return number }
   number = @sites.size
   @sites.push(Site.new(try name.utf8()))
@@ -32,44 +92,139 @@ pub fn Ledger.site_name(self, slot: Size) -> Str { @sites[@blocks.at(slot).site]
 
 // Starts a new history, and returns its slot.
 pub fn Ledger.allocate(edit self, site: Size, size: Size) -> Size {
+  // The slot isn't that of any block that's live, or that a copy leads to.
+  claim (old self).pins(result) == 0 and (old self).block(result)?.is_live != true
+  claim @block(result) is some(block)
+    and block.site == site
+    and block.is_live
+    and block.size.now == size
+    and block.use is :untouched
+    and block.reach == 0
+  claim @keeps_blocks_but(old self, result) and @keeps_pins(old self)
+
   @blocks.add(@sites[site].allocate(site, size))
 }
 
 pub fn Ledger.resize(edit self, slot: Size, size: Size) {
+  claim @block(slot) is some(now)
+    and (old self).block(slot) is some(was)
+    and now.size.now == size
+    and now.site == was.site
+    and now.is_live == was.is_live
+  claim @keeps_blocks_but(old self, slot) and @keeps_pins(old self)
+
   edit block = @blocks.at(slot)
   @sites[block.site].resize(edit block, size)
 }
 
 pub fn Ledger.free(edit self, slot: Size) {
+  claim @block(slot) is some(now)
+    and (old self).block(slot) is some(was)
+    and now.site == was.site
+    and not now.is_live
+  claim @keeps_blocks_but(old self, slot) and @keeps_pins(old self)
+
   edit block = @blocks.at(slot)
+  if not block.is_live { panic("a block is freed only once") }
   @sites[block.site].free(edit block)
   @release(slot)
 }
 
 // Puts off judging a block, even if it's freed, because a copy of it may yet be read.
-pub fn Ledger.hold(edit self, slot: Size) { @blocks.hold(slot) }
+pub fn Ledger.hold(edit self, slot: Size) {
+  claim @keeps_blocks(old self)
+    and every other: Size { @pins(other) == (old self).pins(other) + Int(other == slot) }
+
+  @blocks.hold(slot)
+}
 
 pub fn Ledger.release(edit self, slot: Size) {
+  proved require @pins(slot) > 0
+  claim @keeps_blocks(old self)
+    and every other: Size { @pins(other) == (old self).pins(other) - Int(other == slot) }
+
   if @blocks.release(slot) {
     block = @blocks.at(slot)
     @sites[block.site].judge(block)
   }
 }
 
+// True if the block's site reaches to the access's end, and has its use at each offset of the block
+// that it covers.
+pub spec fn Ledger.has_recorded(self, slot: Size, use: Use, from: Int, to: Int) -> Bool {
+  @block(slot) is some(block)
+    and @sites.get(block.site) is some(site)
+    and site.reach >= to
+    and every at: Offset {
+      if from <= at < min(to, block.size.now) { use.is_at_most(site.profile.use_at(at)) }
+    }
+}
+
 // Records an access, whose offsets may lie outside the block, and returns the part that's inside.
 pub fn Ledger.access(edit self, slot: Size, use: Use, from: Int, to: Int) -> Span {
+  claim @keeps_blocks_but(old self, slot) and @keeps_pins(old self)
+  claim @block(slot) is some(now)
+    and (old self).block(slot) is some(was)
+    and now.site == was.site
+    and now.is_live == was.is_live
+    and now.size.now == was.size.now
+    and result.from == max(from, 0)
+    and result.to == min(to, was.size.now)
+    and result.from < result.to
+  claim @has_recorded(slot, use, from, to)
+
   edit block = @blocks.at(slot)
   @sites[block.site].access(edit block, use, from, to)
 }
 
+pub spec fn Ledger.has_read(self, slot: Size, span: Span) -> Bool {
+  every at: Offset {
+    if span.has(at) { @place(slot, at).is_read(@sites) }
+  }
+}
+
+pub proof fn reads_last(end: Ledger, ledger: Ledger, place: Place) {
+  about end.extends(ledger), end.counts_as_read(place)
+  claim if end.extends(ledger) and place.is_read(ledger.sites) { end.counts_as_read(place) }
+}
+
+proof fn flows_last(end: Ledger, ledger: Ledger, from: Place, to: Place) {
+  require end.extends(ledger), ledger.flows.leads(from, to), end.counts_as_read(to)
+  claim end.counts_as_read(from)
+
+  prove end.flows.leads(from, to)
+  prove every other: Place {
+    if end.flows.leads(to, other) { end.flows.leads(from, other) }
+  } by {
+    flows.leads_on(end.flows, from, to, other)
+  }
+}
+
 // Records a read through a copy. The block may have shrunk or been freed since it was copied.
 pub fn Ledger.mark_read(edit self, slot: Size, span: Span) {
+  claim @keeps_blocks(old self) and @keeps_pins(old self)
+  claim @has_read(slot, span)
+
   edit block = @blocks.at(slot)
   @sites[block.site].mark(edit block, :loaded, span)
 }
 
 // Records a copy, `distance` further on in another block, that won't be followed any more.
 pub fn Ledger.summarize_copy(edit self, from: Size, span: Span, to: Size, distance: Int) {
+  claim @keeps_blocks(old self) and @keeps_pins(old self)
+  claim every end: Ledger, at: Offset, copy_at: Offset {
+    if end.extends(self)
+        and span.has(at)
+        and copy_at == at + distance
+        and end.counts_as_read(@place(to, copy_at)) {
+      end.counts_as_read(@place(from, at))
+    }
+  } by {
+    if not @place(from, at).is_read(@sites) {
+      flows_last(end, self, @place(from, at), @place(to, copy_at))
+    }
+  }
+
   if @is_known_read(from, span) { return }
   @flows.add(@blocks.at(from).site, span, @blocks.at(to).site, distance)
   @blocks.at(from).has_lost_copy = true
@@ -77,6 +232,8 @@ pub fn Ledger.summarize_copy(edit self, from: Size, span: Span, to: Size, distan
 
 // Returns true if `mark_read` would change nothing.
 pub fn Ledger.is_known_read(self, slot: Size, span: Span) -> Bool {
+  claim if result { @has_read(slot, span) }
+
   block = @blocks.at(slot)
   block.use is :loaded and @sites[block.site].has_read(span)
 }

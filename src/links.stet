@@ -267,6 +267,7 @@ pub fn Links.cut_first(edit self, span: Span) -> (Link, Size)? {
   claim if result is some((part, remnants)) {
     span.from <= part.span.from
       and part.span.to <= span.to
+      and remnants <= 2
       and (every at: Size {
         if span.from <= at < part.span.to {
           @hop(at) is none and (old self).hop(at) == part.hop(at)

@@ -15,6 +15,17 @@ pub spec fn Placed.meets(self, first: Int, last: Int) -> Bool {
   @region.start <= last and first <= @last()
 }
 
+// An empty region counts as one address here too.
+pub spec fn Placed.is_in_the_way(self, region: Region) -> Bool {
+  @meets(region.start, region.start + max(region.size, 1) - 1)
+}
+
+pub spec fn Placed.has_bytes(self, from: Int, to: Int) -> Bool {
+  max(@region.start, from) < min(@region.end(), to)
+}
+
+pub spec fn Placed.overlaps(self, region: Region) -> Bool { @has_bytes(region.start, region.end()) }
+
 // True if `found` is the lowest of the blocks that occupy any of these addresses, or else there's
 // none.
 pub spec fn is_first_within(
@@ -188,6 +199,31 @@ pub fn LiveBlocks.first_within(edit self, first: u64, last: u64) -> Placed? {
 
   @recent = try found
   found
+}
+
+// Returns the lowest block that has a byte from `from` up to `to`, so it passes over empty ones.
+pub fn LiveBlocks.first_overlapping(edit self, from: u64, to: u64) -> Placed? {
+  claim identical(@blocks, old @blocks)
+  claim if result is some(block) { @blocks.has(block) and block.has_bytes(from, to) }
+  claim every other: Placed {
+    if @blocks.has(other) and other.has_bytes(from, to) {
+      result is some(block) and block.region.start <= other.region.start
+    }
+  }
+
+  var next = from
+  while next < to {
+    invariant from <= next and identical(@blocks, old @blocks)
+    invariant every other: Placed {
+      if @blocks.has(other) and other.has_bytes(from, to) { other.has_bytes(next, to) }
+    }
+
+    block = try @first_within(next, to - 1)
+    if block.region.size > 0 { return block }
+    next = block.region.start + 1
+  }
+
+  none
 }
 
 fn LiveBlocks.first_small(self, first: u64, last: u64) -> Placed? {

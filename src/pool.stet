@@ -1,8 +1,14 @@
 // Values in numbered slots, each of which is reused once nothing holds it.
 
-pub type Pool<T> { entries: List<Entry<T>>, vacant: List<Size> }
+pub type Pool<T> { pub readonly entries: List<Entry<T>>, vacant: List<Size> }
+  claim every slot in @vacant { slot < @entries.size and @entries[slot].holds == 0 }
+  claim every j in 0..@vacant.size {
+    every i in 0..j { @vacant[i] != @vacant[j] }
+  }
 
-data Entry<T> { value: T, holds: Size }
+pub data Entry<T> { value: T, holds: Size }
+
+pub spec fn Pool.holds(self, slot: Size) -> Int { @entries.get(slot)?.holds else 0 }
 
 pub fn Pool.new<T>() -> Pool<T> { Pool { entries: [], vacant: [] } }
 
@@ -11,6 +17,9 @@ pub fn Pool.size(self) -> Int { @entries.size - @vacant.size }
 
 // Returns the value's slot, which the caller holds.
 pub fn Pool.add(edit self, take value: T) -> Size {
+  // A slot that anything still holds is never given out again.
+  claim (old self).holds(result) == 0 and @holds(result) == 1
+
   slot = @vacant.pop() else {
     @entries.push(Entry { value, holds: 1 })
     return @entries.size - 1

@@ -1,8 +1,11 @@
 // Applies a trace's events, one at a time, to the blocks that they name.
+part history, proofs/replay
+
 import ./copies { Budget, Copies }
+import ./flows { Place }
 import ./ledger { Ledger }
 import ./live { LiveBlocks, Placed }
-import ./offsets { Span, everything }
+import ./offsets { Offset, Span, everything }
 import ./runs { Use }
 import ./site { Site }
 import ./trace { Event, Region }
@@ -30,52 +33,178 @@ pub data Counts {
 // What a whole trace showed. The sites are in the order of their first allocations.
 pub data Summary { counts: Counts, sites: List<Site> }
 
-pub type Replay { live: LiveBlocks, ledger: Ledger, copies: Copies, counts: Counts }
+pub type Replay {
+  memory: Memory,
+  pub readonly steps: ProofOnly<List<Step>> = proof_only([]),
+  pub readonly was_refused: ProofOnly<Bool> = proof_only(false),
+}
+  claim @memory.has_packed_below(0)
+  claim @was_refused or every step in @steps { step.is_recorded(@memory.ledger.sites) }
+  claim @was_refused or (@memory.remembers(@steps) and has_counted_reads(@memory.ledger, @steps))
 
 pub fn Replay.new(budget: Budget = Budget {}) -> Replay {
-  Replay {
-    live: LiveBlocks.new(),
-    ledger: Ledger.new(),
-    copies: Copies.new(budget),
-    counts: Counts {},
-  }
+  claim result.steps.size == 0 and not result.was_refused
+  claim every block: Placed { not result.memory.is_live(block) }
+
+  Replay { memory: Memory { copies: Copies.new(budget) } }
 }
 
 pub fn Replay.apply(edit self, event: Event) {
-  @counts.events += 1
-  match event {
-    :alloc(region, name) => {
-      site = @ledger.site_number(name) else fail Refusal.site_not_utf8
-      @place(Placed { region, slot: @ledger.allocate(site, region.size) })
-    }
-    :realloc(from, to) => @reallocate(from, to)
-    :free(address) => if @unplace(address) is some(block) { @free(block.slot) }
-    :load(region) => @access(region, :load)
-    :store(region) => @access(region, :store)
-    :transfer(to, from) => {
-      @access(from, :copy_from)
-      @access(to, :copy_to)
-      @copies.end_copy(edit @ledger)
-    }
+  claim fails == (old @memory).refuses(event) and @was_refused == (fails or old @was_refused)
+  claim if succeeds {
+    identical(@steps, old @steps + [Step { before: old @memory, event }])
   }
 
-  @copies.keep_within_budget(edit @ledger, @live)
+  spec step = Step { before: @memory, event }
+  @was_refused = proof_only(@was_refused or @memory.refuses(event))
+  @memory.apply(event)
+  prove if not @was_refused {
+    @memory.remembers(@steps + [step]) and has_counted_reads(@memory.ledger, @steps + [step])
+  } by {
+    step_keeps_history(@steps, step, @memory)
+  }
+
+  prove every earlier in @steps { @was_refused or earlier.is_recorded(@memory.ledger.sites) } by {
+    step_stays_recorded(earlier, @memory.ledger.sites, step.before.ledger.sites)
+  }
+
+  @steps = proof_only(@steps + [step])
 }
 
 // Blocks that are still live are judged as if they had been freed.
 pub fn Replay.finish(take self) -> Summary {
-  for block in @live.all() { @free(block.slot) }
-  Summary { counts: @counts, sites: (take @ledger).into_sites() }
+  // Every access to a live block is in its site's profile, and within that site's reach.
+  claim old @was_refused or every step in old @steps { step.is_recorded(result.sites) }
+
+  // Whatever was read, directly or through copies, is marked as read, on any budget.
+  claim every place: Place {
+    if not old @was_refused and place.site < result.sites.size and was_read(old @steps, place) {
+      place.is_read(result.sites)
+    }
+  }
+
+  Memory { live, ledger: open_ledger, copies: open_copies, counts } = take @memory
+  var ledger = open_ledger, copies = open_copies
+  for block in live.all() {
+    invariant copies.is_ready(ledger) and ledger.extends(old @memory.ledger)
+
+    copies.forget(edit ledger, block.slot, everything)
+    ledger.free(block.slot)
+  }
+
+  spec end = ledger
+  sites = ledger.into_sites()
+  prove every step in old @steps { old @was_refused or step.is_recorded(sites) } by {
+    step_stays_recorded(step, sites, old @memory.ledger.sites)
+  }
+
+  prove end.extends(old @memory.ledger)
+  Summary { counts, sites }
 }
 
-fn Replay.place(edit self, block: Placed) {
-  if @live.add(block) is some(other) {
-    fail Refusal.overlaps(other.region.start, @ledger.site_name(other.slot))
+type Memory {
+  live: LiveBlocks = LiveBlocks.new(),
+  ledger: Ledger = Ledger.new(),
+  copies: Copies,
+  counts: Counts = Counts {},
+}
+  claim @copies.is_ready(@ledger)
+  // Each live block has a history, and no other block has the same one.
+  claim every block: Placed {
+    if @is_live(block) {
+      @ledger.block(block.slot) is some(history)
+        and history.is_live
+        and history.size.now == block.region.size
+    }
+  }
+  claim every a: Placed, b: Placed {
+    if @is_live(a) and @is_live(b) and a.slot == b.slot { a == b }
+  }
+  // A freed block leaves no links behind.
+  claim every slot: Size, at: Offset {
+    @copies.hop(slot, at) is none or @ledger.block(slot)?.is_live == true
+  }
+
+fn Memory.apply(edit self, event: Event) {
+  proved require @has_packed_below(0)
+  claim @has_packed_below(0) and @ledger.extends(old @ledger)
+  claim fails == (old self).refuses(event)
+  claim if succeeds { Step { before: old self, event }.is_recorded(@ledger.sites) }
+  claim if succeeds { @passes_credit(Step { before: old self, event }) }
+
+  @counts.events += 1
+  match event {
+    :alloc(region, name) => @allocate(region, name)
+    :realloc(from, to) => @reallocate(from, to)
+    :free(address) => @free(address)
+    :load(region) => @access(region, :load)
+    :store(region) => @access(region, :store)
+    :transfer(to, from) => @transfer(to, from)
+  }
+
+  spec applied = self
+  prove Step { before: old self, event }.is_recorded(@ledger.sites)
+  prove @passes_credit(Step { before: old self, event })
+  @copies.keep_within_budget(edit @ledger, @live)
+  proof step_stays_recorded(Step { before: old self, event }, @ledger.sites, applied.ledger.sites)
+  prove every end: Ledger, address: u64 {
+    if end.extends(@ledger) and @credits(address, end) { applied.credits(address, end) }
   }
 }
 
+fn Memory.allocate(edit self, region: Region, name: [u8]) {
+  claim fails == (old self).refuses(:alloc(region, name)) and @ledger.extends(old @ledger)
+  claim if succeeds {
+    @passes_credit(Step { before: old self, event: :alloc(region, name) })
+  }
+
+  site = @ledger.site_number(name) else fail Refusal.site_not_utf8
+  block = Placed { region, slot: @ledger.allocate(site, region.size) }
+  @place(block)
+  proof one_block_at(old self)
+}
+
+fn Memory.place(edit self, block: Placed) {
+  proved require @ledger.block(block.slot) is some(history)
+    and history.is_live
+    and history.size.now == block.region.size
+  proved require every other: Placed {
+    if @is_live(other) { other.slot != block.slot }
+  }
+
+  claim fails == any other: Placed {
+    (old self).is_live(other) and other.is_in_the_way(block.region)
+  }
+
+  claim if succeeds {
+    every other: Placed {
+      @is_live(other) == ((old self).is_live(other) or other == block)
+    }
+  }
+
+  if @live.add(block) is some(other) { fail @overlap(other) }
+}
+
+fn Memory.overlap(self, other: Placed) -> Refusal {
+  :overlaps(other.region.start, @ledger.site_name(other.slot))
+}
+
 // Returns none if there's no block there, as when the trace began after it was allocated.
-fn Replay.unplace(edit self, address: u64) -> Placed? {
+fn Memory.unplace(edit self, address: u64) -> Placed? {
+  claim fails == (old self).is_inside_block(address)
+  claim if succeeds {
+    (if result is some(block) {
+      (old self).is_live(block) and block.region.start == address
+    } else {
+      every other: Placed {
+        if @is_live(other) { other.region.start != address }
+      }
+    })
+      and every other: Placed {
+        @is_live(other) == ((old self).is_live(other) and result != other)
+      }
+  }
+
   block = @live.find(address) else {
     if address != 0 { @counts.stray_frees += 1 }
     return none
@@ -89,22 +218,81 @@ fn Replay.unplace(edit self, address: u64) -> Placed? {
   block
 }
 
-fn Replay.free(edit self, slot: Size) {
-  @copies.forget(edit @ledger, slot, everything)
-  @ledger.free(slot)
-}
-
-fn Replay.reallocate(edit self, from: u64, to: Region) {
-  block = @unplace(from) else {
-    // There's no site to follow this block for, but it still can't land on a live one.
-    stranger = Placed { region: to, slot: 0 }
-    @place(stranger)
-    return @live.remove(stranger)
+fn Memory.free(edit self, address: u64) {
+  claim fails == (old self).is_inside_block(address) and @ledger.extends(old @ledger)
+  claim if succeeds {
+    @passes_credit(Step { before: old self, event: :free(address) })
   }
 
-  @place(Placed { region: to, slot: block.slot })
+  block = @unplace(address) else {
+    proof one_block_at(old self)
+    return
+  }
+
+  @copies.forget(edit @ledger, block.slot, everything)
+  @ledger.free(block.slot)
+  proof one_block_at(old self)
+}
+
+fn Memory.reallocate(edit self, from: u64, to: Region) {
+  claim fails == (old self).refuses(:realloc(from, to)) and @ledger.extends(old @ledger)
+  claim if succeeds {
+    @passes_credit(Step { before: old self, event: :realloc(from, to) })
+  }
+
+  proof one_block_at(self)
+  block = @unplace(from) else {
+    // There's no site to follow this block for, but it still can't land on a live one.
+    if @live.first_within(to.start, Placed { region: to, slot: 0 }.last()) is some(other) {
+      fail @overlap(other)
+    }
+
+    return
+  }
+
   @copies.forget(edit @ledger, block.slot, Span { ..everything, from: to.size })
   @ledger.resize(block.slot, to.size)
+  @place(Placed { region: to, slot: block.slot })
+}
+
+fn Memory.transfer(edit self, to: Region, from: Region) {
+  require to.size == from.size
+  proved require @has_packed_below(0)
+  claim @has_packed_below(0) and @has_same_blocks(old self)
+  claim is_recorded(@ledger.sites, old self, from, :copied)
+    and is_recorded(@ledger.sites, old self, to, :written)
+  claim @passes_credit(Step { before: old self, event: :transfer(to, from) })
+
+  @access(from, :copy_from)
+  spec packed = self
+  @access(to, :copy_to)
+  spec delivered = self
+  @copies.end_copy(edit @ledger)
+  prove every end: Ledger {
+    if end.extends(@ledger) { end.extends(delivered.ledger) and end.extends(packed.ledger) }
+  }
+
+  prove every end: Ledger, address: u64 {
+    if end.extends(@ledger)
+        and from.has(address)
+        and packed.copies.credits_parcel(address - from.start, end) {
+      (old self).credits(address, end)
+    }
+  }
+
+  prove every end: Ledger, address: u64 {
+    if end.extends(@ledger) and to.has(address) and @credits(address, end) {
+      packed.copies.credits_parcel(address - to.start, end)
+    }
+  }
+
+  prove every end: Ledger, address: u64 {
+    if end.extends(@ledger)
+        and from.has(address)
+        and @credits(to.start + address - from.start, end) {
+      (old self).credits(address, end)
+    }
+  }
 }
 
 table Access | use: Use {
@@ -114,35 +302,88 @@ table Access | use: Use {
   copy_to    | :written
 }
 
-fn Replay.access(edit self, region: Region, access: Access) {
+fn Memory.access(edit self, region: Region, access: Access) {
+  proved require access is :copy_to or @has_packed_below(0)
+  claim access is :copy_from | :copy_to or @has_packed_below(0)
+  claim @has_same_blocks(old self) and is_recorded(@ledger.sites, old self, region, access.use)
+  claim every end: Ledger, address: u64 {
+    if end.extends(@ledger) { @has_accessed(old self, region, access, address, true, end) }
+  }
+
+  // It changes the history of no other block, unless it reads a copy of that block.
+  claim every slot: Size {
+    @ledger.keeps_block(old @ledger, slot) or any block: Placed {
+      @is_live(block) and block.slot == slot and block.overlaps(region)
+    }
+  }
+
   if region.size == 0 { return }
   var next = region.start, is_outside = true
-  while @next_block(region, edit next) is some(block) {
-    start = distance(block.region.start, region.start)
-    span = @ledger.access(block.slot, access.use, start, start + region.size)
-    match access {
-      :load => @copies.on_read(edit @ledger, block.slot, span)
-      :store => @copies.forget(edit @ledger, block.slot, span)
-      :copy_from => @copies.pack(edit @ledger, block.slot, span, start)
-      :copy_to => @copies.deliver(edit @ledger, block.slot, span, start)
+  loop {
+    invariant region.start <= next and @has_same_blocks(old self)
+    invariant access is :copy_to
+      or @has_packed_below(if access is :copy_from { next - region.start } else { 0 })
+    invariant every block: Placed {
+      if @is_live(block) and block.region.start < next {
+        next == region.start or block.region.end() <= next
+      }
     }
 
+    invariant every block: Placed {
+      if @is_live(block) and block.overlaps(region) and block.region.end() <= next {
+        @has_recorded(block, region, access.use)
+      }
+    }
+
+    invariant every end: Ledger, address: u64 {
+      if end.extends(@ledger) {
+        @has_accessed(old self, region, access, address, address < next, end)
+      }
+    }
+
+    invariant every slot: Size {
+      @ledger.keeps_block(old @ledger, slot) or any block: Placed {
+        @is_live(block) and block.slot == slot and block.overlaps(region)
+      }
+    }
+
+    block = @live.first_overlapping(next, region.end()) else break
+    proof one_block_at(self)
+    @access_block(block, region, access)
+    next = block.region.end()
     is_outside = false
   }
 
   if is_outside { @counts.outside += 1 }
 }
 
-// Returns the first block that has bytes in the region at `next` or later, and moves `next` past
-// it.
-fn Replay.next_block(edit self, region: Region, edit next: u64) -> Placed? {
-  while next < region.end() {
-    block = try @live.first_within(next, region.end() - 1)
-    next = block.region.start + u64(max(block.region.size, 1))
-    if block.region.size > 0 { return block }
+fn Memory.access_block(edit self, block: Placed, region: Region, access: Access) {
+  proved require @is_live(block) and block.overlaps(region)
+  proved require access is not :copy_from
+    or @has_packed_below(max(block.region.start - region.start, 0))
+  claim if access is :copy_from {
+    @has_packed_below(block.region.end() - region.start)
+      and every end: Ledger { @copies.keeps_parcel(old @copies, end) }
   }
 
-  none
+  claim if access is :load | :store and (old self).has_packed_below(0) { @has_packed_below(0) }
+  claim @has_same_blocks(old self) and @ledger.keeps_blocks_but(old @ledger, block.slot)
+  claim @has_recorded(block, region, access.use)
+  claim every end: Ledger, address: u64 {
+    if end.extends(@ledger) {
+      @has_accessed(old self, region, access, address, block.region.has(address), end)
+    }
+  }
+
+  proof one_block_at(self)
+  start = distance(block.region.start, region.start)
+  span = @ledger.access(block.slot, access.use, start, start + region.size)
+  match access {
+    :load => @copies.on_read(edit @ledger, block.slot, span)
+    :store => @copies.forget(edit @ledger, block.slot, span)
+    :copy_from => @copies.pack(edit @ledger, block.slot, span, start)
+    :copy_to => @copies.deliver(edit @ledger, block.slot, span, start)
+  }
 }
 
 // The addresses must be in regions that overlap, so that the distance fits.

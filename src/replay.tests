@@ -21,7 +21,7 @@ fn replay_both(seed: u32, length: u8, budget: Budget = Budget {}) -> (Summary, M
     for event in generator.step(model) {
       if model.apply(event) {
         replay.apply(event)
-        expect replay.copies.kept() <= replay.copies.limit()
+        expect replay.memory.copies.kept() <= replay.memory.copies.limit()
       } else {
         var doomed = copy replay
         expect doomed.apply(event) fails Refusal(_)
@@ -89,7 +89,7 @@ test "an endless chain of copies is summarized, and a short one beside it is sti
   replay.play("alloc 100 8 long; write 100 8")
   for _ in 0..1000 {
     replay.play("alloc 200 8 long; copy 200 100 8; free 100; realloc 200 100 8")
-    expect replay.copies.kept() <= 130
+    expect replay.memory.copies.kept() <= 130
   }
 
   var read_late = copy replay
@@ -133,8 +133,8 @@ test "one read of scattered bytes can't multiply a chain" {
   replay.play("alloc 1000 400 a; alloc 2000 400 a; alloc 3000 200 b")
   for _ in 0..100 { replay.play("copy 2000 1000 400; copy 1000 2000 400") }
   for at in 0..200 { replay.play("copy {3000 + at} {1000 + 2 * at} 1") }
-  replay.copies.on_read(edit replay.ledger, 2, Span { from: 0, to: 200 })
-  expect replay.copies.kept() <= 2000
+  replay.memory.copies.on_read(edit replay.memory.ledger, 2, Span { from: 0, to: 200 })
+  expect replay.memory.copies.kept() <= 2000
   site = replay.finish().sites[0]
   expect site.read_spans() == List.filled_by(200, at => Span { from: 2 * at, to: 2 * at + 1 })
 }

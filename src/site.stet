@@ -7,11 +7,21 @@ import ./sizes { Bytes, Gauge, Peak, Sizes }
 pub type Block {
   pub readonly site: Size,
   pub readonly use: Use = :untouched,
+  pub readonly is_live: Bool = true,
   // True if a copy of some of it is no longer being followed, and so might be read unseen.
   pub has_lost_copy: Bool = false,
-  reach: Int = 0,
-  size: Gauge<Size>,
+  pub readonly reach: Int = 0,
+  pub readonly size: Gauge<Size>,
   allocated: i128 = 0,  // the sum of every size that it has had
+}
+
+// True if nothing has happened to the block, unless a copy of it has been read.
+pub spec fn Block.is_left_as(self, earlier: Block) -> Bool {
+  @site == earlier.site
+    and @is_live == earlier.is_live
+    and @size.now == earlier.size.now
+    and @reach == earlier.reach
+    and (@use == earlier.use or @use is :loaded)
 }
 
 // A sum over blocks that have been freed. None of them can be live at a later peak.
@@ -91,6 +101,7 @@ pub fn Site.free(edit self, edit block: Block) {
 
   @sizes.free(block.size.now)
   block.size.set(0, @sizes.peak)
+  block.is_live = false
 }
 
 // Counts a freed block by its use, once that can't change any more.

@@ -6,6 +6,8 @@ pub data Region { start: u64, size: Size } where u64(size) <= u64.max_value() - 
 
 pub fn Region.end(self) -> u64 { @start + u64(@size) }
 
+pub spec fn Region.has(self, address: Int) -> Bool { @start <= address < @start + @size }
+
 pub type Event =
   | alloc(block: Region, site: [u8])
   | realloc(from: u64, to: Region)

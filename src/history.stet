@@ -1,0 +1,113 @@
+// What a trace means, for the claims in replay.stet. None of this is ever run.
+part of replay
+
+// An event, and the memory that it happened to. Only the live blocks and their sites matter here.
+pub spec data Step { before: Memory, event: Event }
+
+// Returns the live block that has a byte at this address.
+spec fn block_at(blocks: SpecSet<Placed>, address: Int) -> Placed? {
+  opaque
+
+  claim if result is some(block) { blocks.has(block) and block.region.has(address) }
+  claim if result is none {
+    every block: Placed { not (blocks.has(block) and block.region.has(address)) }
+  }
+
+  blocks.keys().first_where(block => block.region.has(address))
+}
+
+spec fn Memory.is_live(self, block: Placed) -> Bool { @live.blocks.has(block) }
+
+spec fn Memory.site_of(self, block: Placed) -> Size { @ledger.place(block.slot, 0).site }
+
+// Returns the site and the offset of the byte at this address, if it's in a live block.
+spec fn Memory.place_at(self, address: Int) -> Place? {
+  block = try block_at(@live.blocks, address)
+  Place { site: @site_of(block), at: address - block.region.start }
+}
+
+// Returns where the value at this address was before the step, or none if it's a new value.
+spec fn Step.source_of(self, address: u64) -> u64? {
+  match @event {
+    :transfer(to, from) if to.has(address) => u64.of(from.start + address - to.start)
+    :realloc(from, to) if to.has(address) => {
+      block = try block_at(@before.live.blocks, from + address - to.start)
+      if block.region.start == from { u64(from + address - to.start) } else { none }
+    }
+    :store(region) | :alloc(region, _) if region.has(address) => none
+    else => address
+  }
+}
+
+// True if the step reads this address, or copies it out of the heap, where it may be read unseen.
+spec fn Step.reads(self, address: Int) -> Bool {
+  match @event {
+    :load(region) => region.has(address)
+    :transfer(to, from) =>
+      from.has(address) and @before.place_at(to.start + address - from.start) is none
+    else => false
+  }
+}
+
+// True if the value that's at this address before the last step has ever been at the place.
+spec fn has_been_at(steps: [Step], address: u64, place: Place) -> Bool {
+  step = steps.last() else return false
+  here = step.before.place_at(address) else return false
+  earlier = steps[..steps.size - 1]
+  here == place
+    or (earlier.last()?.source_of(address) is some(source) and has_been_at(earlier, source, place))
+}
+
+// True if anything read a byte at this place, directly or through any number of copies.
+pub spec fn was_read(steps: [Step], place: Place) -> Bool {
+  step = steps.last() else return false
+  was_read(steps[..steps.size - 1], place)
+    or any address: u64 { step.reads(address) and has_been_at(steps, address, place) }
+}
+
+// True if the step uses these bytes in this way.
+spec fn Step.uses(self, region: Region, use: Use) -> Bool {
+  match @event {
+    :load(bytes) => region == bytes and use is :loaded
+    :store(bytes) => region == bytes and use is :written
+    :transfer(to, from) => (region == from and use is :copied) or (region == to and use is :written)
+    else => false
+  }
+}
+
+// True if, for each byte of the region that's in a live block, the block's site has this use at
+// its offset, and reaches to the end of the region.
+spec fn is_recorded(sites: [Site], before: Memory, region: Region, use: Use) -> Bool {
+  every address: u64 {
+    if region.has(address) and before.place_at(address) is some(place) {
+      sites.get(place.site) is some(site)
+        and use.is_at_most(site.profile.use_at(place.at))
+        and site.reach >= place.at + region.end() - address
+    }
+  }
+}
+
+pub spec fn Step.is_recorded(self, sites: [Site]) -> Bool {
+  every region: Region, use: Use {
+    if @uses(region, use) { is_recorded(sites, @before, region, use) }
+  }
+}
+
+// True if the event frees a block from the inside, puts one on top of another, or has a bad name.
+spec fn Memory.refuses(self, event: Event) -> Bool {
+  match event {
+    :alloc(region, name) => not is_utf8(name)
+      or any block: Placed { @is_live(block) and block.is_in_the_way(region) }
+    :free(address) => @is_inside_block(address)
+    :realloc(from, to) => @is_inside_block(from) or any block: Placed {
+      @is_live(block) and block.region.start != from and block.is_in_the_way(to)
+    }
+    else => false
+  }
+}
+
+spec fn Memory.is_inside_block(self, address: u64) -> Bool {
+  any block: Placed {
+    @is_live(block) and block.region.start < address <= block.last()
+  }
+}
