@@ -93,6 +93,79 @@ pub spec fn Step.is_recorded(self, sites: [Site]) -> Bool {
   }
 }
 
+// True if the block was live before the step, and isn't the one that it frees or moves.
+spec fn Step.spares(self, block: Placed) -> Bool {
+  @before.is_live(block) and match @event {
+    :free(address) | :realloc(address, _) => block.region.start != address
+    else => true
+  }
+}
+
+// True if the step allocates this block, or moves one here, and the block has the site that it
+// should.
+spec fn Step.makes(self, block: Placed, after: Memory) -> Bool {
+  match @event {
+    :alloc(region, name) => block.region == region
+      and after.ledger.sites.get(after.site_of(block)) is some(site)
+      and site.name.bytes == name
+    :realloc(from, to) => block.region == to
+      and after.site_of(block) == @before.site_of(block)
+      and any moved: Placed {
+        @before.is_live(moved) and moved.region.start == from and moved.slot == block.slot
+      }
+    else => false
+  }
+}
+
+// True if the blocks that are live after the step are just those that the trace says are.
+spec fn Step.leads_to(self, after: Memory) -> Bool {
+  (every block: Placed {
+    if @spares(block) {
+      after.is_live(block) and after.site_of(block) == @before.site_of(block)
+    } else if after.is_live(block) {
+      @makes(block, after)
+    }
+  })
+    and match @event {
+      :alloc(region, _) => any block: Placed { after.is_live(block) and block.region == region }
+      :realloc(from, to) => every moved: Placed {
+        if @before.is_live(moved) and moved.region.start == from {
+          after.is_live(Placed { ..moved, region: to })
+        }
+      }
+      else => true
+    }
+}
+
+// True if a block that the step doesn't touch has the history that it had, or else now counts as
+// read.
+spec fn Step.leaves_others(self, after: Memory) -> Bool {
+  every block: Placed {
+    if @spares(block) and not @meets(block) { after.ledger.keeps_block(@before.ledger, block.slot) }
+  }
+}
+
+spec fn Step.meets(self, block: Placed) -> Bool {
+  match @event {
+    :load(region) | :store(region) => block.overlaps(region)
+    :transfer(to, from) => block.overlaps(to) or block.overlaps(from)
+    else => false
+  }
+}
+
+spec fn Step.is_followed_by(self, after: Memory) -> Bool {
+  @leads_to(after) and @leaves_others(after)
+}
+
+// True if nothing has touched the block or been copied to it, and no copy leads back to it.
+spec fn Memory.is_fresh(self, block: Placed) -> Bool {
+  @ledger.block(block.slot) is some(history)
+    and history.use is :untouched
+    and history.reach == 0
+    and @ledger.pins(block.slot) == 0
+    and every at: Offset { @copies.hop(block.slot, at) is none }
+}
+
 // True if the event frees a block from the inside, puts one on top of another, or has a bad name.
 spec fn Memory.refuses(self, event: Event) -> Bool {
   match event {
@@ -110,4 +183,18 @@ spec fn Memory.is_inside_block(self, address: u64) -> Bool {
   any block: Placed {
     @is_live(block) and block.region.start < address <= block.last()
   }
+}
+
+// This shows that the definitions above say something: a byte that's copied and freed is still read
+// through its copy.
+pub proof fn reads_go_through_copies(copied: Step, freed: Step, loaded: Step, place: Place) {
+  require copied.event == :transfer(Region { start: 200, size: 8 }, Region { start: 100, size: 8 })
+  require freed.event == :free(100), loaded.event == :load(Region { start: 203, size: 1 })
+  require copied.before.place_at(103) == place
+  require freed.before.place_at(203) is not none, loaded.before.place_at(203) is not none
+  claim was_read([copied, freed, loaded], place)
+
+  prove has_been_at([copied], 103, place)
+  prove has_been_at([copied, freed], 203, place)
+  prove has_been_at([copied, freed, loaded], 203, place)
 }

@@ -51,6 +51,7 @@ pub fn Replay.new(budget: Budget = Budget {}) -> Replay {
 
 pub fn Replay.apply(edit self, event: Event) {
   claim fails == (old @memory).refuses(event) and @was_refused == (fails or old @was_refused)
+  claim if succeeds { Step { before: old @memory, event }.is_followed_by(@memory) }
   claim if succeeds {
     identical(@steps, old @steps + [Step { before: old @memory, event }])
   }
@@ -129,6 +130,7 @@ fn Memory.apply(edit self, event: Event) {
   proved require @has_packed_below(0)
   claim @has_packed_below(0) and @ledger.extends(old @ledger)
   claim fails == (old self).refuses(event)
+  claim if succeeds { Step { before: old self, event }.is_followed_by(self) }
   claim if succeeds { Step { before: old self, event }.is_recorded(@ledger.sites) }
   claim if succeeds { @passes_credit(Step { before: old self, event }) }
 
@@ -143,6 +145,7 @@ fn Memory.apply(edit self, event: Event) {
   }
 
   spec applied = self
+  prove Step { before: old self, event }.is_followed_by(self)
   prove Step { before: old self, event }.is_recorded(@ledger.sites)
   prove @passes_credit(Step { before: old self, event })
   @copies.keep_within_budget(edit @ledger, @live)
@@ -155,7 +158,18 @@ fn Memory.apply(edit self, event: Event) {
 fn Memory.allocate(edit self, region: Region, name: [u8]) {
   claim fails == (old self).refuses(:alloc(region, name)) and @ledger.extends(old @ledger)
   claim if succeeds {
+    Step { before: old self, event: :alloc(region, name) }.is_followed_by(self)
+  }
+
+  claim if succeeds {
     @passes_credit(Step { before: old self, event: :alloc(region, name) })
+  }
+
+  // A new block inherits nothing, whatever had its address or its slot before.
+  claim if succeeds {
+    every new: Placed {
+      if @is_live(new) and new.region == region { @is_fresh(new) }
+    }
   }
 
   site = @ledger.site_number(name) else fail Refusal.site_not_utf8
@@ -221,6 +235,10 @@ fn Memory.unplace(edit self, address: u64) -> Placed? {
 fn Memory.free(edit self, address: u64) {
   claim fails == (old self).is_inside_block(address) and @ledger.extends(old @ledger)
   claim if succeeds {
+    Step { before: old self, event: :free(address) }.is_followed_by(self)
+  }
+
+  claim if succeeds {
     @passes_credit(Step { before: old self, event: :free(address) })
   }
 
@@ -236,6 +254,10 @@ fn Memory.free(edit self, address: u64) {
 
 fn Memory.reallocate(edit self, from: u64, to: Region) {
   claim fails == (old self).refuses(:realloc(from, to)) and @ledger.extends(old @ledger)
+  claim if succeeds {
+    Step { before: old self, event: :realloc(from, to) }.is_followed_by(self)
+  }
+
   claim if succeeds {
     @passes_credit(Step { before: old self, event: :realloc(from, to) })
   }
@@ -261,6 +283,7 @@ fn Memory.transfer(edit self, to: Region, from: Region) {
   claim @has_packed_below(0) and @has_same_blocks(old self)
   claim is_recorded(@ledger.sites, old self, from, :copied)
     and is_recorded(@ledger.sites, old self, to, :written)
+  claim Step { before: old self, event: :transfer(to, from) }.is_followed_by(self)
   claim @passes_credit(Step { before: old self, event: :transfer(to, from) })
 
   @access(from, :copy_from)
