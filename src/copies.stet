@@ -108,14 +108,6 @@ fn Copies.shed_longest_chains(edit self, edit ledger: Ledger, live: LiveBlocks) 
   }
 
   for (_, end_slot, span) in @chain_ends(live) {
-    invariant @is_ready(ledger) and ledger.extends(old ledger) and ledger.keeps_blocks(old ledger)
-    invariant @adds_no_link(old self)
-    invariant every end: Ledger, slot: Size, at: Offset {
-      if end.extends(ledger) and end.counts_as_read(ledger.place(slot, at)) {
-        @keeps_byte(old self, slot, at, end)
-      }
-    }
-
     if @kept() <= @limit() / 2 { return }
     @shed_chain(edit ledger, end_slot, span)
   }
@@ -181,7 +173,6 @@ fn Copies.shed_loose(edit self, edit ledger: Ledger, slot: Size, first: Size) {
       }
     }
 
-    proof links_are_held(self)
     @shed_last(edit ledger)
     proof links_are_held(self)
   }
@@ -205,16 +196,12 @@ fn Copies.shed_last(edit self, edit ledger: Ledger) {
   @loosen_snapshot(link.source, everything)
   @summarize_loose(edit ledger, @snapshots.at(link.source).block, first)
   spec cut = self
-  spec summarized = ledger
   @release(edit ledger, link.source)
   proof links_are_held(self)
   prove every end: Ledger {
     if end.extends(ledger) and @has_shed(first, end) {
       keeps_credit(cut.snapshots, old @snapshots, end)
     }
-  } by {
-    prove end.extends(summarized) and cut.has_shed(first, end)
-    prove cut.has_credited(link.source, first, end)
   }
 }
 
@@ -227,7 +214,6 @@ fn Copies.summarize_loose(self, edit ledger: Ledger, slot: Size, first: Size) {
 
   proof links_are_held(self)
   for done in first..@loose.size {
-    invariant @is_in_step(ledger, old ledger)
     invariant every index in first..done {
       is_summarized(@snapshots, @loose[index], ledger.place(slot, 0).site, ledger)
     }
@@ -336,7 +322,6 @@ fn Copies.share(edit self, slot: Size, span: Span) {
   if not @has_links(slot) { return }
   @links[slot].list_within(span, edit @loose)
   for done, link in @loose {
-    invariant has_same_snapshots(@snapshots, old @snapshots)
     invariant every snapshot: Size {
       @snapshots.holds(snapshot)
         == (old @snapshots).holds(snapshot) + count_in(@loose[..done], snapshot)
@@ -576,12 +561,14 @@ fn Copies.follow_loose(edit self, edit ledger: Ledger) {
 
   ceiling = @kept() + @limit()
   while not @loose.is_empty() {
-    invariant @is_in_step(ledger, old ledger)
+    // Following what's loose now would be enough for what was loose at the start.
     invariant every end: Ledger {
       if end.extends(ledger) and @has_followed(end) {
         keeps_credit(@snapshots, old @snapshots, end) and (old self).has_followed(end)
       }
     }
+
+    invariant @is_in_step(ledger, old ledger)
 
     @follow_last(edit ledger, ceiling)
   }
@@ -597,7 +584,6 @@ fn Copies.follow_last(edit self, edit ledger: Ledger, ceiling: Int) {
     }
   }
 
-  proof links_are_held(self)
   link = @loose.pop() else return
   @follow(edit ledger, link, ceiling)
   spec followed = self
@@ -654,7 +640,6 @@ fn Copies.drop_loose(edit self, edit ledger: Ledger, first: Size) {
 
   while @loose.size > first {
     invariant @is_in_step(ledger, old ledger) and keeps_first(@loose, old @loose, first)
-    invariant every end: Ledger { keeps_credit(@snapshots, old @snapshots, end) }
 
     link = @loose.pop() else return
     @release(edit ledger, link.source)

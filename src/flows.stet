@@ -60,10 +60,6 @@ proof fn multiple_of_multiple(n: Int, period: Int, factor: Int) {
   }
 }
 
-pub proof fn leads_on(flows: Flows, a: Place, b: Place, c: Place) {
-  claim if flows.leads(a, b) and flows.leads(b, c) { flows.leads(a, c) }
-}
-
 pub fn Flows.new() -> Flows { Flows {} }
 
 // Records that a span of one site's offsets was copied to another site, `distance` further on.
@@ -246,13 +242,8 @@ fn add_positions(edit positions: OffsetSet, known: OffsetSet, base: i128, period
   }
 
   for span in known.spans() {
-    invariant identical(_rest.set, known) and _rest.to == 1 << 56
     invariant every at in 0.._rest.from {
       if known.has(at) { positions.has(position_of(at, base, period)) }
-    }
-
-    invariant every at: Size {
-      if (old positions).has(at) { positions.has(at) }
     }
 
     positions.add_wrapped(Int((base + span.from).floor_mod(period)), span.size(), period)
@@ -279,7 +270,6 @@ fn Pattern.matches(self, member: Member) -> OffsetSet {
   var matches = OffsetSet.new()
   if @positions.is_empty() { return matches }
   for span in member.copied.spans() {
-    invariant identical(_rest.set, member.copied) and _rest.to == 1 << 56
     invariant every at in 0.._rest.from {
       if member.copied.has(at) and @has(at, member.base) { matches.has(at) }
     }
@@ -304,13 +294,6 @@ fn Pattern.add_matches(self, span: Span, base: i128, edit matches: OffsetSet) {
 
   var at = span.from
   while at < span.to {
-    invariant span.from <= at
-    invariant every done: Size {
-      if (old matches).has(done) or (span.from <= done < at and @has(done, base)) {
-        matches.has(done)
-      }
-    }
-
     position = Int((base + at).floor_mod(@period))
     size = min(@period - position, span.to - at)
     prove every next in at..at + size { position_of(next, base, @period) == position + next - at }

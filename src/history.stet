@@ -193,8 +193,4 @@ pub proof fn reads_go_through_copies(copied: Step, freed: Step, loaded: Step, pl
   require copied.before.place_at(103) == place
   require freed.before.place_at(203) is not none, loaded.before.place_at(203) is not none
   claim was_read([copied, freed, loaded], place)
-
-  prove has_been_at([copied], 103, place)
-  prove has_been_at([copied, freed], 203, place)
-  prove has_been_at([copied, freed, loaded], 203, place)
 }

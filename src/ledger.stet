@@ -195,8 +195,6 @@ proof fn flows_last(end: Ledger, ledger: Ledger, from: Place, to: Place) {
   prove end.flows.leads(from, to)
   prove every other: Place {
     if end.flows.leads(to, other) { end.flows.leads(from, other) }
-  } by {
-    flows.leads_on(end.flows, from, to, other)
   }
 }
 
@@ -248,8 +246,6 @@ pub fn Ledger.into_sites(take self) -> List<Site> {
   if @blocks.size() > 0 { panic("every block is judged before the sites are reported") }
   reads = @flows.reads(@sites)
   for number, assumed in reads {
-    invariant @sites.size == (old @sites).size
-      and every index, site in @sites { site.extends((old @sites)[index]) }
     invariant every place: Place {
       if not _rest.has(place.site) and reads.get(place.site) is some(set) and set.has(place.at) {
         place.is_read(@sites)

@@ -147,11 +147,6 @@ fn ByEnd.add(edit self, link: Link) {
   }
 
   prove every entry in @links.entries() {
-    @hop(max(entry.value.span.from, link.span.from)) is none
-      or not link.span.has(max(entry.value.span.from, link.span.from))
-  }
-
-  prove every entry in @links.entries() {
     entry.key <= link.span.from or link.span.to <= entry.value.span.from
   }
 
@@ -198,14 +193,6 @@ pub fn Links.add_all(edit self, links: [Link], by: Int) {
       @hop(at) == (hop_in(links[..done], at - by) else (old self).hop(at))
     }
 
-    invariant every source: Size {
-      @count_to(source) == (old self).count_to(source) + count_in(links[..done], source)
-    }
-
-    invariant every added in links[..done] {
-      0 <= added.span.from + by and added.span.to + by <= 1 << 56
-    }
-
     @add(link.moved(by))
   }
 }
@@ -234,7 +221,6 @@ fn ByEnd.list_within(self, span: Span, edit parts: List<Link>) {
 
   spec var done: Int = span.from
   for entry in @links.iter().greater_than(span.from) {
-    invariant ascends(parts) and done >= span.from and every part in parts { part.span.to <= done }
     invariant every at: Size {
       hop_in(parts, at) == if span.has(at) and at < done { @hop(at) } else { none }
     }

@@ -69,7 +69,6 @@ pub fn OffsetSet.add(edit self, span: Span) {
   claim every at: Size { @has(at) == ((old self).has(at) or span.has(at)) }
 
   while span.to > 1 << @root_bits {
-    invariant is_level(@root_bits) and @root.fits(@root_bits)
     invariant every at: Size {
       (at < 1 << @root_bits and @root.has(@root_bits, at)) == (old self).has(at)
     }
@@ -146,9 +145,6 @@ fn Spans.skip(edit self, is_in: Bool) {
   claim @from >= @to or @set.has(@from) != is_in
 
   while @from < @to {
-    invariant identical(@set, old @set)
-      and @to == old @to
-      and old @from <= @from <= max(old @from, @to)
     invariant every at in old @from..@from { @set.has(at) == is_in }
 
     stretch = @set.stretch_at(@from)
@@ -252,7 +248,6 @@ fn add_to_leaf(edit words: List<u64>, from: Int, to: Int) -> Bool {
   if last >= words.size { words.grow_to(1 << u64(last).bit_width(), 0) }
   var has_filled_word = false
   for index in (from >> 6)..last + 1 {
-    invariant last < words.size <= fanout
     invariant every at in 0..1 << leaf_bits {
       leaf_has(words, at) == (leaf_has(old words, at) or (from <= at < to and at < 64 * index))
     }
@@ -283,7 +278,6 @@ fn add_to_branch(edit children: List<Node>, child_bits: Int, from: Int, to: Int)
   children.grow_to(last + 1, :empty)
   var has_filled_child = false
   for index in (from >> child_bits)..last + 1 {
-    invariant last < children.size <= fanout and every child in children { child.fits(child_bits) }
     invariant every at in 0..fanout << child_bits {
       branch_has(children, child_bits, at)
         == (branch_has(old children, child_bits, at)

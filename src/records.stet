@@ -58,7 +58,6 @@ fn fold(profile: Profile, span: Span, stride: Size) -> List<Run>? {
 
   var record = Profile.new()
   for run in profile.runs(span.from, span.to) {
-    invariant identical(_rest.profile, profile) and span.from <= _rest.from and _rest.to == span.to
     invariant every at in span.from.._rest.from {
       profile.use_at(at).is_at_most(record.use_at((at - span.from) % stride))
     }
@@ -68,11 +67,6 @@ fn fold(profile: Profile, span: Span, stride: Size) -> List<Run>? {
 
   var fields = List<Run>()
   for field in record.runs(0, stride) {
-    invariant identical(_rest.profile, record)
-    invariant every done in fields {
-      every at in done.span.from..done.span.to { record.use_at(at) == done.use }
-    }
-
     if fields.size == max_fields { return none }
     fields.push(field)
   }

@@ -93,13 +93,11 @@ pub fn Replay.finish(take self) -> Summary {
     ledger.free(block.slot)
   }
 
-  spec end = ledger
   sites = ledger.into_sites()
   prove every step in old @steps { old @was_refused or step.is_recorded(sites) } by {
     step_stays_recorded(step, sites, old @memory.ledger.sites)
   }
 
-  prove end.extends(old @memory.ledger)
   Summary { counts, sites }
 }
 
@@ -144,15 +142,9 @@ fn Memory.apply(edit self, event: Event) {
     :transfer(to, from) => @transfer(to, from)
   }
 
-  spec applied = self
   prove Step { before: old self, event }.is_followed_by(self)
-  prove Step { before: old self, event }.is_recorded(@ledger.sites)
   prove @passes_credit(Step { before: old self, event })
   @copies.keep_within_budget(edit @ledger, @live)
-  proof step_stays_recorded(Step { before: old self, event }, @ledger.sites, applied.ledger.sites)
-  prove every end: Ledger, address: u64 {
-    if end.extends(@ledger) and @credits(address, end) { applied.credits(address, end) }
-  }
 }
 
 fn Memory.allocate(edit self, region: Region, name: [u8]) {
@@ -296,14 +288,6 @@ fn Memory.transfer(edit self, to: Region, from: Region) {
   }
 
   prove every end: Ledger, address: u64 {
-    if end.extends(@ledger)
-        and from.has(address)
-        and packed.copies.credits_parcel(address - from.start, end) {
-      (old self).credits(address, end)
-    }
-  }
-
-  prove every end: Ledger, address: u64 {
     if end.extends(@ledger) and to.has(address) and @credits(address, end) {
       packed.copies.credits_parcel(address - to.start, end)
     }
@@ -364,14 +348,7 @@ fn Memory.access(edit self, region: Region, access: Access) {
       }
     }
 
-    invariant every slot: Size {
-      @ledger.keeps_block(old @ledger, slot) or any block: Placed {
-        @is_live(block) and block.slot == slot and block.overlaps(region)
-      }
-    }
-
     block = @live.first_overlapping(next, region.end()) else break
-    proof one_block_at(self)
     @access_block(block, region, access)
     next = block.region.end()
     is_outside = false

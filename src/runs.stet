@@ -83,9 +83,7 @@ pub Runs is Iterator {
     if @from >= @patch.to { @patch = @profile.patch_at(@from) }
     (from, use) = (@from, @patch.use_at(@from))
     loop {
-      invariant from <= @from < @to and @patch.describes(@profile, @from)
       invariant every at in from..@from { @profile.use_at(at) == use }
-      invariant from < @from or @patch.use_at(from) == use
 
       @from = min(offsets.end_of_ones(@patch.with_use(use), @from, @patch.to), @to)
       if @from < @patch.to or @from == @to { break }

@@ -129,8 +129,6 @@ fn wasted_bytes(site: Site, array: Records?, waste: Waste) -> (Advice, Bytes) {
   fields = array?.fields.filter(field => field.use != :loaded).map(field => field.span) else []
   var first = List<Span>(), count = 0
   each_wasted(site.profile, Span { from: 0, to: site.profile.end }, waste, span => {
-    invariant every kept in first { is_all_wasted(kept, site.profile, waste) }
-
     if others_in(span, array, fields) == 0 { return }
     if count < spans_kept { first.push(span) }
     count += 1

@@ -124,7 +124,6 @@ pub fn Site.assume_read(edit self, assumed: OffsetSet) {
   }
 
   for span in assumed.spans() {
-    invariant identical(_rest.set, assumed) and _rest.to == 1 << 56 and @extends(old self)
     invariant every at in 0.._rest.from {
       if assumed.has(at) { @profile.loaded.has(at) }
     }

@@ -159,17 +159,11 @@ proof fn holds_change_nothing(now: Pool<Snapshot>, was: Pool<Snapshot>) {
 }
 
 proof fn links_are_held(copies: Copies) {
-  claim every link in copies.loose { copies.snapshots.holds(link.source) > 0 } by {
-    prove copies.spare_holds(link.source) >= 0
-  }
+  claim every link in copies.loose { copies.snapshots.holds(link.source) > 0 }
 
-  claim every at: Offset { is_held(copies.snapshots, copies.parcel.hop(at)) } by {
-    if copies.parcel.hop(at) is some(hop) { prove copies.spare_holds(hop.source) >= 0 }
-  }
+  claim every at: Offset { is_held(copies.snapshots, copies.parcel.hop(at)) }
 
-  claim every slot: Size, at: Offset { is_held(copies.snapshots, copies.hop(slot, at)) } by {
-    if copies.hop(slot, at) is some(hop) { prove copies.spare_holds(hop.source) >= 0 }
-  }
+  claim every slot: Size, at: Offset { is_held(copies.snapshots, copies.hop(slot, at)) }
 }
 
 // True if the list starts with the first `size` of the earlier one's links.

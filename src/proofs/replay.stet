@@ -113,13 +113,6 @@ proof fn step_keeps_history(steps: [Step], step: Step, after: Memory) {
   claim after.remembers(steps + [step]) and has_counted_reads(after.ledger, steps + [step])
 
   prove identical((steps + [step])[..steps.size], steps)
-  prove every end: Ledger, address: u64, place: Place {
-    if end.extends(after.ledger)
-        and step.before.credits(address, end)
-        and has_been_at(steps + [step], address, place) {
-      end.counts_as_read(place)
-    }
-  }
 }
 
 proof fn step_stays_recorded(step: Step, now: [Site], was: [Site]) {
