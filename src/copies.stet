@@ -40,6 +40,9 @@ pub type Copies {
   // A snapshot is never dropped, or its number reused, while a link leads to it.
   claim every snapshot: Size { @spare_holds(snapshot) >= 0 }
   claim is_closed(@snapshots)
+  // The budget is measured against the links that are really there.
+  claim @live_links == @links.sum(links => links.size())
+  claim @snapshot_links >= @snapshots.entries.sum(entry => entry.value.links.size())
 
 pub spec fn Copies.is_ready(self, ledger: Ledger) -> Bool {
   @loose.size == 0 and pins_blocks(@snapshots, ledger)

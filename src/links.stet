@@ -141,6 +141,7 @@ fn ByEnd.add(edit self, link: Link) {
     if link.span.has(at) { @hop(at) is none }
   }
 
+  claim @links.size == old @links.size + 1
   claim every at: Size { @hop(at) == (link.hop(at) else (old self).hop(at)) }
   claim every source: Size {
     @count_to(source) == (old self).count_to(source) + Int(link.source == source)
@@ -158,6 +159,7 @@ pub fn Links.add(edit self, link: Link) {
     if link.span.has(at) { @hop(at) is none }
   }
 
+  claim @size() == (old self).size() + 1
   claim every at: Size { @hop(at) == (link.hop(at) else (old self).hop(at)) }
   claim every source: Size {
     @count_to(source) == (old self).count_to(source) + Int(link.source == source)
@@ -179,6 +181,7 @@ pub fn Links.add(edit self, link: Link) {
 pub fn Links.add_all(edit self, links: [Link], by: Int) {
   proved require ascends(links)
   proved require every at: Size { @hop(at) is none or hop_in(links, at - by) is none }
+  claim @size() == (old self).size() + links.size
   claim every at: Size { @hop(at) == (hop_in(links, at - by) else (old self).hop(at)) }
   claim every at: Size {
     if hop_in(links, at) is not none { 0 <= at + by < 1 << 56 }
@@ -189,6 +192,7 @@ pub fn Links.add_all(edit self, links: [Link], by: Int) {
   }
 
   for done, link in links {
+    invariant @size() == (old self).size() + done
     invariant every at: Size {
       @hop(at) == (hop_in(links[..done], at - by) else (old self).hop(at))
     }

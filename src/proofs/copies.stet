@@ -145,6 +145,8 @@ spec fn has_same_snapshots(now: Pool<Snapshot>, was: Pool<Snapshot>) -> Bool {
 proof fn holds_change_nothing(now: Pool<Snapshot>, was: Pool<Snapshot>) {
   require has_same_snapshots(now, was)
   claim is_closed(now) == is_closed(was)
+  claim now.entries.sum(entry => entry.value.links.size())
+    == was.entries.sum(entry => entry.value.links.size())
   claim every snapshot: Size {
     now.entries.sum(entry => entry.value.links.count_to(snapshot))
       == was.entries.sum(entry => entry.value.links.count_to(snapshot))
