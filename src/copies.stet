@@ -4,6 +4,9 @@
 // moment. The destination gets a link to the snapshot. A snapshot outlives its block for as long as
 // a link leads to it, and later changes to the block or its address don't affect it. A read follows
 // the links and removes them, since they have nothing more to tell.
+//
+// proofs/copies.stet explains the claims. `stet doc src/copies.stet --code` prints this without
+// them.
 part proofs/copies
 
 import ./flows { Place }
@@ -296,10 +299,10 @@ pub fn Copies.pack(edit self, edit ledger: Ledger, slot: Size, span: Span, start
   @wrap_loose(start)
 }
 
+// Moves the loose links into the parcel, which starts at offset `start` in their block.
 fn Copies.wrap_loose(edit self, start: Int) {
-  proved require ascends(@loose) and every at: Offset {
-    @has_packed(at) == false or hop_in(@loose, at + start) is none
-  }
+  proved require ascends(@loose)
+    and every at: Offset { not @has_packed(at) or hop_in(@loose, at + start) is none }
 
   claim @loose.size == 0
   claim every at: Size {
@@ -407,6 +410,7 @@ pub fn Copies.deliver(edit self, edit ledger: Ledger, slot: Size, span: Span, st
   if not @loose.is_empty() { @unwrap_loose(slot, start) }
 }
 
+// Moves the loose links into a block, where the parcel starts at offset `start`.
 fn Copies.unwrap_loose(edit self, slot: Size, start: Int) {
   proved require ascends(@loose)
     and every at: Size { @hop(slot, at) is none or hop_in(@loose, at - start) is none }
@@ -577,7 +581,7 @@ fn Copies.follow_loose(edit self, edit ledger: Ledger) {
   }
 }
 
-// Marks the bytes behind the last loose link as read, and leaves their own links in its place.
+// Follows the last loose link, and lets go of its snapshot.
 fn Copies.follow_last(edit self, edit ledger: Ledger, ceiling: Int) {
   proved require pins_blocks(@snapshots, ledger)
   claim @is_in_step(ledger, old ledger)
@@ -604,6 +608,7 @@ fn Copies.follow_last(edit self, edit ledger: Ledger, ceiling: Int) {
   }
 }
 
+// Marks the bytes behind a link as read, and adds their own links to the loose ones.
 fn Copies.follow(edit self, edit ledger: Ledger, link: Link, ceiling: Int) {
   proved require pins_blocks(@snapshots, ledger) and @spare_holds(link.source) > 0
   claim @is_in_step(ledger, old ledger) and @keeps_spare_holds(old self)

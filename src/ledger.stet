@@ -1,4 +1,6 @@
 // Every site, and the blocks whose use isn't final yet.
+part proofs/ledger
+
 import ./flows { Flows, Place }
 import ./offsets { Offset, Span }
 import ./pool { Pool }
@@ -42,16 +44,6 @@ pub spec fn Ledger.extends(self, earlier: Ledger) -> Bool {
     }
 }
 
-pub proof fn extends_itself(ledger: Ledger) {
-  about ledger.extends(ledger)
-  claim ledger.extends(ledger)
-}
-
-pub proof fn extends_on(a: Ledger, b: Ledger, c: Ledger) {
-  about a.extends(b), b.extends(c)
-  claim if a.extends(b) and b.extends(c) { a.extends(c) }
-}
-
 pub spec fn Ledger.keeps_block(self, earlier: Ledger, slot: Size) -> Bool {
   was = earlier.block(slot) else return @block(slot) is none
   @block(slot) is some(now) and now.is_left_as(was)
@@ -69,6 +61,7 @@ pub spec fn Ledger.keeps_pins(self, earlier: Ledger) -> Bool {
   every slot: Size { @pins(slot) == earlier.pins(slot) }
 }
 
+// True if the place will be reported as read, if the trace ends with this ledger.
 pub spec fn Ledger.counts_as_read(self, place: Place) -> Bool {
   opaque
   place.is_read(@sites) or any other: Place { @flows.leads(place, other) and other.is_read(@sites) }
@@ -180,21 +173,6 @@ pub fn Ledger.access(edit self, slot: Size, use: Use, from: Int, to: Int) -> Spa
 pub spec fn Ledger.has_read(self, slot: Size, span: Span) -> Bool {
   every at: Offset {
     if span.has(at) { @place(slot, at).is_read(@sites) }
-  }
-}
-
-pub proof fn reads_last(end: Ledger, ledger: Ledger, place: Place) {
-  about end.extends(ledger), end.counts_as_read(place)
-  claim if end.extends(ledger) and place.is_read(ledger.sites) { end.counts_as_read(place) }
-}
-
-proof fn flows_last(end: Ledger, ledger: Ledger, from: Place, to: Place) {
-  require end.extends(ledger), ledger.flows.leads(from, to), end.counts_as_read(to)
-  claim end.counts_as_read(from)
-
-  prove end.flows.leads(from, to)
-  prove every other: Place {
-    if end.flows.leads(to, other) { end.flows.leads(from, other) }
   }
 }
 

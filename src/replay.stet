@@ -35,6 +35,7 @@ pub data Summary { counts: Counts, sites: List<Site> }
 
 pub type Replay {
   memory: Memory,
+  // For the claims: every event so far, and whether any was refused.
   pub readonly steps: ProofOnly<List<Step>> = proof_only([]),
   pub readonly was_refused: ProofOnly<Bool> = proof_only(false),
 }
@@ -84,9 +85,8 @@ pub fn Replay.finish(take self) -> Summary {
     }
   }
 
-  Memory { live, ledger: open_ledger, copies: open_copies, counts } = take @memory
-  var ledger = open_ledger, copies = open_copies
-  for block in live.all() {
+  var ledger = take @memory.ledger, copies = take @memory.copies
+  for block in @memory.live.all() {
     invariant copies.is_ready(ledger) and ledger.extends(old @memory.ledger)
 
     copies.forget(edit ledger, block.slot, everything)
@@ -98,9 +98,10 @@ pub fn Replay.finish(take self) -> Summary {
     step_stays_recorded(step, sites, old @memory.ledger.sites)
   }
 
-  Summary { counts, sites }
+  Summary { counts: @memory.counts, sites }
 }
 
+// All that's stored. It's apart from Replay, whose claims don't hold partway through an event.
 type Memory {
   live: LiveBlocks = LiveBlocks.new(),
   ledger: Ledger = Ledger.new(),
