@@ -36,7 +36,7 @@
   untouched blocks.
 - A stride needs at least three repeats, and fields that differ in their use. A site has at most one
   array, which may have a header and a trailer. Where its first record starts is a guess, so the
-  fields may be shown rotated.
+  fields may be shown rotated. Records with more than 1,024 fields are taken for noise.
 - Where a site's blocks differ in size by less than 3%, a saving may be understated by up to 3% of
   their bytes, and so a smaller one may be left out.
 - Savings that tie are ranked by the other measure, and then by which site allocated first.

@@ -84,33 +84,57 @@ copies, and even after the source is freed. Bytes that are copied out of the hea
 ## Memory and speed
 
 Memory goes on the live blocks, on the copies in them that are still unread, and on a profile for
-each site, which takes about 1 KB and up to 3.5 bits for each byte of its largest block. When
-chains of unread copies outgrow their budget, the longest are merged into a summary by site, which
-can take as much again as the profile. That may count a byte as read when it wasn't, but never the reverse, and the report names the sites.
+each site. That takes about 1 KB, 200 bytes more for each size of block that differs from the others
+by 3%, and up to 3.5 bits for each byte of its largest block. When chains of unread copies outgrow
+their budget, the longest are merged into a summary by site, which can take as much again as the
+profile. That may count a byte as read when it wasn't, but never the reverse, and the report names
+the sites.
 
 | Trace, on a small virtual machine | Time | Memory |
 |-|-|-|
 | 20 million events over 10,000 live blocks | 3 to 4 s | 11 MB |
-| 20 million events over a million live blocks | 9 s | 200 MB |
+| 20 million events over a million live blocks | 8 s | 140 MB |
 | 12 million events, in one chain of 4 million copies | 3 s | 33 MB |
 | 10 million events over 50,000 live blocks, a fifth of them copies | 13 s | 120 MB |
+| 8 million events, over the 16-byte records of one 64 MB block | 1 s | 23 MB |
 
 A read takes longer for each unread copy that its bytes have been through.
 
 ## What's proved and what's tested
 
+The proofs run from the parsed events to the ranked savings. They cover every trace that isn't
+refused, on any copy budget, for a run that doesn't crash. src/history.stet has their definitions.
+
 Proved:
-- Every suggested size is below the site's largest block, and at least the furthest end of any
-  access that was recorded for the site. Finding the block behind an access, listing a size whenever
-  one would do, and printing it are only tested.
+- **A suggested size has room for every access.** Each read, write and copy is recorded for the site
+  of every live block that it has a byte in. A suggested size is at least the furthest end of any of
+  them, and is below the site's largest block.
+- **A byte or a field is called unread only if nothing read it,** in any block or record, directly
+  or through any number of copies. That holds after the source is freed or moved, and when copies
+  are summarized. One is called untouched only if nothing accessed it.
+- **Reused addresses never mix histories.** The live blocks are just those that the trace says are,
+  and no two share an address or a history. A new block's history is empty, and no earlier copy
+  leads to it or from it. An event can't change the use, reach or size of a block that it doesn't
+  touch, except to mark it as read. That it's marked only if a copy of it was read is only tested.
+- An event is refused exactly when it overlaps a live block, frees or moves one from the inside, or
+  has a name that isn't UTF-8.
+- The budget counts every link between copies that's kept. Staying within it is only tested.
 - No line can crash the code that parses a line.
-- Some small helpers do as they say: a bit mask, clipping and moving the record of a copy, and
-  remembering a value at a peak.
 
-Tested, against a plain model that keeps every byte of random traces:
-- Nothing is called unread if it was read, directly or through copies, on any copy budget. Within
-  the budget, the profiles match the model's exactly.
-- Nothing is called untouched if it was accessed, and reused addresses never mix histories.
-- No saving is overstated, and a trace that contradicts itself is refused.
+Tested on random traces, against a plain model that keeps every byte. The traces have blocks of up
+to 5,000 bytes, sizes that share a class, arrays, and addresses up to the very top:
+- The whole printed report, from the trace's text: the heading, the profiles, which savings are
+  listed, their order, and the line number of a refusal. This is what checks the reading of lines
+  and the wording, which no proof covers. Only where an array lies is taken on trust.
+- The findings about whole blocks: untouched blocks, write-only blocks and uneven tails.
+- No saving is overstated, or understated by more than NOTES.md allows.
+- Within the budget, nothing counts as read that wasn't. Past it, the report names each site where
+  something may have.
 
-Tested by examples: finding strides, which is a guess, and memory that stays flat on long traces.
+Tested by examples:
+- Finding strides, which is a guess.
+- Memory stays flat on seven shapes of long trace, four of which copy within a block, and on lines
+  of 100 MB. A 64 MB block's profile and summary stay within their bits for each byte. The other
+  figures for memory, and those for time, were only measured.
+
+Checked at run time: every block is judged before the report is printed.
