@@ -625,8 +625,17 @@ fn Copies.follow(edit self, edit ledger: Ledger, link: Link, ceiling: Int) {
   first = @loose.size
   @loosen_snapshot(link.source, link.origin())
   spec cut = self
-  prove every end: Ledger {
-    if end.extends(marked) { is_followed(cut.snapshots, link, end) }
+
+  // These bytes now count as read, and their chains stop here.
+  prove every end: Ledger, at: Offset {
+    if end.extends(marked) { credits(cut.snapshots, link.hop(at), end) }
+  } by {
+    if link.hop(at) is some(hop) {
+      prove is_held(old @snapshots, hop)
+        and place_of(cut.snapshots, hop) == marked.place(slot, hop.at)
+      prove end.counts_as_read(marked.place(slot, hop.at))
+      prove next_hop(cut.snapshots, hop) is none
+    }
   }
 
   // One read of scattered bytes could split every link of a long chain into as many pieces.
