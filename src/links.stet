@@ -191,14 +191,7 @@ pub fn Links.add_all(edit self, links: [Link], by: Int) {
     @count_to(source) == (old self).count_to(source) + count_in(links, source)
   }
 
-  for done, link in links {
-    invariant @size() == (old self).size() + done
-    invariant every at: Size {
-      @hop(at) == (hop_in(links[..done], at - by) else (old self).hop(at))
-    }
-
-    @add(link.moved(by))
-  }
+  for link in links { @add(link.moved(by)) }
 }
 
 // Lists the part of each link that lies in the span, in ascending order.

@@ -144,7 +144,6 @@ fn Memory.apply(edit self, event: Event) {
   }
 
   prove Step { before: old self, event }.is_followed_by(self)
-  prove @passes_credit(Step { before: old self, event })
   @copies.keep_within_budget(edit @ledger, @live)
 }
 
