@@ -111,11 +111,13 @@ Proved:
   them, and is below the site's largest block.
 - **A byte or a field is called unread only if nothing read it,** in any block or record, directly
   or through any number of copies. That holds after the source is freed or moved, and when copies
-  are summarized. One is called untouched only if nothing accessed it.
+  are summarized. One is called untouched only if nothing accessed it. This is about the offsets
+  that a finding lists. Its counts of bytes, and of further spans, are only tested.
 - **Reused addresses never mix histories.** The live blocks are just those that the trace says are,
   and no two share an address or a history. A new block's history is empty, and no earlier copy
-  leads to it or from it. An event can't change the use, reach or size of a block that it doesn't
-  touch, except to mark it as read. That it's marked only if a copy of it was read is only tested.
+  leads to it or from it. An event can't change the use, reach or size of a live block that it
+  doesn't touch, except to mark it as read. That it's marked only if a copy of it was read is only
+  tested.
 - An event is refused exactly when it overlaps a live block, frees or moves one from the inside, or
   has a name that isn't UTF-8.
 - The budget counts every link between copies that's kept. Staying within it is only tested.
