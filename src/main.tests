@@ -178,3 +178,17 @@ test "a small array's fields line up with its other offsets" with scenarios {
       """)
   })
 }
+
+test "a finding about fields says where its records are" with scenarios {
+  with_tool(() => {
+    // The first record's extra read is taken for a header, so the records seem to start at 8.
+    rotated = List.filled_by(10, n => "write {24 * n} 16; read {24 * n + 8} 8;").join("")
+    expect output("", "alloc 0 240 a; {rotated} read 0 8")
+      .contains("untouched fields: +8..16 of each 24-byte record in 8..224\n")
+
+    // The second half of the records are read from end to end.
+    half = List.filled_by(50, n => "read {24 * n} 8;").join("")
+    expect output("", "alloc 0 2400 a; write 0 2400; {half} read 1200 1200")
+      .contains("unread fields: +8..24 of each 24-byte record in 0..1200\n")
+  })
+}
