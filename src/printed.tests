@@ -71,11 +71,36 @@ fn expect_report(run: CommandResult, model: Model, events: Int, is_by_total: Boo
     if is_by_total { (total, peak, place) } else { (peak, total, place) }
   })
 
+  for row in rows { expect_true_alone(row, model.profile(row.site)) }
   for index, site in sites {
     array = parts[2 + index].filter_map(array_of).first()
     expect parts[2 + index] == profile(model, site, array)
     expect_findings(rows.filter(row => row.site == site), findings(model, site, array))
   }
+}
+
+// Takes a row at its word, as a reader who has no profile does. No offset that it calls unread may
+// have been read, and none that it calls untouched may have had any use.
+fn expect_true_alone(row: Row, uses: [Use]) {
+  words = row.words.replace(",", "").words().map(word => "{word}")
+  [waste, "bytes:" | "fields:", ..] = words else return
+  stride = words.filter_map(word => word.strip_suffix("-byte")?.to_int()).first()
+  fields = words.filter_map(word => span_of(try word.strip_prefix("+")))
+  spans = words.filter(word => not word.starts_with("+")).filter_map(word => span_of(word))
+  for (from, to) in if spans.is_empty() { [(0, uses.size)] } else { spans } {
+    for at in from..to {
+      if stride is some(size) and not fields.any(((a, b)) => a <= (at - from) % size < b) {
+        continue
+      }
+
+      expect uses[at] == :untouched or (waste == "unread" and uses[at] != :loaded)
+    }
+  }
+}
+
+fn span_of(word: Str) -> (Int, Int)? {
+  (from, to) = word.cut_text("..")
+  (try from.to_int(), try to?.to_int())
 }
 
 // Every row has to be expected, and a finding has to be listed unless it may be understated to 0.
