@@ -15,9 +15,9 @@ Possible savings, in bytes
 1    3,976     3,976  net.c:40        unused tail: shrink from 4,096 bytes to 120
 2      200       200  log.c:8         write-only blocks: 1 of 1
 3       72        72  net.c:40        unread bytes: 48..120
-4       48        48  particles.c:21  untouched fields: +12..24 of each 24-byte record
+4       48        48  particles.c:21  untouched fields: +12..24 of each 24-byte record in 0..96
 5       16        16  parse.c:12      unread bytes: 48..64
-6       16        16  particles.c:21  unread fields: +8..12 of each 24-byte record
+6       16        16  particles.c:21  unread fields: +8..12 of each 24-byte record in 0..96
 
 particles.c:21
   1 block of 96 bytes; 96 at peak, 96 in total
@@ -71,7 +71,7 @@ the site had its most live bytes, and *in total* counts every allocation and `re
 |-|-|
 | unused tail | Every access to the site's blocks fits in the smaller size. |
 | uneven tails | The blocks used different amounts, and this is what each had to spare. |
-| untouched fields, unread fields | In every record of an array, nothing accessed these bytes, or nothing read them. |
+| untouched fields, unread fields | In every record of the span that's given, nothing accessed these bytes, or nothing read them. The fields are counted from the span's start, which is a guess. |
 | untouched bytes, unread bytes | The same, for other offsets. |
 | untouched blocks, write-only blocks | Nothing accessed these blocks, or they were written and nothing read them. |
 

@@ -151,8 +151,8 @@ test "every kind of saving is put into words, largest first" with scenarios {
       Possible savings, in bytes
       #  at peak  in total  site       finding
       1    1,680     1,680  particles  unused tail: shrink from 4,096 bytes to 2,416
-      2    1,200     1,200  particles  untouched fields: +12..24 of each 24-byte record
-      3      400       400  particles  unread fields: +8..12 of each 24-byte record
+      2    1,200     1,200  particles  untouched fields: +12..24 of each 24-byte record in 16..2416
+      3      400       400  particles  unread fields: +8..12 of each 24-byte record in 16..2416
       4      100     3,000  log        write-only blocks: 30 of 30
       5       51        51  names      uneven tails: size each block for what it holds
       6       18        18  config     unread bytes: 0..3, 4..5, 7..10, 14..19 and 1 more

@@ -298,7 +298,8 @@ fn wasted(
 
     fields = stretches(record.size, at => waste.has(record[at])).map(((a, b)) => "+{a}..{b}")
     found.push(Finding {
-      words: "{word} fields: {first_few(fields)} of each {records.stride}-byte record",
+      words: "{word} fields: {first_few(fields)} of each {records.stride}-byte record "
+        + "in {records.start}..{records.end()}",
       bytes: bytes_where(blocks, (_, at) => field_uses[at] is some(use) and waste.has(use)),
       allowed: allowance(blocks),
     })

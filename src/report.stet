@@ -70,9 +70,10 @@ fn finding(site: Site, advice: Advice) -> Text {
     :fit_each_block => "uneven tails: size each block for what it holds"
     :drop_untouched_blocks(count) => "untouched blocks: {count.with_commas()} of {blocks}"
     :drop_write_only_blocks(count) => "write-only blocks: {count.with_commas()} of {blocks}"
-    :drop_fields(waste, fields, stride, _) => {
+    :drop_fields(waste, fields, stride, array) => {
       listed = first_few(fields, field => "+{offsets(field)}")
-      "{waste.name} fields: {listed} of each {stride.with_commas()}-byte record"
+      record = "{stride.with_commas()}-byte record"
+      "{waste.name} fields: {listed} of each {record} in {offsets(array)}"
     }
     :drop_bytes(waste, first, count) => "{waste.name} bytes: {some_of(first.map(offsets), count)}"
   }

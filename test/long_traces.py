@@ -81,9 +81,9 @@ def resized(rounds):
 for trace, findings in [
     (churn, ["bytes to 100\n", "buffer  unread bytes: 60..100\n"]),
     (chain, ["first  unread bytes: 0..8, 16..64\n", "next   unread bytes: 0..8, 16..64\n"]),
-    (queue, ["queue  unread fields: +8..24 of each 24-byte record\n"]),
+    (queue, ["queue  unread fields: +8..24 of each 24-byte record in 0..2400\n"]),
     (in_place, ["same  unread bytes: 0..8, 16..64\n"]),
-    (shuffle, ["sorted  unread fields: +8..24 of each 24-byte record\n"]),
+    (shuffle, ["sorted  unread fields: +8..24 of each 24-byte record in 0..24024\n"]),
     (ragged, ["text  write-only blocks: 1 of 1\n"]),
     (resized, ["bytes to 8\n"]),
 ]:
@@ -146,7 +146,10 @@ def table(offsets):
 # README.md allows 3.5 bits for each byte, which is 27 MB here. The second trace uses only the last
 # two words of each bitmap, so that every bitmap has to grow when it's nearly at its full size.
 for offsets, finding in [
-    (range(0, 64_000_000, 16), "24,000,000  table  unread fields: +8..14 of each 16-byte record\n"),
+    (
+        range(0, 64_000_000, 16),
+        "24,000,000  table  unread fields: +8..14 of each 16-byte record in 0..64000000\n",
+    ),
     ((at for at in range(0, 64_000_000, 64) if at % 4096 >= 3968), "table  unread fields: "),
 ]:
     report, memory = run(table(offsets), "--profiles")
@@ -164,5 +167,5 @@ def summarized_table():
 
 # A summary is allowed as much again.
 report, memory = run(summarized_table(), "--copy-budget", "0")
-expect(report, "32,000,000  table  unread fields: +8..16 of each 16-byte record\n")
+expect(report, "32,000,000  table  unread fields: +8..16 of each 16-byte record in 0..64000000\n")
 assert memory < least_memory + 2 * 27, f"a 64 MB table and its summary took {memory:.0f} MB"
