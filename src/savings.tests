@@ -38,6 +38,12 @@ test "one block that's filled rules out a smaller size, but not a size for each"
     == [(:fit_each_block, 60)]
 }
 
+test "a block's tail counts even if a realloc later trims it" {
+  lines = "alloc 0 1000 a; read 0 1000; alloc 2000 1000 a; read 2000 10; realloc 2000 2000 10"
+  expect savings_of(lines)
+    == [Saving { site: 0, advice: :fit_each_block, bytes: Bytes { at_peak: 990, in_total: 990 } }]
+}
+
 test "a smaller size ends with a whole record" {
   lines = "alloc 0 100 a; read 0 4; read 16 4; read 32 4; read 48 4"
   expect advice_for(lines)
