@@ -112,7 +112,7 @@ fn expect_findings(rows: [Row], expected: [Finding]) {
     if rows.first_where(row => row.words == finding.words) is some(row) {
       expect row.bytes.in_total > 0 and is_within(row.bytes, finding.bytes, finding.allowed)
     } else {
-      expect finding.is_optional or finding.bytes.in_total <= finding.allowed.in_total
+      expect is_within(Bytes {}, finding.bytes, finding.allowed)
     }
   }
 }
@@ -232,7 +232,7 @@ fn stretches(size: Int, is_in: fn(Int) -> Bool) -> List<(Int, Int)> {
   found
 }
 
-data Finding { words: Text, bytes: Bytes, allowed: Bytes = Bytes {}, is_optional: Bool = false }
+data Finding { words: Text, bytes: Bytes, allowed: Bytes = Bytes {} }
 
 fn findings(model: Model, site: Str, array: Array?) -> List<Finding> {
   (blocks, uses) = (model.blocks_of(site), model.profile(site))
@@ -249,19 +249,16 @@ fn findings(model: Model, site: Str, array: Array?) -> List<Finding> {
     })
   }
 
-  var tails = Bytes {}, is_uneven = false, was_uneven = false
+  var tails = Bytes {}, is_uneven = false
   for block in blocks {
     end = block.access_ends.max() else continue
     tails.at_peak += max(block.size_at_peak - end, 0)
-    tails.in_total += max(block.size - end, 0)
-    if end < reach and end < max(block.size, block.size_at_peak) { is_uneven = true }
-    if end < reach and block.sizes.any(n => end < n) { was_uneven = true }
+    tails.in_total += max((block.sizes.max() else 0) - end, 0)
+    if end < reach and block.sizes.any(n => end < n) { is_uneven = true }
   }
 
-  // If the shorter blocks had room to spare only before they shrank, either answer is true.
-  if was_uneven {
-    words = "uneven tails: size each block for what it holds"
-    found.push(Finding { words, bytes: tails, is_optional: not is_uneven })
+  if is_uneven {
+    found.push(Finding { words: "uneven tails: size each block for what it holds", bytes: tails })
   }
 
   for (use, word) in [(Use.untouched, "untouched"), (Use.written, "write-only")] {

@@ -120,7 +120,7 @@ test "the model bears out every piece of advice, and its size" (seed: u32, lengt
       :fit_each_block => {
         tails =
           bytes_where(blocks, (block, at) => block.access_ends.max() is some(end) and at >= end)
-        expect saving.bytes.at_peak == tails.at_peak and saving.bytes.in_total <= tails.in_total
+        expect tails.at_peak == saving.bytes.at_peak <= saving.bytes.in_total <= tails.in_total
       }
       :drop_untouched_blocks(count) => {
         expect count == blocks.count(block => block.uses.is_empty())
