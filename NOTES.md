@@ -39,5 +39,6 @@
   fields may be shown rotated. Records with more than 1,024 fields are taken for noise.
 - Where a site's blocks differ in size by less than 3%, a saving may be understated by up to 3% of
   their bytes, and so a smaller one may be left out.
+- In the total for uneven tails, a block that was resized counts once, at its largest size.
 - Savings that tie are ranked by the other measure, and then by which site allocated first.
 - A `--site` that the trace doesn't have is an error, with no report.

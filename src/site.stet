@@ -13,6 +13,7 @@ pub type Block {
   pub readonly reach: Int = 0,
   pub readonly size: Gauge<Size>,
   allocated: i128 = 0,  // the sum of every size that it has had
+  largest: Size = 0,    // the largest of them
 }
 
 // True if nothing has happened to the block, unless a copy of it has been read.
@@ -85,16 +86,17 @@ pub fn Site.resize(edit self, edit block: Block, size: Size) {
 fn Site.give_size(edit self, edit block: Block, size: Size) {
   block.size.set(size, @sizes.peak)
   block.allocated += size
+  block.largest = max(block.largest, size)
   @sizes.allocate(size)
 }
 
 pub fn Site.free(edit self, edit block: Block) {
-  tail = Bytes {
-    at_peak: max(block.size.at(@sizes.peak) - block.reach, 0),
-    in_total: max(block.size.now - block.reach, 0),
-  }
+  if 0 < block.reach < block.largest {
+    tail = Bytes {
+      at_peak: max(block.size.at(@sizes.peak) - block.reach, 0),
+      in_total: block.largest - block.reach,
+    }
 
-  if block.reach > 0 and tail != Bytes {} {
     @own_tails.add(tail, @sizes.peak)
     @shortest_reach = min(@shortest_reach, block.reach)
   }
