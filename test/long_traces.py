@@ -1,26 +1,10 @@
 #!/usr/bin/env python3
 """Pipes long and large traces through the built program, and checks its answers and its memory."""
-import os
 import random
-import subprocess
+import sys
 
-
-def run(pieces, *options):
-    """Returns the report for a trace, and the program's peak memory in megabytes."""
-    child = subprocess.Popen(
-        [os.environ["PROGRAM"], *options], stdin=subprocess.PIPE, stdout=subprocess.PIPE, text=True
-    )
-    child.stdin.writelines(pieces)
-    child.stdin.close()
-    report = child.stdout.read()
-    _, status, usage = os.wait4(child.pid, 0)
-    assert status == 0, f"the program ended with status {status}"
-    return report, usage.ru_maxrss / 1024
-
-
-def expect(report, *findings):
-    for finding in findings:
-        assert finding in report, f"expected {finding!r} in:\n{report}"
+sys.dont_write_bytecode = True
+from driver import expect, run
 
 
 def churn(rounds):
