@@ -1,7 +1,7 @@
 #!/usr/bin/env python3
 """Checks that short traces, whose copies are costly to follow, take little time and memory."""
+import random
 import sys
-import time
 
 sys.dont_write_bytecode = True
 from driver import expect, run
@@ -18,7 +18,38 @@ def appended(items):
         yield f"read {new + 16 * n} 16\n"
 
 
-start = time.monotonic()
-report, _ = run(appended(40_000))
-expect(report, "array  unread bytes: 0..16\n")
-assert time.monotonic() - start < 20, f"it took {time.monotonic() - start:.0f} s"
+def queue(records, rounds):
+    """The first record's key is read, and the others are moved down by one."""
+    yield f"alloc 0 {24 * records} queue\nwrite 0 {24 * records}\n"
+    for _ in range(rounds):
+        yield f"read 0 8\ncopy 0 24 {24 * records - 24}\nwrite {24 * records - 24} 24\n"
+
+
+def swapped(rounds):
+    """Two buffers are copied back and forth, and then most of one is read backward."""
+    yield f"alloc 0 {8 * rounds} front\nalloc {1 << 32} {8 * rounds} back\nwrite 0 {8 * rounds}\n"
+    yield from [f"copy {1 << 32} 0 {8 * rounds}\ncopy 0 {1 << 32} {8 * rounds}\n"] * rounds
+    yield from (f"read {8 * n} 8\n" for n in range(rounds - 1, 0, -1))
+
+
+def inserted(records):
+    """Each record is put in its place in a sorted array, after a binary search of the keys."""
+    rng = random.Random(1)
+    yield f"alloc 0 {24 * records} sorted\n"
+    for count in range(records):
+        low, high = 0, count
+        while low < high:
+            middle = (low + high) // 2
+            yield f"read {24 * middle} 8\n"
+            low, high = rng.choice([(low, middle), (middle + 1, high)])
+        yield f"copy {24 * low + 24} {24 * low} {24 * (count - low)}\nwrite {24 * low} 24\n"
+
+
+for trace, finding in [
+    (appended(40_000), "array  unread bytes: 0..16\n"),
+    (queue(1000, 300_000), "queue  unread fields: +8..24 of each 24-byte record in 0..24000\n"),
+    (swapped(30_000), "back   unread bytes: 0..8\n"),
+    (inserted(80_000), "sorted  unread fields: +8..24 of each 24-byte record in 0..1920000\n"),
+]:
+    report, _ = run(trace)
+    expect(report, finding)

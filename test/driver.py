@@ -4,7 +4,10 @@ import subprocess
 
 
 def run(pieces, *options):
-    """Returns the report for a trace, and the program's peak memory in megabytes."""
+    """Returns the report for a trace, and the program's peak memory in megabytes.
+
+    Whatever the trace, the time has to be in proportion to it. This allows about ten times the usual.
+    """
     child = subprocess.Popen(
         [os.environ["PROGRAM"], *options], stdin=subprocess.PIPE, stdout=subprocess.PIPE, text=True
     )
@@ -13,6 +16,8 @@ def run(pieces, *options):
     report = child.stdout.read()
     _, status, usage = os.wait4(child.pid, 0)
     assert status == 0, f"the program ended with status {status}"
+    events, seconds = int(report.split()[0].replace(",", "")), usage.ru_utime + usage.ru_stime
+    assert seconds < 15 + events * 15e-6, f"{events:,} events took {seconds:.0f} s"
     return report, usage.ru_maxrss / 1024
 
 
