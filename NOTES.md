@@ -3,9 +3,10 @@
 ## Open questions
 - SPEC.md names no trace format, so the program has its own, which README.md describes. It comes
   with no tracer. Should it also read the output of a particular one?
-- Following every copy exactly can take memory that grows with the trace, which SPEC.md rules out.
-  Where the two conflict, the program keeps its memory bounded and summarizes copies by site. That
-  can hide a saving but never invents one, and the report says when it may have.
+- Following every copy exactly can take memory that grows with the trace, which SPEC.md rules out,
+  and time that grows with its square. The program keeps both bounded, and summarizes copies by
+  site. That can hide a saving but never invents one, and the report says when it may have. Would
+  you rather wait for the exact answer? A large `--copy-budget` gives it.
 - SPEC.md doesn't say how to measure a saving. Savings are ranked by bytes at the site's own peak,
   and can be ranked by bytes over the whole trace instead.
 

@@ -98,7 +98,9 @@ the sites.
 | 10 million events over 50,000 live blocks, a fifth of them copies | 13 s | 120 MB |
 | 8 million events, over the 16-byte records of one 64 MB block | 1 s | 23 MB |
 
-A read takes longer for each unread copy that its bytes have been through.
+A read takes a step for each unread copy that its bytes have been through. For chains of more than
+16 copies, the steps have a budget too: 16 times `--copy-budget`, and 4 more for each event. A long
+chain that's read when they've run out is merged into the summary.
 
 ## What's proved and what's tested
 

@@ -20,9 +20,16 @@ import ./pool { Pool }
 // `depth` is the length of the longest chain that began with it when it was taken.
 type Snapshot { block: Size, site: ProofOnly<Size>, links: Links = :empty, depth: Size = 1 }
 
-// How many snapshots, and links in them, may be kept: a fixed number, and some more for each block
-// and link that the live heap has had at once.
-pub data Budget { base: Size = default_base, per_live: Size = 4 }
+pub data Budget {
+  // How many snapshots, and links in them, may be kept: a fixed number, and some more for each
+  // block and link that the live heap has had at once.
+  base: Size = default_base,
+  per_live: Size = 4,
+  // A chain this short is always followed. Reads may take as many steps along longer ones as would
+  // follow `base` short chains, and some more for each event.
+  short_chain: Size = 16,
+  steps_per_event: Size = 4,
+}
 
 pub const default_base = 250_000
 
@@ -39,6 +46,7 @@ pub type Copies {
   live_links: Size = 0,
   snapshot_links: Size = 0,
   most_live: Int = 0,
+  spare_steps: i128,
 }
   // A snapshot is never dropped, or its number reused, while a link leads to it.
   claim every snapshot: Size { @spare_holds(snapshot) >= 0 }
@@ -80,7 +88,9 @@ pub spec fn Copies.adds_no_link(self, earlier: Copies) -> Bool {
   every slot: Size, at: Offset { @hop(slot, at) is none or earlier.hop(slot, at) is not none }
 }
 
-pub fn Copies.new(budget: Budget) -> Copies { Copies { budget } }
+pub fn Copies.new(budget: Budget) -> Copies {
+  Copies { budget, spare_steps: i128(budget.base) * budget.short_chain }
+}
 
 pub fn Copies.kept(self) -> Int { @snapshots.size() + @snapshot_links }
 
@@ -97,6 +107,7 @@ pub fn Copies.keep_within_budget(edit self, edit ledger: Ledger, live: LiveBlock
     }
   }
 
+  @spare_steps += @budget.steps_per_event
   @most_live = max(@most_live, live.size + @live_links)
   if @kept() > @limit() { @shed_longest_chains(edit ledger, live) }
 }
@@ -639,12 +650,21 @@ fn Copies.follow(edit self, edit ledger: Ledger, link: Link, ceiling: Int) {
   }
 
   // One read of scattered bytes could split every link of a long chain into as many pieces.
-  if @kept() > ceiling { @shed_loose(edit ledger, slot, first) }
+  if @kept() > ceiling or not @spend_step(link.source) { @shed_loose(edit ledger, slot, first) }
   prove every end: Ledger {
     if end.extends(ledger) and @has_followed(end) {
       end.extends(marked) and cut.has_credited(link.source, first, end)
     }
   }
+}
+
+// Returns false if there's no time to go on past this snapshot. Each read of a new part of a block
+// walks its chain again, which would take quadratic time.
+fn Copies.spend_step(edit self, snapshot: Size) -> Bool {
+  if @snapshots.at(snapshot).depth <= @budget.short_chain { return true }
+  if @spare_steps == 0 { return false }
+  @spare_steps -= 1
+  true
 }
 
 // Drops the loose links from index `first` on, and whatever only they lead to.

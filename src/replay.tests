@@ -68,7 +68,9 @@ test "on any budget, nothing that was read is called unread, and every guess is 
   length: u8,
   base: Tiny,
 ) {
-  (summary, model) = replay_both(seed, length, Budget { base, per_live: 0 })
+  short_of_memory = Budget { base, per_live: 0 }
+  short_of_time = Budget { base, per_live: 1000, short_chain: base % 2, steps_per_event: 0 }
+  (summary, model) = replay_both(seed, length, each(short_of_memory, short_of_time))
   for site in summary.sites {
     uses = site.uses()
     for offset, use in model.profile(site.name) {
@@ -126,6 +128,18 @@ test "a chain that's within the budget is followed to its start, however long" {
   sites = replay.finish().sites
   expect sites[0].read_spans() == [Span { from: 2, to: 3 }] and not sites[0].has_assumed_reads
   expect sites[1].blocks_with(:loaded) == 80_000
+}
+
+test "with no steps to spare, a read summarizes a long chain, and still follows a short one" {
+  var replay = Replay.new(Budget { base: 0, per_live: 1000, steps_per_event: 0 })
+  replay.play("alloc 100 8 short; alloc 200 8 long; write 100 8; write 200 8")
+  for _ in 0..20 { replay.play("copy 200 200 8") }
+  for _ in 0..16 { replay.play("copy 100 100 8") }
+  replay.play("read 202 1; read 102 1")
+
+  // The long chain is down to two snapshots. Each link that's left has been cut in two by a read.
+  expect replay.memory.copies.kept() == (2 + 2 * 1) + (16 + 2 * 15)
+  expect replay.finish().sites.all(site => site.read_spans() == [Span { from: 2, to: 3 }])
 }
 
 test "one read of scattered bytes can't multiply a chain" {
