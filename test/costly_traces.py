@@ -53,3 +53,19 @@ for trace, finding in [
 ]:
     report, _ = run(trace)
     expect(report, finding)
+
+
+def filled(doublings):
+    """A frame that has been read is cleared to one color, by copies that double in size."""
+    size = 4 << doublings
+    yield f"alloc 0 {size} frame\nread 0 {size}\nalloc {1 << 40} 8 color\nwrite {1 << 40} 8\n"
+    yield f"copy 0 {1 << 40} 4\n"
+    yield from (f"copy {4 << n} 0 {4 << n}\n" for n in range(doublings))
+    yield f"read {size - 4} 3\n"
+
+
+# README.md allows 200 bytes for each copy in the budget, which comes to 50 MB.
+_, least_memory = run([])
+report, memory = run(filled(24))
+expect(report, "color  unread bytes: 3..8\n")
+assert memory < least_memory + 50, f"filling a frame took {memory:.0f} MB"
