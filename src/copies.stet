@@ -29,6 +29,8 @@ pub data Budget {
   // follow `base` short chains, and some more for each event.
   short_chain: Size = 16,
   steps_per_event: Size = 4,
+  // How many links a copy may hand on from one block, once the live blocks have over `base`.
+  per_copy: Size = 16,
 }
 
 pub const default_base = 250_000
@@ -293,6 +295,10 @@ pub fn Copies.pack(edit self, edit ledger: Ledger, slot: Size, span: Span, start
     if @has_packed(at) { at < span.to - start }
   }
 
+  // Copying can't go on multiplying links, however many the block has.
+  claim @live_links <= @budget.base
+    or @parcel.size() <= (old @parcel).size() + max(@budget.per_copy, 1)
+
   claim every end: Ledger { @keeps_parcel(old self, end) }
   claim every end: Ledger, other: Size, at: Offset { @keeps_byte(old self, other, at, end) }
   claim every end: Ledger, at: Offset {
@@ -315,7 +321,7 @@ fn Copies.wrap_loose(edit self, start: Int) {
   proved require ascends(@loose)
     and every at: Offset { not @has_packed(at) or hop_in(@loose, at + start) is none }
 
-  claim @loose.size == 0
+  claim @loose.size == 0 and @parcel.size() == (old @parcel).size() + (old @loose).size
   claim every at: Size {
     @parcel.hop(at) == (hop_in(old @loose, at + start) else (old @parcel).hop(at))
   }
@@ -353,7 +359,7 @@ fn Copies.share(edit self, slot: Size, span: Span) {
 // Moves the loose links into a new snapshot of the block, and leaves a link to that in their place.
 fn Copies.take_snapshot(edit self, edit ledger: Ledger, slot: Size, span: Span) {
   proved require pins_blocks(@snapshots, ledger) and ascends(@loose)
-  claim @is_in_step(ledger, old ledger)
+  claim @is_in_step(ledger, old ledger) and @loose.size == 1
   claim ascends(@loose) and every at: Size { (hop_in(@loose, at) is not none) == span.has(at) }
   claim every end: Ledger, hop: Hop {
     if is_held(old @snapshots, hop) and is_credited(@snapshots, hop, end) {
