@@ -29,7 +29,8 @@ pub data Budget {
   // follow `base` short chains, and some more for each event.
   short_chain: Size = 16,
   steps_per_event: Size = 4,
-  // How many links a copy may hand on from one block, once the live blocks have over `base`.
+  // How many links a copy may hand on from one block, once the live blocks have over `base`. Until
+  // then it's 64 times as many, as bundling them makes chains longer and so leads to summaries.
   per_copy: Size = 16,
 }
 
@@ -311,8 +312,10 @@ pub fn Copies.pack(edit self, edit ledger: Ledger, slot: Size, span: Span, start
   @share(slot, span)
   proof holds_change_nothing(@snapshots, old @snapshots)
 
-  // If reading the copy could tell us nothing new about this block, it's left out of the chain.
-  if not ledger.is_known_read(slot, span) { @take_snapshot(edit ledger, slot, span) }
+  // If reading the copy could tell us nothing new about this block, it's left out of the chain,
+  // unless its links have to be bundled.
+  is_crowded = @loose.size > @budget.per_copy * if @live_links > @budget.base { 1 } else { 64 }
+  if is_crowded or not ledger.is_known_read(slot, span) { @take_snapshot(edit ledger, slot, span) }
   @wrap_loose(start)
 }
 

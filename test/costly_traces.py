@@ -45,11 +45,19 @@ def inserted(records):
         yield f"copy {24 * low + 24} {24 * low} {24 * (count - low)}\nwrite {24 * low} 24\n"
 
 
+def shifted(records, rounds):
+    """Items are copied into a queue that has been read. A summary would count all of each as read."""
+    yield f"alloc 0 {24 * records} queue\nread 0 {24 * records}\nalloc {1 << 32} 24 item\n"
+    for _ in range(rounds):
+        yield f"read 0 8\ncopy 0 24 {24 * records - 24}\ncopy {24 * records - 24} {1 << 32} 24\n"
+
+
 for trace, finding in [
     (appended(40_000), "array  unread bytes: 0..16\n"),
     (queue(1000, 300_000), "queue  unread fields: +8..24 of each 24-byte record in 0..24000\n"),
     (swapped(30_000), "back   unread bytes: 0..8\n"),
     (inserted(80_000), "sorted  unread fields: +8..24 of each 24-byte record in 0..1920000\n"),
+    (shifted(50, 200_000), "item  unread bytes: 8..24\n"),
 ]:
     report, _ = run(trace)
     expect(report, finding)
@@ -64,8 +72,20 @@ def filled(doublings):
     yield f"read {size - 4} 3\n"
 
 
-# README.md allows 200 bytes for each copy in the budget, which comes to 50 MB.
 _, least_memory = run([])
 report, memory = run(filled(24))
 expect(report, "color  unread bytes: 3..8\n")
-assert memory < least_memory + 50, f"filling a frame took {memory:.0f} MB"
+assert memory < least_memory + 10, f"filling a frame took {memory:.0f} MB"
+
+
+def striped(rows):
+    """The same, but a short row is filled by pixels, and then copied to each of the others."""
+    yield f"alloc 0 {1 << 26} frame\nread 0 {1 << 26}\nalloc {1 << 40} 8 color\nwrite {1 << 40} 8\n"
+    yield from (f"copy {4 * n} {1 << 40} 4\n" for n in range(1000))
+    yield from (f"copy {4000 * n} 0 4000\n" for n in range(1, rows))
+
+
+_, short_memory = run(striped(4000))
+report, long_memory = run(striped(16_000))
+expect(report, "color  unread bytes: 4..8\n")
+assert long_memory < short_memory + 10, f"{short_memory:.0f} MB grew to {long_memory:.0f} MB"
