@@ -89,3 +89,19 @@ _, short_memory = run(striped(4000))
 report, long_memory = run(striped(16_000))
 expect(report, "color  unread bytes: 4..8\n")
 assert long_memory < short_memory + 10, f"{short_memory:.0f} MB grew to {long_memory:.0f} MB"
+
+
+def drained(items, rounds):
+    """A table of unread copies is copied and read, but for its last item, which is copied back."""
+    last = 8 * (items - 1)
+    yield f"alloc 0 {8 * items} table\nalloc {1 << 32} {8 * items} view\nalloc {1 << 33} 8 item\n"
+    yield from (f"copy {8 * n} {1 << 33} 8\n" for n in range(items))
+    for _ in range(rounds):
+        yield f"copy {1 << 32} 0 {8 * items}\nread {1 << 32} {last}\n"
+        yield f"copy {last} {(1 << 32) + last} 8\n"
+
+
+# README.md allows 200 bytes for each copy in the budget, which comes to 50 MB.
+report, memory = run(drained(100, 100_000))
+expect(report, "view   unread bytes: 792..800\n")
+assert memory < least_memory + 50, f"a table of 800 bytes took {memory:.0f} MB"
