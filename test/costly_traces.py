@@ -101,7 +101,23 @@ def drained(items, rounds):
         yield f"copy {last} {(1 << 32) + last} 8\n"
 
 
-# README.md allows 200 bytes for each copy in the budget, which comes to 50 MB.
-report, memory = run(drained(100, 100_000))
-expect(report, "view   unread bytes: 792..800\n")
-assert memory < least_memory + 50, f"a table of 800 bytes took {memory:.0f} MB"
+def dwindled(items, blocks, verb):
+    """Each block gets a table of unread copies, and all but two are then read or overwritten."""
+    yield f"alloc 0 {8 * items} table\nread 0 {8 * items}\nalloc {1 << 20} 16 item\n"
+    yield from (f"copy {8 * n} {1 << 20} 8\n" for n in range(items))
+    for n in range(blocks):
+        at = (n + 1) << 21
+        yield f"alloc {at} {8 * items} view\ncopy {at} 0 {8 * items}\n{verb} {at} {8 * items - 16}\n"
+
+
+# What a copy takes mustn't depend on how many others were once beside it. README.md allows 200
+# bytes for each in the budget, which comes to 50 MB.
+for items in [3, 20, 100, 300]:
+    report, memory = run(drained(items, 100_000))
+    expect(report, f"view   unread bytes: {8 * items - 8}..{8 * items}\n")
+    assert memory < least_memory + 50, f"a table of {items} items took {memory:.0f} MB"
+
+for verb in ["read", "write"]:
+    _, narrow_memory = run(dwindled(3, 20_000, verb))
+    _, wide_memory = run(dwindled(300, 20_000, verb))
+    assert wide_memory < narrow_memory + 10, f"{narrow_memory:.0f} MB grew to {wide_memory:.0f} MB"
