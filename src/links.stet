@@ -81,7 +81,8 @@ pub fn Link.origin(self) -> Span { Span { from: @span.from + @shift, to: @span.t
 // Links that don't overlap. Most blocks have one or none, which needs no allocation.
 pub type Links = empty | one(Link) | many(Box<ByEnd>)
 
-type ByEnd { links: sorted.SortedMap<Int, Link> = sorted.SortedMap.new() }
+// `room` is the most links that the map has held, since it keeps the memory for them.
+type ByEnd { links: sorted.SortedMap<Int, Link> = sorted.SortedMap.new(), room: Int = 0 }
   claim @links.is_valid() and every entry in @links.entries() { entry.key == entry.value.span.to }
   claim every a in @links.entries() {
     every b in @links.entries() {
@@ -152,6 +153,7 @@ fn ByEnd.add(edit self, link: Link) {
   }
 
   _ = @links.put(link.span.to, link)
+  @room = max(@room, @links.size)
 }
 
 pub fn Links.add(edit self, link: Link) {
@@ -317,5 +319,8 @@ fn ByEnd.take_first_within(edit self, span: Span) -> Link? {
   link = copy (try later.next()).value
   _ = try link.within(span.from, span.to)
   _ = @links.remove(link.span.to)
+
+  // A copy of the map has no spare room.
+  if 0 < 3 * @links.size < @room { self = ByEnd { links: copy @links, room: @links.size } }
   link
 }
