@@ -192,3 +192,15 @@ test "a finding about fields says where its records are" with scenarios {
       .contains("unread fields: +8..24 of each 24-byte record in 0..1200\n")
   })
 }
+
+test "a very long name doesn't widen the other sites' rows" with scenarios {
+  long = "x".repeat(1000)
+  with_tool(() => {
+    expect output("", "alloc 0 9 {long}; alloc 10 8 short; alloc 20 7 b").lines()[3..] == [
+      "#  at peak  in total  site   finding",
+      "1        9         9  {long}  untouched blocks: 1 of 1",
+      "2        8         8  short  untouched blocks: 1 of 1",
+      "3        7         7  b      untouched blocks: 1 of 1",
+    ]
+  })
+}
