@@ -204,3 +204,17 @@ test "a very long name doesn't widen the other sites' rows" with scenarios {
     ]
   })
 }
+
+type NameSize = Int where 0 <= it <= 3000
+type NameSizes = List<NameSize> where it.size <= 8
+
+test "no line is much longer than the names in it" (sizes: NameSizes) with scenarios {
+  var lines = ""
+  for n, size in sizes {
+    lines.add("alloc {100 * n} 64 {n}{"~".repeat(size)}; write {100 * n} 8;")
+  }
+
+  with_tool(() => {
+    for line in output("-p", lines).lines() { expect line.size - line.count("~") <= 150 }
+  })
+}
