@@ -42,4 +42,5 @@
   their bytes, and so a smaller one may be left out.
 - In the total for uneven tails, a block that was resized counts once, at its largest size.
 - Savings that tie are ranked by the other measure, and then by which site allocated first.
+- A site's name is printed whole. One that's over 60 columns doesn't widen the other rows.
 - A `--site` that the trace doesn't have is an error, with no report.

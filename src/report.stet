@@ -44,23 +44,32 @@ fn names_where(sites: [Site], is_named: fn(Site) -> Bool) -> Text {
   )
 }
 
+// A wider name than this runs on in its own rows, and doesn't widen the others.
+const max_name_width = 60
+
 // Lists the first `top` of the savings.
 pub fn ranking(sites: [Site], ranked: [Saving], top: Size) -> Text {
   if ranked.is_empty() { return "\nNo savings found.\n" }
-  var rows: List<List<Text>> = [["#", "at peak", "in total", "site", "finding"]]
-  for index, saving in ranked.first_items(top) {
+  shown = ranked.first_items(top)
+  widths = shown.map(saving => unicode.display_width(name_of(sites[saving.site])))
+  width = widths.filter(columns => columns <= max_name_width).max() else 0
+  var rows: List<List<Text>> = [["#", "at peak", "in total", beside("site", width, "finding")]]
+  for index, saving in shown {
     site = sites[saving.site]
     rows.push([
       "{index + 1}",
       grouped(saving.bytes.at_peak),
       grouped(saving.bytes.in_total),
-      name_of(site),
-      finding(site, saving.advice),
+      beside(name_of(site), width, finding(site, saving.advice)),
     ])
   }
 
   more = if ranked.size > top { "and {(ranked.size - top).with_commas()} more\n" } else { "" }
   "\nPossible savings, in bytes\n{unicode.format_table(rows, [:right, :right, :right])}{more}"
+}
+
+fn beside(name: Str, width: Int, words: Str) -> Text {
+  "{unicode.pad_end(name, max(width, "site".size))}  {words}"
 }
 
 fn finding(site: Site, advice: Advice) -> Text {
