@@ -56,11 +56,11 @@ test "what comes before a site's name is squeezed, and the name isn't" {
   expect line == "alloc 0x0010 008 0000  a  ".bytes
 }
 
-// Builds a line of 10 MB, and squeezes it after each piece. That would take minutes if each squeeze
+// Builds a line of 2 MB, and squeezes it after each piece. That would take minutes if each squeeze
 // went through all that's kept.
 fn squeezed_in_pieces(start: Str, filler: Str) -> List<u8> {
   var line = copy start.bytes
-  piece = filler.repeat(100 / filler.size)
+  piece = filler.repeat(20 / filler.size)
   for _ in 0..100_000 {
     line.extend(piece)
     squeeze(edit line)
@@ -69,6 +69,8 @@ fn squeezed_in_pieces(start: Str, filler: Str) -> List<u8> {
   line
 }
 
-test "a long name is squeezed in linear time" {
-  expect squeezed_in_pieces("alloc 8 8 ", "x").size == 10 + 10_000_000
+test "any long line is squeezed in linear time, and a name is kept whole" {
+  start = each("", "# ", "read ", "alloc ", "alloc 8 8 a")
+  line = squeezed_in_pieces(start, each("x", "0", " ", "x "))
+  if start.ends_with("a") { expect line.size == start.size + 2_000_000 }
 }
