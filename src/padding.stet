@@ -14,14 +14,14 @@ pub fn squeeze(edit line: List<u8>) {
   is_alloc = Fields { rest: line }.next() == "alloc"
   var fields = Fields { rest: line }, short = List<u8>()
   for index in 0..max_fields {
-    field = fields.next()
-    if field.is_empty() { break }
     if is_alloc and index == 3 {
-      name_start = line.size - fields.rest.size - field.size
+      name_start = line.size - fields.past_blanks().size
       if short.size < name_start { line = short + line[name_start..] }
       return
     }
 
+    field = fields.next()
+    if field.is_empty() { break }
     short.extend(without_zeros(field).first_items(max_field_size))
     if not fields.rest.is_empty() { short.push(' ') }
   }

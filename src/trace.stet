@@ -29,9 +29,11 @@ const blank = ascii_set(" \t")
 
 pub data Fields { rest: [u8] }
 
+pub fn Fields.past_blanks(self) -> [u8] { @rest[@rest.skip(0, blank)..] }
+
 // Returns the next field, which is empty at the end of the line.
 pub fn Fields.next(edit self) -> [u8] {
-  from_field = @rest[@rest.skip(0, blank)..]
+  from_field = @past_blanks()
   size = from_field.find_in_or_end(blank)
   @rest = from_field[size..]
   from_field[..size]
