@@ -83,6 +83,15 @@ test "on any budget, nothing that was read is called unread, and every guess is 
     read_blocks = model.blocks_of(site.name).count(block => block.uses.values().has(:loaded))
     expect site.blocks_with(:loaded) >= read_blocks
     expect site.blocks_with(:loaded) == read_blocks or site.has_assumed_reads
+
+    // A block that's wrongly counted as read mustn't make up for one that's wrongly called unread.
+    for use in [Use.untouched, Use.copied, Use.written] {
+      alike = model.blocks_of(site.name).filter(block => most(block.uses.values()) == use)
+      bytes = site.bytes_of_blocks_with(use)
+      expect site.blocks_with(use) <= alike.size
+      expect bytes.at_peak <= alike.sum(block => block.size_at_peak)
+      expect bytes.in_total <= alike.sum(block => block.sizes.sum())
+    }
   }
 }
 
