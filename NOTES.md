@@ -2,11 +2,19 @@
 
 ## Open questions
 - SPEC.md names no trace format, so the program has its own, which README.md describes. It comes
-  with no tracer. Should it also read the output of a particular one?
+  with no tracer. Should it also read the output of a particular one? A tracer that logs C's calls
+  as they are would need more: today a `realloc` from address 0 is passed over, and one to address 0
+  puts a block there, so that a second is refused.
+- A trace has no mark at its end, so one that was cut short gets a report, whose sizes may be too
+  small for the rest of the run. Should a last line with no newline be refused, or a mark required?
+- A site's name has no limit, so it's held whole, with any blanks after it: 300 MB of them take
+  300 MB. Only a limit would bound that. Should a name over some size be refused?
 - Following every copy exactly can take memory that grows with the trace, which SPEC.md rules out,
-  and time that grows with its square. The program keeps both bounded, and summarizes copies by
+  and time that grows with its square. Past a budget for each, the program summarizes copies by
   site. That can hide a saving but never invents one, and the report says when it may have. Would
   you rather wait for the exact answer? A large `--copy-budget` gives it.
+- Copying a block that holds many unread copies takes time for each of them, every time. Should
+  that have a budget too? It would turn more exact answers into summaries.
 - SPEC.md doesn't say how to measure a saving. Savings are ranked by bytes at the site's own peak,
   and can be ranked by bytes over the whole trace instead.
 
@@ -29,7 +37,7 @@
   room for the part that ran past the end.
 - Both ends of a copy are accesses, so a suggested size has room for them. The move in a `realloc`
   isn't one, and nor is an access of no bytes.
-- A line can be of any length. Only a site's name, with any blanks after it, is held whole.
+- A line ends at LF or CR LF, and can be of any length. A CR alone doesn't end it.
 - An empty block occupies its address until it's freed.
 - Blocks that are live at the end of the trace are judged as if they were freed there.
 - An offset counts as read if it was read in any of the site's blocks, even before it was written.

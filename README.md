@@ -40,7 +40,7 @@ With no file, or `-`, it reads standard input, so a tracer can be piped straight
 | `--copy-budget N` | Follows more copies one by one, at 100 to 200 bytes each. The default is 250,000. |
 
 It exits with 0 after a report, 1 for a bad line in the trace, 2 for a wrong option or an unreadable
-file, and 3 if the report couldn't be written.
+file, and 3 if the report couldn't be written. A closed pipe ends it quietly, with 141.
 
 ## The trace
 
@@ -56,8 +56,8 @@ A trace is text with one event on each line, in the order they happened.
 | `copy TO FROM SIZE` | Bytes are copied, as by `memcpy` or `memmove`. |
 
 Numbers are decimal, or hexadecimal after `0x`. Addresses have 64 bits, and sizes go up to 2^56.
-Blank lines and lines that begin with `#` are skipped. Leave out allocations that failed, and write
-a `realloc` of a null pointer as an `alloc`.
+Blank lines and lines that begin with `#` are skipped. Leave out allocations that returned null.
+Write a `realloc` of a null pointer as an `alloc`, and one that freed its block as a `free`.
 
 The advice is only as good as the trace. Include what libraries and system calls read and write, and
 remember that another input may use more of a buffer.
@@ -100,7 +100,9 @@ the sites.
 
 A read takes a step for each unread copy that its bytes have been through. For chains of more than
 16 copies, the steps have a budget too: 16 times `--copy-budget`, and 4 more for each event. A long
-chain that's read when they've run out is merged into the summary.
+chain that's read when they've run out is merged into the summary. A copy takes a step for each
+unread copy in its source, and that has no budget: copying a table of 10,000 of them 10,000 times
+takes about 10 s.
 
 ## What's proved and what's tested
 
@@ -122,14 +124,17 @@ Proved:
   tested.
 - An event is refused exactly when it overlaps a live block, frees or moves one from the inside, or
   has a name that isn't UTF-8.
-- The budget counts every link between copies that's kept. Staying within it is only tested.
+- The counts of links between copies, which the budget goes by, miss none. Once the live blocks have
+  more links than `--copy-budget`, a copy hands on at most 16 from each block. Staying within the
+  budget is only tested.
 - No line can crash the code that parses a line.
 
 Tested on random traces, against a plain model that keeps every byte. The traces have blocks of up
 to 5,000 bytes, sizes that share a class, arrays, and addresses up to the very top:
 - The whole printed report, from the trace's text: the heading, the profiles, which savings are
   listed, their order, and the line number of a refusal. This is what checks the reading of lines
-  and the wording, which no proof covers. Only where an array lies is taken on trust.
+  and the wording, which no proof covers. Only where an array lies is taken on trust. Each row about
+  bytes or fields is also true when it's read alone.
 - The findings about whole blocks: untouched blocks, write-only blocks and uneven tails.
 - No saving is overstated, or understated by more than NOTES.md allows.
 - Within the budget, nothing counts as read that wasn't. Past it, the report names each site where
@@ -140,5 +145,7 @@ Tested by examples:
 - Memory stays flat on seven shapes of long trace, four of which copy within a block, and on lines
   of 100 MB. A 64 MB block's profile and summary stay within their bits for each byte. The other
   figures for memory, and those for time, were only measured.
+- Time stays in proportion to the events on those traces, and on five that read through many copies.
+  Filling a buffer by copies, and reading most of a table of them, stay within the budget's memory.
 
 Checked at run time: every block is judged before the report is printed.

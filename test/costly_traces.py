@@ -46,7 +46,7 @@ def inserted(records):
 
 
 def shifted(records, rounds):
-    """Items are copied into a queue that has been read. A summary would count all of each as read."""
+    """Items are copied into a queue that has been read. A summary would call them all read."""
     yield f"alloc 0 {24 * records} queue\nread 0 {24 * records}\nalloc {1 << 32} 24 item\n"
     for _ in range(rounds):
         yield f"read 0 8\ncopy 0 24 {24 * records - 24}\ncopy {24 * records - 24} {1 << 32} 24\n"
@@ -107,7 +107,8 @@ def dwindled(items, blocks, verb):
     yield from (f"copy {8 * n} {1 << 20} 8\n" for n in range(items))
     for n in range(blocks):
         at = (n + 1) << 21
-        yield f"alloc {at} {8 * items} view\ncopy {at} 0 {8 * items}\n{verb} {at} {8 * items - 16}\n"
+        yield f"alloc {at} {8 * items} view\ncopy {at} 0 {8 * items}\n"
+        yield f"{verb} {at} {8 * items - 16}\n"
 
 
 # What a copy takes mustn't depend on how many others were once beside it. README.md allows 200

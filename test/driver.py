@@ -6,7 +6,7 @@ import subprocess
 def run(pieces, *options):
     """Returns the report for a trace, and the program's peak memory in megabytes.
 
-    Whatever the trace, the time has to be in proportion to it. This allows about ten times the usual.
+    The time has to be in proportion to the trace. This allows several times the usual.
     """
     child = subprocess.Popen(
         [os.environ["PROGRAM"], *options], stdin=subprocess.PIPE, stdout=subprocess.PIPE, text=True
