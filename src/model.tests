@@ -145,6 +145,12 @@ pub fn Model.apply(edit self, event: Event) -> Bool {
   true
 }
 
+// The next event is the first of another run, which starts with an empty heap.
+pub fn Model.end_run(edit self) {
+  for edit block in @blocks { block.is_live = false }
+  @origins.clear()
+}
+
 fn Model.free(edit self, address: i128) {
   if @occupant(address) is some(index) {
     @blocks[index].is_live = false

@@ -80,6 +80,12 @@ pub fn OffsetSet.add(edit self, span: Span) {
   @root.add(@root_bits, span.from, span.to)
 }
 
+pub fn OffsetSet.add_all(edit self, other: OffsetSet) {
+  claim every at: Size { @has(at) == ((old self).has(at) or other.has(at)) }
+
+  for span in other.spans() { @add(span) }
+}
+
 // Adds `size` offsets, starting at `from` and going back to 0 at `period`.
 pub fn OffsetSet.add_wrapped(edit self, from: Size, size: Size, period: Size) {
   require from < period, size > 0

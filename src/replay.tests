@@ -1,6 +1,7 @@
 import ./generator { Generator, Shape }
 import ./model { Model, most }
 import ./sizes { Bytes }
+import ./totals { Totals }
 import ./trace
 
 fn Replay.play(edit self, lines: Str) {
@@ -13,10 +14,25 @@ fn replay_of(lines: Str) -> Summary {
   replay.finish()
 }
 
-// Returns the same random trace's results from the real replay and from the model.
+// Returns the results of the same random runs from the real replay and from the model.
 fn replay_both(seed: u32, length: u8, budget: Budget = Budget {}) -> (Summary, Model) {
-  var generator = Generator.new(each(Shape.all), seed, length)
-  var replay = Replay.new(budget), model = Model {}
+  var generator = Generator.new(each(Shape.all), seed, length), model = Model {}
+  runs = each(1, 3)
+  if runs == 1 {
+    return (replay_run(edit generator, edit model, budget), model)
+  }
+
+  var totals = Totals.new()
+  for _ in 0..runs {
+    totals.add(replay_run(edit generator, edit model, budget))
+    model.end_run()
+  }
+
+  (totals.summary, model)
+}
+
+fn replay_run(edit generator: Generator, edit model: Model, budget: Budget) -> Summary {
+  var replay = Replay.new(budget)
   for _ in 0..generator.steps {
     for event in generator.step(model) {
       if model.apply(event) {
@@ -29,7 +45,7 @@ fn replay_both(seed: u32, length: u8, budget: Budget = Budget {}) -> (Summary, M
     }
   }
 
-  (replay.finish(), model)
+  replay.finish()
 }
 
 // Returns the use of each offset, up to the size of the largest block.

@@ -54,6 +54,17 @@ pub fn Profile.add(edit self, use: Use, span: Span) {
   @end = max(@end, span.to)
 }
 
+pub fn Profile.add_all(edit self, other: Profile) {
+  claim every at: Size {
+    @use_at(at) == (old self).use_at(at).at_least(other.use_at(at))
+  }
+
+  @copied.add_all(other.copied)
+  @written.add_all(other.written)
+  @loaded.add_all(other.loaded)
+  @end = max(@end, other.end)
+}
+
 pub data Run { span: Span, use: Use }
 
 // Returns runs that cover these offsets in order, and give each the most of its uses. Neighbors

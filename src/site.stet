@@ -141,6 +141,29 @@ pub fn Site.assume_read(edit self, assumed: OffsetSet) {
   }
 }
 
+// Adds what a later run showed of the same site. Every block of both has been judged.
+pub fn Site.add_run(edit self, later: Site) {
+  require @name == later.name
+  claim @extends(later) and @reach == max(old @reach, later.reach)
+
+  is_higher = @sizes.add_run(later.sizes)
+  for use, blocks in later.judged {
+    @judged[use].add(blocks.count, later.share_of(blocks.bytes, is_higher), @sizes.peak)
+  }
+
+  @own_tails.add(later.share_of(later.own_tails, is_higher), @sizes.peak)
+  @shortest_reach = min(@shortest_reach, later.shortest_reach)
+  @reach = max(@reach, later.reach)
+  @overruns += later.overruns
+  @has_assumed_reads = @has_assumed_reads or later.has_assumed_reads
+  @profile.add_all(later.profile)
+}
+
+// A run's bytes count at the peak only if the peak is in that run.
+fn Site.share_of(self, freed: FreedBytes, has_peak: Bool) -> Bytes {
+  if has_peak { freed.at(@sizes.peak) } else { Bytes { in_total: freed.bytes.in_total } }
+}
+
 // Records an access, whose offsets may lie outside the block, and returns the part that's inside.
 pub fn Site.access(edit self, edit block: Block, use: Use, from: Int, to: Int) -> Span {
   require max(from, 0) < min(to, block.size.now)

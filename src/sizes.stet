@@ -49,6 +49,10 @@ fn Tally.bytes_from(self, offset: Size) -> i128 { max(@bytes - i128(@blocks) * o
 // that grows with the trace.
 type SizeClass { smallest: Size, live: Gauge<Tally>, total: Tally = Tally {} }
 
+fn SizeClass.new(size: Size, peak: Peak) -> SizeClass {
+  SizeClass { smallest: size, live: Gauge.new(Tally {}, peak) }
+}
+
 // Each size below 64 has its own class, and above that there are 32 between powers of two.
 fn class_of(size: Size) -> Int {
   dropped_bits = max(u64(size).bit_width() - 6, 0)
@@ -67,11 +71,7 @@ pub type Sizes {
 pub fn Sizes.new() -> Sizes { Sizes {} }
 
 pub fn Sizes.allocate(edit self, size: Size) {
-  edit class = @classes.get_or_insert(class_of(size), SizeClass {
-    smallest: size,
-    live: Gauge.new(Tally {}, @peak),
-  })
-
+  edit class = @classes.get_or_insert(class_of(size), SizeClass.new(size, @peak))
   class.smallest = min(class.smallest, size)
   class.total = class.total.plus(1, size)
   class.live.set(class.live.now.plus(1, size), @peak)
@@ -89,6 +89,35 @@ pub fn Sizes.free(edit self, size: Size) {
   edit class = @classes.get(class_of(size)) else panic("a block is allocated before it's freed")
   class.live.set(class.live.now.plus(-1, size), @peak)
   @live_bytes -= size
+}
+
+// Adds the blocks of a later run, and returns true if the peak is now that run's.
+pub fn Sizes.add_run(edit self, later: Sizes) -> Bool {
+  require @live_bytes == 0, later.live_bytes == 0
+  claim result == (later.allocated.at_peak > old @allocated.at_peak)
+  claim @allocated.at_peak == max(old @allocated.at_peak, later.allocated.at_peak)
+  claim @allocated.in_total == old @allocated.in_total + later.allocated.in_total
+
+  is_higher = later.allocated.at_peak > @allocated.at_peak
+  if is_higher {
+    @allocated.at_peak = later.allocated.at_peak
+    @peak += 1
+  }
+
+  for number, more in later.classes {
+    edit class = @classes.get_or_insert(number, SizeClass.new(more.smallest, @peak))
+    class.smallest = min(class.smallest, more.smallest)
+    class.total.blocks += more.total.blocks
+    class.total.bytes += more.total.bytes
+    if is_higher {
+      class.live = Gauge { now: Tally {}, remembered: more.live.at(later.peak), peak: @peak }
+    }
+  }
+
+  @smallest = min(@smallest, later.smallest)
+  @largest = max(@largest, later.largest)
+  @allocated.in_total += later.allocated.in_total
+  is_higher
 }
 
 // Returns how many of the blocks' bytes lie at `offset` or beyond. It counts too few, and never too
