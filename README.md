@@ -42,6 +42,17 @@ With no file, or `-`, it reads standard input, so a tracer can be piped straight
 It exits with 0 after a report, 1 for a bad line in the trace, 2 for a wrong option or an unreadable
 file, and 3 if the report couldn't be written. A closed pipe ends it quietly, with 141.
 
+## Several runs
+
+One run is thin evidence, so name as many traces as you have, as in `unread short.trace long.trace`.
+One of them can be `-`. Each is a separate run that starts with an empty heap, and its live blocks
+and copies end with it.
+
+Sites with the same name are one site, and findings, suggested sizes and profiles cover all the runs.
+Counts and *in total* add up. *At peak* comes from the run where that site's peak is highest, or the
+earliest if they tie. A line is named with its trace, as in `long.trace line 7`. The first bad line
+or unreadable file stops everything, with no report.
+
 ## The trace
 
 A trace is text with one event on each line, in the order they happened.

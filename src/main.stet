@@ -1,4 +1,4 @@
-// The command: it streams a trace from a file or standard input, and prints a report.
+// The command: it streams traces from files or standard input, and prints a report.
 import cli
 import io
 import system
@@ -7,37 +7,53 @@ import ./replay { Replay, Summary }
 import ./report
 import ./savings { Measure }
 import ./stream { BadLine }
+import ./totals { Totals }
+import ./trace { Position }
 
-// Replays a trace of allocations and accesses, and finds the bytes that do no work.
+// Replays traces of allocations and accesses, and finds the bytes that do no work.
 data Options {
-  file: cli.FileOrDash?,  // the trace, or standard input if it's left out
+  files: List<cli.FileOrDash>,  // a trace of each run, or standard input if there's none
   rank: Measure = :peak,  // rank by the bytes live at each site's peak, or by all that it allocated
   top: Size?,  // list only the N largest savings
   profiles: Bool,  // print every site's profile by offset
   sites: List<Text>,  // print this site's profile
   flat: Bool,  // in a profile, list every record and not just one for all
   copy_budget: Size = default_base,  // remember up to N unread copies
-}
+} where files.count(file => file.path() is none) <= 1, "standard input (-) can be read only once"
 
 Options is cli.Cli {
-  file as "TRACE",
+  files as "TRACE",
   rank as "--rank",
   top as "-n --top",
   profiles as "-p --profiles",
   sites as "--site NAME"
 }
 
-fn replay_trace(options: Options) -> Summary {
+fn Options.trace_names(self) -> List<Text> { @files.map(file => copy file.text()) }
+
+data BadTrace { position: Position, message: Text }
+
+fn replay_trace(options: Options, number: Size) -> Summary {
   var replay = Replay.new(Budget { base: options.copy_budget })
-  var reader = io.reader_or_stdin(options.file?.path())
-  stream.feed(edit replay, edit reader)
+  var reader = io.reader_or_stdin(options.files.get(number)?.path())
+  stream.feed(edit replay, edit reader) catch BadLine(bad) {
+    fail BadTrace { position: Position { trace: number, line: bad.number }, message: bad.message }
+  }
+
   replay.finish()
+}
+
+fn replay_traces(options: Options) -> Summary {
+  if options.files.size <= 1 { return replay_trace(options, 0) }
+  var totals = Totals.new()
+  for number in 0..options.files.size { totals.add(replay_trace(options, number)) }
+  totals.into_summary()
 }
 
 fn print_report(summary: Summary, options: Options) {
   ranked = savings.ranked(summary.sites, options.rank)
   io.with_stdout(add => {
-    add(report.heading(summary))
+    add(report.heading(summary, options.files.size))
     add(report.ranking(summary.sites, ranked, options.top else ranked.size))
     for site in summary.sites {
       if options.profiles or options.sites.has(site.name) {
@@ -49,10 +65,11 @@ fn print_report(summary: Summary, options: Options) {
 
 fn main() -> u8 {
   options = cli.read<Options>("unread") catch e { return cli.report(e) }
-  summary = replay_trace(options) catch e {
+  summary = replay_traces(options) catch e {
     return match e {
-      BadLine(line) => {
-        io.report(1, "unread: line {line.number}: {system.unquoted_line(line.message)}")
+      BadTrace(bad) => {
+        line = report.line_at(bad.position, options.trace_names())
+        io.report(1, "unread: {system.unquoted_line("{line}: {bad.message}")}")
       }
       io.Error(reason) => io.report(2, "unread: {reason}")
     }
@@ -60,6 +77,10 @@ fn main() -> u8 {
 
   for name in options.sites {
     if not summary.sites.any(site => site.name == name) {
+      if options.files.size > 1 {
+        return io.report(2, "unread: no trace has a site named {name}")
+      }
+
       return io.report(2, "unread: the trace has no site named {name}")
     }
   }

@@ -218,3 +218,88 @@ test "no line is much longer than the names in it" (sizes: NameSizes) with scena
     for line in output("-p", lines).lines() { expect line.size - line.count("~") <= 150 }
   })
 }
+
+// Saves a trace whose lines are separated by semicolons.
+fn save_trace(name: Str, lines: Str) { write_file(name, lines.replace(";", "\n")) }
+
+test "several traces are judged together" with scenarios {
+  with_tool(() => {
+    save_trace("a.trace", "alloc 0x1000 4096 net.c:40; write 0x1000 300; read 0x1000 300")
+    save_trace(
+      "b.trace",
+      "alloc 0x1000 4096 net.c:40; alloc 0x3000 4096 net.c:40; write 0x1000 120; read 0x1000 120;"
+        + "write 0x3000 120; read 0x3000 120; free 0x1000; free 0x3000",
+    )
+    expect output("a.trace b.trace --site net.c:40", "") == """
+      2 traces, 11 events, 3 blocks, 1 site
+
+      Possible savings, in bytes
+      #  at peak  in total  site      finding
+      1    7,952    11,748  net.c:40  uneven tails: size each block for what it holds
+      2    7,592    11,388  net.c:40  unused tail: shrink from 4,096 bytes to 300
+
+      net.c:40
+        3 blocks of 4,096 bytes; 8,192 at peak, 12,288 in total
+        blocks: 3 read
+        0..300      read
+        300..4096   untouched
+
+      """
+    expect output("in - in", "").starts_with("3 traces, 4 events, 2 blocks, 1 site\n")
+    expect run_command("in in --site c")
+      == CommandResult { exit_code: 2, stderr: "unread: no trace has a site named c\n" }
+  })
+}
+
+test "a run's live blocks and copies end with it" with scenarios {
+  with_tool(() => {
+    save_trace(
+      "a.trace",
+      "alloc 0x1000 64 src; write 0x1000 64; alloc 0x2000 64 dst; copy 0x2000 0x1000 64",
+    )
+    save_trace(
+      "b.trace",
+      "read 0x2000 64; free 0x1000; alloc 0x2000 64 dst; write 0x2000 64; read 0x2000 64",
+    )
+    expect output("a.trace b.trace", "") == """
+      2 traces, 9 events, 3 blocks, 2 sites
+      Accesses that met no live block: 1
+      Frees and reallocs of no live block: 1
+
+      Possible savings, in bytes
+      #  at peak  in total  site  finding
+      1       64        64  src   write-only blocks: 1 of 1
+      2       64        64  dst   write-only blocks: 1 of 2
+
+      """
+  })
+}
+
+test "the first bad line or unreadable file stops everything, and is named" with scenarios {
+  with_tool(() => {
+    save_trace("a.trace", "alloc 0x1000 64 a; read 0x1000 8")
+    save_trace("b.trace", "# again; alloc 0x1000 64 a; free 0x1008")
+    inside = refusal("b.trace line 3: this is inside the live block at 0x1000, from a")
+    expect run_command("a.trace b.trace") == inside
+    expect run_command("b.trace x") == inside
+    expect run_command("a.trace x b.trace")
+      == CommandResult { exit_code: 2, stderr: "unread: \"x\": no such file or folder\n" }
+    expect run_command("a.trace - b.trace", input: "\nfree 1 2")
+      == refusal("- line 2: expected the end of the line")
+    save_trace("my run", "free 1 2")
+    expect run_command("in './my run'") == refusal("./my run line 1: expected the end of the line")
+  })
+}
+
+// Returns the message for a command line that's refused before the bad line in its input.
+fn usage_error(arguments: Str) -> Text {
+  result = run_command(arguments, input: "oops")
+  expect result.exit_code == 2 and result.stdout == ""
+  result.stderr
+}
+
+test "standard input can't be named twice" with scenarios {
+  with_tool(() => {
+    expect usage_error("- in -").contains("standard input (-) can be read only once")
+  })
+}

@@ -1,6 +1,6 @@
 // Gives random traces to the real main as text, and compares all that it prints with the model.
 // Only where each site's array lies is taken from the report, since that's a guess.
-import server/scenarios { CommandResult, run_command }
+import server/scenarios { CommandResult, run_command, write_file }
 import ./generator { Generator, Shape }
 import ./main
 import ./model { Model, ModelBlock, allowance, bytes_where, is_within, most }
@@ -19,35 +19,56 @@ fn line_for(event: Event) -> Text {
   }
 }
 
-test "the printed report is the model's" (seed: u32, length: u8) with scenarios {
+// A trace, and perhaps a line that would be refused if it came after the first few of the others.
+data Run { name: Text, lines: List<Text> = [], contradiction: (Int, Text)? = none }
+
+// The first run comes from standard input, and the others from files.
+fn random_runs(seed: u32, length: u8, count: Size) -> (List<Run>, Model) {
   var generator = Generator.new(each(Shape.all), seed, length), model = Model {}
-  var lines = List<Text>(), contradiction: (Int, Text)? = none
-  for _ in 0..generator.steps {
-    for event in generator.step(model) {
-      if model.apply(event) {
-        lines.push(line_for(event))
-      } else {
-        contradiction = (lines.size, line_for(event))
+  var runs = List.filled_by(count, n => Run { name: if n == 0 { "-" } else { "{n}.trace" } })
+  for edit run in runs {
+    for _ in 0..generator.steps {
+      for event in generator.step(model) {
+        if model.apply(event) {
+          run.lines.push(line_for(event))
+        } else {
+          run.contradiction = (run.lines.size, line_for(event))
+        }
       }
     }
+
+    model.end_run()
   }
 
+  (runs, model)
+}
+
+fn run_on(runs: [Run], options: Str) -> CommandResult {
+  for run in runs[1..] { write_file(run.name, run.lines.join("")) }
+  run_command("{runs.map(run => run.name).join(" ")} {options}", input: runs[0].lines.join(""))
+}
+
+fn line_name(runs: [Run], run: Run, number: Int) -> Text {
+  if runs.size == 1 { "line {number}" } else { "{run.name} line {number}" }
+}
+
+test "the printed report is the model's" (seed: u32, length: u8) with scenarios {
+  (runs, model) = random_runs(seed, length, each(1, 3))
   scenarios.run(main.main, autostart: false, () => {
     is_by_total = seed % 2 == 0
     rank = if is_by_total { "total" } else { "peak" }
-    expect_report(
-      run_command("-p --rank {rank}", input: lines.join("")),
-      model,
-      lines.size,
-      is_by_total,
-    )
-    expect paragraphs(run_command("-p --flat", input: lines.join("")))[2..]
+    expect_report(run_on(runs, "-p --rank {rank}"), model, runs, is_by_total)
+    expect paragraphs(run_on(runs, "-p --flat"))[2..]
       == site_names(model).map(site => profile(model, site, none))
 
-    (at, line) = contradiction else return
-    refused = run_command("", input: lines[..at].join("") + line + lines[at..].join(""))
-    expect refused.exit_code == 1 and refused.stdout == ""
-    expect refused.stderr.starts_with("unread: line {at + 1}: this ")
+    for index, run in runs {
+      (at, line) = run.contradiction else continue
+      var damaged = copy runs
+      damaged[index].lines.insert(at, line)
+      refused = run_on(damaged, "")
+      expect refused.exit_code == 1 and refused.stdout == ""
+      expect refused.stderr.starts_with("unread: {line_name(runs, run, at + 1)}: this ")
+    }
   })
 }
 
@@ -57,11 +78,11 @@ fn paragraphs(run: CommandResult) -> List<List<Text>> {
   run.stdout.split_text("\n\n").map(part => part.lines().map(line => line.words().list().join(" ")))
 }
 
-fn expect_report(run: CommandResult, model: Model, events: Int, is_by_total: Bool) {
+fn expect_report(run: CommandResult, model: Model, runs: [Run], is_by_total: Bool) {
   parts = paragraphs(run)
   sites = site_names(model)
   expect parts.size == 2 + sites.size
-  expect parts[0] == heading(model, events)
+  expect parts[0] == heading(model, runs)
 
   rows = if parts[1] == ["No savings found."] { List<Row>() } else { parts[1][2..].map(row_of) }
   expect rows.map(row => row.rank) == List.filled_by(rows.size, index => index + 1)
@@ -155,10 +176,12 @@ fn first_few(items: [Text]) -> Text {
   items.first_items(4).join(", ") + if items.size > 4 { " and {items.size - 4} more" } else { "" }
 }
 
-fn heading(model: Model, events: Int) -> List<Text> {
-  sites = site_names(model)
+fn heading(model: Model, runs: [Run]) -> List<Text> {
+  (sites, events) = (site_names(model), runs.sum(run => run.lines.size))
+  traces = if runs.size == 1 { "" } else { "{runs.size} traces, " }
   var lines: List<Text> = [
-    "{counted(events, "event")}, {counted(model.blocks.size, "block")}, {counted(sites.size, "site")}",
+    "{traces}{counted(events, "event")}, {counted(model.blocks.size, "block")}, "
+      + counted(sites.size, "site"),
   ]
   if model.outside > 0 {
     lines.push("Accesses that met no live block: {model.outside}")

@@ -1,4 +1,4 @@
-// Puts what a trace showed into words.
+// Puts what the traces showed into words.
 import io
 import printf
 import unicode
@@ -8,12 +8,23 @@ import ./replay { Summary }
 import ./runs { Run, Use }
 import ./savings { Advice, Saving }
 import ./site { Site }
+import ./trace { Position }
 
-pub fn heading(summary: Summary) -> Text {
+// `traces` has the name of every trace.
+pub fn line_at(position: Position, traces: [Text]) -> Text {
+  if traces.size > 1 {
+    "{traces[position.trace]} line {position.line}"
+  } else {
+    "line {position.line}"
+  }
+}
+
+pub fn heading(summary: Summary, traces: Size) -> Text {
   counts = summary.counts
   blocks = summary.sites.sum(site => site.blocks())
-  var text = "{counted(counts.events, "event")}, {counted(blocks, "block")}, "
-    + "{counted(summary.sites.size, "site")}\n"
+  var text = if traces > 1 { "{counted(traces, "trace")}, " } else { "" }
+  text.add("{counted(counts.events, "event")}, {counted(blocks, "block")}, ")
+  text.add("{counted(summary.sites.size, "site")}\n")
   if counts.outside > 0 {
     text.add("Accesses that met no live block: {counts.outside.with_commas()}\n")
   }

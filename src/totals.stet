@@ -31,6 +31,12 @@ pub fn Totals.add(edit self, run: Summary) {
   for site in run.sites { @add_site(site) }
 }
 
+pub fn Totals.into_summary(take self) -> Summary {
+  claim identical(result, old @summary)
+
+  take @summary
+}
+
 pub spec fn Totals.extends(self, earlier: Totals) -> Bool {
   @summary.sites.size >= earlier.summary.sites.size
     and every number, site in earlier.summary.sites { @summary.sites[number].extends(site) }

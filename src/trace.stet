@@ -8,6 +8,9 @@ pub fn Region.end(self) -> u64 { @start + u64(@size) }
 
 pub spec fn Region.has(self, address: Int) -> Bool { @start <= address < @start + @size }
 
+// A line in one of the traces, which are numbered from 0 in the order that they were given.
+pub data Position { trace: Size = 0, line: Int = 0 }
+
 pub type Event =
   | alloc(block: Region, site: [u8])
   | realloc(from: u64, to: Region)
