@@ -6,8 +6,13 @@ import ./offsets { Offset, Span }
 import ./pool { Pool }
 import ./runs { Use }
 import ./site { Block, Site }
+import ./trace { Position }
+
+// The size to try for each site that has one, by its name.
+pub type TriedSizes = Map<List<u8>, Size>
 
 pub type Ledger {
+  tried_sizes: TriedSizes,
   numbers: Map<List<u8>, Size> = Map(),
   pub readonly sites: List<Site> = [],
   pub readonly blocks: Pool<Block> = Pool.new(),
@@ -67,7 +72,7 @@ pub spec fn Ledger.counts_as_read(self, place: Place) -> Bool {
   place.is_read(@sites) or any other: Place { @flows.leads(place, other) and other.is_read(@sites) }
 }
 
-pub fn Ledger.new() -> Ledger { Ledger {} }
+pub fn Ledger.new(take tried_sizes: TriedSizes) -> Ledger { Ledger { tried_sizes } }
 
 // Returns none if the name isn't UTF-8.
 pub fn Ledger.site_number(edit self, name: [u8]) -> Size? {
@@ -76,7 +81,7 @@ pub fn Ledger.site_number(edit self, name: [u8]) -> Size? {
 
   if @numbers.get(name) is some(number) { return number }
   number = @sites.size
-  @sites.push(Site.new(try name.utf8()))
+  @sites.push(Site.new(try name.utf8(), @tried_sizes.get(name)))
   @numbers[name] = number
   number
 }
@@ -154,7 +159,14 @@ pub spec fn Ledger.has_recorded(self, slot: Size, use: Use, from: Int, to: Int) 
 }
 
 // Records an access, whose offsets may lie outside the block, and returns the part that's inside.
-pub fn Ledger.access(edit self, slot: Size, use: Use, from: Int, to: Int) -> Span {
+pub fn Ledger.access(
+  edit self,
+  slot: Size,
+  use: Use,
+  from: Int,
+  to: Int,
+  position: Position,
+) -> Span {
   claim @keeps_blocks_but(old self, slot) and @keeps_pins(old self)
   claim @block(slot) is some(now)
     and (old self).block(slot) is some(was)
@@ -167,7 +179,7 @@ pub fn Ledger.access(edit self, slot: Size, use: Use, from: Int, to: Int) -> Spa
   claim @has_recorded(slot, use, from, to)
 
   edit block = @blocks.at(slot)
-  @sites[block.site].access(edit block, use, from, to)
+  @sites[block.site].access(edit block, use, from, to, position)
 }
 
 pub spec fn Ledger.has_read(self, slot: Size, span: Span) -> Bool {

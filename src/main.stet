@@ -8,7 +8,6 @@ import ./report
 import ./savings { Measure }
 import ./stream { BadLine }
 import ./totals { Totals }
-import ./trace { Position }
 
 // Replays traces of allocations and accesses, and finds the bytes that do no work.
 data Options {
@@ -31,15 +30,10 @@ Options is cli.Cli {
 
 fn Options.trace_names(self) -> List<Text> { @files.map(file => copy file.text()) }
 
-data BadTrace { position: Position, message: Text }
-
 fn replay_trace(options: Options, number: Size) -> Summary {
   var replay = Replay.new(Budget { base: options.copy_budget })
   var reader = io.reader_or_stdin(options.files.get(number)?.path())
-  stream.feed(edit replay, edit reader) catch BadLine(bad) {
-    fail BadTrace { position: Position { trace: number, line: bad.number }, message: bad.message }
-  }
-
+  stream.feed(edit replay, edit reader, number)
   replay.finish()
 }
 
@@ -67,7 +61,7 @@ fn main() -> u8 {
   options = cli.read<Options>("unread") catch e { return cli.report(e) }
   summary = replay_traces(options) catch e {
     return match e {
-      BadTrace(bad) => {
+      BadLine(bad) => {
         line = report.line_at(bad.position, options.trace_names())
         io.report(1, "unread: {system.unquoted_line("{line}: {bad.message}")}")
       }

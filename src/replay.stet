@@ -3,12 +3,12 @@ part history, proofs/replay
 
 import ./copies { Budget, Copies }
 import ./flows { Place }
-import ./ledger { Ledger }
+import ./ledger { Ledger, TriedSizes }
 import ./live { LiveBlocks, Placed }
 import ./offsets { Offset, Span, everything }
 import ./runs { Use }
 import ./site { Site }
-import ./trace { Event, Region }
+import ./trace { Event, Position, Region }
 
 // An event that can't follow the ones before it. The replay can't go on after one.
 pub type Refusal =
@@ -43,14 +43,14 @@ pub type Replay {
   claim @was_refused or every step in @steps { step.is_recorded(@memory.ledger.sites) }
   claim @was_refused or (@memory.remembers(@steps) and has_counted_reads(@memory.ledger, @steps))
 
-pub fn Replay.new(budget: Budget = Budget {}) -> Replay {
+pub fn Replay.new(budget: Budget = Budget {}, take tried_sizes: TriedSizes = Map()) -> Replay {
   claim result.steps.size == 0 and not result.was_refused
   claim every block: Placed { not result.memory.is_live(block) }
 
-  Replay { memory: Memory { copies: Copies.new(budget) } }
+  Replay { memory: Memory { ledger: Ledger.new(tried_sizes), copies: Copies.new(budget) } }
 }
 
-pub fn Replay.apply(edit self, event: Event) {
+pub fn Replay.apply(edit self, event: Event, position: Position = Position {}) {
   claim fails == (old @memory).refuses(event) and @was_refused == (fails or old @was_refused)
   claim if succeeds { Step { before: old @memory, event }.is_followed_by(@memory) }
   claim if succeeds {
@@ -59,7 +59,7 @@ pub fn Replay.apply(edit self, event: Event) {
 
   spec step = Step { before: @memory, event }
   @was_refused = proof_only(@was_refused or @memory.refuses(event))
-  @memory.apply(event)
+  @memory.apply(event, position)
   prove if not @was_refused {
     @memory.remembers(@steps + [step]) and has_counted_reads(@memory.ledger, @steps + [step])
   } by {
@@ -104,9 +104,10 @@ pub fn Replay.finish(take self) -> Summary {
 // All that's stored. It's apart from Replay, whose claims don't hold partway through an event.
 type Memory {
   live: LiveBlocks = LiveBlocks.new(),
-  ledger: Ledger = Ledger.new(),
+  ledger: Ledger,
   copies: Copies,
   counts: Counts = Counts {},
+  position: Position = Position {},  // of the event that's being applied
 }
   claim @copies.is_ready(@ledger)
   // Each live block has a history, and no other block has the same one.
@@ -125,7 +126,7 @@ type Memory {
     @copies.hop(slot, at) is none or @ledger.block(slot)?.is_live == true
   }
 
-fn Memory.apply(edit self, event: Event) {
+fn Memory.apply(edit self, event: Event, position: Position) {
   proved require @has_packed_below(0)
   claim @has_packed_below(0) and @ledger.extends(old @ledger)
   claim fails == (old self).refuses(event)
@@ -134,6 +135,7 @@ fn Memory.apply(edit self, event: Event) {
   claim if succeeds { @passes_credit(Step { before: old self, event }) }
 
   @counts.events += 1
+  @position = position
   match event {
     :alloc(region, name) => @allocate(region, name)
     :realloc(from, to) => @reallocate(from, to)
@@ -377,7 +379,7 @@ fn Memory.access_block(edit self, block: Placed, region: Region, access: Access)
 
   proof one_block_at(self)
   start = distance(block.region.start, region.start)
-  span = @ledger.access(block.slot, access.use, start, start + region.size)
+  span = @ledger.access(block.slot, access.use, start, start + region.size, @position)
   match access {
     :load => @copies.on_read(edit @ledger, block.slot, span)
     :store => @copies.forget(edit @ledger, block.slot, span)

@@ -2,6 +2,8 @@
 import ./offsets { Offset, OffsetSet, Span }
 import ./runs { Profile, Use }
 import ./sizes { Bytes, Gauge, Peak, Sizes }
+import ./trace { Position }
+import ./trial { Trial }
 
 // A block's history. It has no address, so no other block can ever share it.
 pub type Block {
@@ -54,6 +56,7 @@ pub type Site {
   // True if some bytes or blocks count as read only because their copies were too many to follow.
   pub readonly has_assumed_reads: Bool = false,
   pub readonly profile: Profile = Profile.new(),
+  pub readonly trial: Trial? = none,  // if a size is being tried
   // By use. Blocks that have lost a copy are kept apart, since they may yet count as read.
   judged: [FreedBlocks; 4] = [FreedBlocks {}; 4],
   doubtful: List<FreedBlocks> = [],
@@ -61,6 +64,8 @@ pub type Site {
   shortest_reach: Int = Int.max_value(),  // among the blocks in `own_tails`
 }
   claim every method { @extends(old self) }
+  // A tried size has a first miss exactly when some access doesn't fit it.
+  claim if @trial is some(tried) { (tried.first_miss is not none) == (@reach > tried.size()) }
 
 // A site never forgets an access.
 pub spec fn Site.extends(self, earlier: Site) -> Bool {
@@ -69,7 +74,9 @@ pub spec fn Site.extends(self, earlier: Site) -> Bool {
     and every at: Offset { earlier.profile.use_at(at).is_at_most(@profile.use_at(at)) }
 }
 
-pub fn Site.new(name: Str) -> Site { Site { name } }
+pub fn Site.new(name: Str, tried_size: Size? = none) -> Site {
+  Site { name, trial: tried_size.map(size => Trial.new(size)) }
+}
 
 // `number` is what the block will know this site by.
 pub fn Site.allocate(edit self, number: Size, size: Size) -> Block {
@@ -101,6 +108,7 @@ pub fn Site.free(edit self, edit block: Block) {
     @shortest_reach = min(@shortest_reach, block.reach)
   }
 
+  if edit @trial is some(tried) { tried.add_block(block.reach) }
   @sizes.free(block.size.now)
   block.size.set(0, @sizes.peak)
   block.is_live = false
@@ -157,6 +165,9 @@ pub fn Site.add_run(edit self, later: Site) {
   @overruns += later.overruns
   @has_assumed_reads = @has_assumed_reads or later.has_assumed_reads
   @profile.add_all(later.profile)
+  if edit @trial is some(tried) {
+    tried.add_run(later.trial else panic("every run tries the same sizes"))
+  }
 }
 
 // A run's bytes count at the peak only if the peak is in that run.
@@ -165,13 +176,21 @@ fn Site.share_of(self, freed: FreedBytes, has_peak: Bool) -> Bytes {
 }
 
 // Records an access, whose offsets may lie outside the block, and returns the part that's inside.
-pub fn Site.access(edit self, edit block: Block, use: Use, from: Int, to: Int) -> Span {
+pub fn Site.access(
+  edit self,
+  edit block: Block,
+  use: Use,
+  from: Int,
+  to: Int,
+  position: Position,
+) -> Span {
   require max(from, 0) < min(to, block.size.now)
   claim @reach == max(old @reach, to)
 
   if from < 0 or to > block.size.now { @overruns += 1 }
   block.reach = max(block.reach, to)
   @reach = max(@reach, to)
+  if edit @trial is some(tried) { tried.access(to, position) }
   inside = Span { from: max(from, 0), to: min(to, block.size.now) }
   @mark(edit block, use, inside)
   inside

@@ -2,35 +2,36 @@
 import io
 import ./padding
 import ./replay { Refusal, Replay }
-import ./trace { Event, Malformed }
+import ./trace { Event, Malformed, Position }
 
-pub data BadLine { number: Int, message: Text }
+pub data BadLine { position: Position, message: Text }
 
 // How many bytes are read at once, and how many of those pass between the cores at once.
 pub data Steps { window: Size = 1 << 20, batch: Size = 16 << 10 } where window > 0 and batch > 0
 
 const byte_order_mark: [u8] = [0xef, 0xbb, 0xbf]
 
-pub fn feed(edit replay: Replay, edit reader: io.Reader, steps: Steps = Steps {}) {
+// `number` says which of the traces this is.
+pub fn feed(edit replay: Replay, edit reader: io.Reader, number: Size, steps: Steps = Steps {}) {
   _ = reader.fill(byte_order_mark.size)
   if reader.buffered().starts_with(byte_order_mark) { reader.skip(byte_order_mark.size) }
 
-  var lines_done = 0
+  var last_line = Position { trace: number }
   while reader.fill(steps.window) >= steps.window {
     if reader.buffered().find_last('\n') is some(last_newline) {
-      feed_lines(edit replay, reader.buffered()[..last_newline + 1], steps.batch, edit lines_done)
+      feed_lines(edit replay, reader.buffered()[..last_newline + 1], steps.batch, edit last_line)
       reader.skip(last_newline + 1)
     } else {
       feed_lines(
         edit replay,
         read_long_line(edit reader, steps.window),
         steps.batch,
-        edit lines_done,
+        edit last_line,
       )
     }
   }
 
-  feed_lines(edit replay, reader.buffered(), steps.batch, edit lines_done)
+  feed_lines(edit replay, reader.buffered(), steps.batch, edit last_line)
 }
 
 // Reads a line that's longer than the window, and returns a short one that means the same.
@@ -54,7 +55,7 @@ fn read_long_line(edit reader: io.Reader, window: Size) -> List<u8> {
 // An item for each line, up to the first one that's malformed.
 data Batch { events: List<Event?> = [], problem: Malformed? = none }
 
-fn feed_lines(edit replay: Replay, text: [u8], batch_size: Size, edit lines_done: Int) {
+fn feed_lines(edit replay: Replay, text: [u8], batch_size: Size, edit last_line: Position) {
   var batches = List.filled(8, Batch {}), at = 0
   _ = batches.pipeline(
     Int.max_value(),
@@ -63,7 +64,7 @@ fn feed_lines(edit replay: Replay, text: [u8], batch_size: Size, edit lines_done
       at = parse_batch(text, at, min(at + batch_size, text.size), edit batch)
       true
     },
-    (_, edit batch) => apply_batch(edit replay, batch, edit lines_done),
+    (_, edit batch) => apply_batch(edit replay, batch, edit last_line),
   )
 }
 
@@ -86,15 +87,18 @@ fn parse_batch(text: [u8], from: Int, to: Int, edit batch: Batch) -> Int {
   at
 }
 
-fn apply_batch(edit replay: Replay, batch: Batch, edit lines_done: Int) {
+fn apply_batch(edit replay: Replay, batch: Batch, edit last_line: Position) {
   for event in batch.events {
-    lines_done += 1
-    replay.apply(event else continue) catch refusal {
-      fail BadLine { number: lines_done, message: refusal.message() }
+    last_line.line += 1
+    replay.apply(event else continue, last_line) catch refusal {
+      fail BadLine { position: last_line, message: refusal.message() }
     }
   }
 
   if batch.problem is some(problem) {
-    fail BadLine { number: lines_done + 1, message: problem.message }
+    fail BadLine {
+      position: Position { ..last_line, line: last_line.line + 1 },
+      message: problem.message,
+    }
   }
 }

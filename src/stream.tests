@@ -8,7 +8,7 @@ type Small = Int where 1 <= it <= 40
 fn count_events(text: [u8], steps: Steps) -> Int {
   io.save("trace", text)
   var replay = Replay.new(), reader = io.reader("trace")
-  feed(edit replay, edit reader, steps)
+  feed(edit replay, edit reader, 0, steps)
   replay.finish().counts.events
 }
 
@@ -30,12 +30,13 @@ test "each line is seen once, wherever the input is cut" (
   expect count_events(if has_last_newline { text } else { text.trim_suffix("\n") }, steps)
     == 50 * lines.count(line => line.is_event)
   expect count_events("{text}oops\n{text}", steps) fails BadLine(bad)
-    and bad.number == 50 * lines.size + 1
+    and bad.position.line == 50 * lines.size + 1
 }
 
 test "the first bad line is the one that's reported, though the parser runs ahead" {
   steps = Steps { batch: each(1, 30, 1000) }
-  expect count_events("alloc 8 8 a\n\nfree 9\noops\n", steps) fails BadLine { number: 3, .. }
+  expect count_events("alloc 8 8 a\n\nfree 9\noops\n", steps) fails BadLine(bad)
+    and bad.position.line == 3
 }
 
 test "a line may be far longer than the window" {
@@ -48,7 +49,7 @@ test "a long line counts as one, and is refused as a short one would be" {
   text = "#{zeros}\n{blanks}\nfree{blanks}{zeros}{blanks}\r\n"
   expect count_events(text + each("", blanks), Steps { window: 16 }) == 1
   expect count_events("{text}free 1{zeros}", Steps { window: 16 }) fails BadLine(bad)
-    and bad == BadLine { number: 4, message: Malformed.bad_address.message }
+    and bad == BadLine { position: Position { line: 4 }, message: Malformed.bad_address.message }
 }
 
 test "a byte-order mark is skipped" { expect count_events("\u{feff}free 0", Steps {}) == 1 }
@@ -60,5 +61,5 @@ test "a damaged trace is replayed or refused, and never crashes" (position: u16,
   ])
   index = Int(position) % text.size
   if byte is some(new) { text[index] = new } else { text.truncate(index) }
-  _ = count_events(text, Steps {}) catch BadLine(bad) { bad.number }
+  _ = count_events(text, Steps {}) catch BadLine(bad) { bad.position.line }
 }

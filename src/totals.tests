@@ -1,15 +1,20 @@
 import ./copies { Budget }
+import ./ledger { TriedSizes }
 import ./offsets { Span }
 import ./replay { Replay }
 import ./sizes { Bytes }
-import ./trace
+import ./trace { Position }
+import ./trial { Rung }
 
 // Each run's lines are separated by semicolons.
-fn sites_of(runs: [Str], budget: Budget = Budget {}) -> List<Site> {
+fn sites_of(runs: [Str], budget: Budget = Budget {}, tried: TriedSizes = Map()) -> List<Site> {
   var totals = Totals.new()
-  for lines in runs {
-    var replay = Replay.new(budget)
-    for line in lines.split(';') { replay.apply(trace.parse(line) else continue) }
+  for number, lines in runs {
+    var replay = Replay.new(budget, tried)
+    for index, line in lines.split(';').list() {
+      replay.apply(trace.parse(line) else continue, Position { trace: number, line: index + 1 })
+    }
+
     totals.add(replay.finish())
   }
 
@@ -40,4 +45,18 @@ test "a read in one run doesn't count for a copy in another, even once that's su
   from = sites_of(each([copied[..], loaded[..]], [loaded[..], copied[..]]), budget)[0]
   expect from.profile.loaded.spans().list() == List<Span>()
   expect from.blocks_with(:written) == 1 and not from.has_assumed_reads
+}
+
+test "a tried size counts each block once, and remembers the first access that misses" {
+  runs = [
+    "alloc 0 64 a; write 0 16; realloc 0 0 128; alloc 200 64 b; write 200 64",
+    "alloc 0 64 a; read 0 8; copy 900 10 7; realloc 0 0 4; alloc 100 8 a; write 104 30",
+    "alloc 0 64 a; read 0 64",
+  ]
+  [a, b] = sites_of(runs, tried: Map.of_pairs([(copy "a".bytes, Size(16))]))
+    else panic("there are two sites")
+  trial = a.trial else panic("a size was tried")
+  expect a.blocks() == 4 and trial.misses() == 3 and b.trial is none
+  expect trial.first_miss == Position { trace: 1, line: 3 }
+  expect trial.better_sizes() == [Rung { size: 32, misses: 2 }]
 }
