@@ -2,6 +2,7 @@
 part proofs/ledger
 
 import ./flows { Flows, Place }
+import ./footprint { Footprint }
 import ./offsets { Offset, Span }
 import ./pool { Pool }
 import ./runs { Use }
@@ -16,6 +17,7 @@ pub type Ledger {
   numbers: Map<List<u8>, Size> = Map(),
   pub readonly sites: List<Site> = [],
   pub readonly blocks: Pool<Block> = Pool.new(),
+  pub readonly footprint: Footprint = Footprint.new(),
   flows: Flows = Flows.new(),
 }
   claim every slot: Size {
@@ -100,6 +102,7 @@ pub fn Ledger.allocate(edit self, site: Size, size: Size) -> Size {
     and block.reach == 0
   claim @keeps_blocks_but(old self, result) and @keeps_pins(old self)
 
+  @footprint.resize(0, size, @sites[site].tried_size())
   @blocks.add(@sites[site].allocate(site, size))
 }
 
@@ -112,6 +115,7 @@ pub fn Ledger.resize(edit self, slot: Size, size: Size) {
   claim @keeps_blocks_but(old self, slot) and @keeps_pins(old self)
 
   edit block = @blocks.at(slot)
+  @footprint.resize(block.size.now, size, @sites[block.site].tried_size())
   @sites[block.site].resize(edit block, size)
 }
 
@@ -124,6 +128,7 @@ pub fn Ledger.free(edit self, slot: Size) {
 
   edit block = @blocks.at(slot)
   if not block.is_live { panic("a block is freed only once") }
+  @footprint.resize(block.size.now, 0, @sites[block.site].tried_size())
   @sites[block.site].free(edit block)
   @release(slot)
 }

@@ -22,6 +22,8 @@ pub data Model {
   blocks: List<ModelBlock> = [],
   // For each byte, all the places that its present value has been copied through.
   origins: Map<Byte, List<Byte>> = Map(),
+  // The site and size of each live block, after each event that gave a block a size.
+  heaps: List<List<(Text, Int)>> = [],
   outside: Int = 0,
   stray_frees: Int = 0,
 }
@@ -159,7 +161,19 @@ fn Model.free(edit self, address: i128) {
   }
 }
 
+// Returns the most bytes that were ever live, if these sites' blocks were no larger than these
+// sizes.
+pub fn Model.heap_peak(self, sizes: Map<Text, Int>) -> Int {
+  @heaps.map(heap => heap.sum(((site, size)) => min(size, sizes.get(site) else size))).max() else 0
+}
+
 fn Model.note_peak(edit self, site: Str) {
+  @heaps.push(@blocks.filter_map(block => if block.is_live {
+    (block.site, block.size)
+  } else {
+    none
+  }))
+
   blocks = @blocks_of(site)
   live_bytes = blocks.sum(block => if block.is_live { block.size } else { 0 })
   if live_bytes <= blocks.sum(block => block.size_at_peak) { return }

@@ -3,6 +3,7 @@ part history, proofs/replay
 
 import ./copies { Budget, Copies }
 import ./flows { Place }
+import ./footprint { HeapBytes }
 import ./ledger { Ledger, TriedSizes }
 import ./live { LiveBlocks, Placed }
 import ./offsets { Offset, Span, everything }
@@ -31,7 +32,7 @@ pub data Counts {
 }
 
 // What a whole trace showed. The sites are in the order of their first allocations.
-pub data Summary { counts: Counts, sites: List<Site> }
+pub data Summary { counts: Counts, heap_peak: HeapBytes, sites: List<Site> }
 
 pub type Replay {
   memory: Memory,
@@ -93,12 +94,13 @@ pub fn Replay.finish(take self) -> Summary {
     ledger.free(block.slot)
   }
 
+  heap_peak = ledger.footprint.peak
   sites = ledger.into_sites()
   prove every step in old @steps { old @was_refused or step.is_recorded(sites) } by {
     step_stays_recorded(step, sites, old @memory.ledger.sites)
   }
 
-  Summary { counts: @memory.counts, sites }
+  Summary { counts: @memory.counts, heap_peak, sites }
 }
 
 // All that's stored. It's apart from Replay, whose claims don't hold partway through an event.

@@ -15,24 +15,34 @@ fn replay_of(lines: Str) -> Summary {
 }
 
 // Returns the results of the same random runs from the real replay and from the model.
-fn replay_both(seed: u32, length: u8, budget: Budget = Budget {}) -> (Summary, Model) {
+fn replay_both(
+  seed: u32,
+  length: u8,
+  budget: Budget,
+  sizes: TriedSizes = Map(),
+) -> (Summary, Model) {
   var generator = Generator.new(each(Shape.all), seed, length), model = Model {}
   runs = each(1, 3)
   if runs == 1 {
-    return (replay_run(edit generator, edit model, budget), model)
+    return (replay_run(edit generator, edit model, budget, sizes), model)
   }
 
   var totals = Totals.new()
   for _ in 0..runs {
-    totals.add(replay_run(edit generator, edit model, budget))
+    totals.add(replay_run(edit generator, edit model, budget, sizes))
     model.end_run()
   }
 
   (totals.summary, model)
 }
 
-fn replay_run(edit generator: Generator, edit model: Model, budget: Budget) -> Summary {
-  var replay = Replay.new(budget)
+fn replay_run(
+  edit generator: Generator,
+  edit model: Model,
+  budget: Budget,
+  sizes: TriedSizes,
+) -> Summary {
+  var replay = Replay.new(budget, sizes)
   for _ in 0..generator.steps {
     for event in generator.step(model) {
       if model.apply(event) {
@@ -109,6 +119,32 @@ test "on any budget, nothing that was read is called unread, and every guess is 
       expect bytes.in_total <= alike.sum(block => block.sizes.sum())
     }
   }
+}
+
+test "a tried size's figures are exact on any budget" (seed: u32, length: u8, size: u8) {
+  sizes = Map<Text, Int>.of_pairs([("a", Int(size)), ("c", 0), ("d", 20)])
+  (summary, model) = replay_both(
+    seed,
+    length,
+    each(Budget {}, Budget { base: 0, per_live: 0, per_copy: 0 }),
+    Map.of(sizes.keys(), name => (copy name.bytes, Size(sizes[name]))),
+  )
+
+  expect summary.heap_peak
+    == HeapBytes { actual: model.heap_peak(Map()), tried: model.heap_peak(sizes) }
+  for site in summary.sites {
+    expect site.tried_size() == sizes.get(site.name)
+    trial = site.trial else continue
+    for rung in trial.rungs {
+      expect rung.misses
+        == model.blocks_of(site.name).count(block => block.access_ends.any(end => end > rung.size))
+    }
+  }
+}
+
+test "the heap can hold more than 2^63 bytes" {
+  lines = List.filled_by(255, n => "alloc {u64(n) << 56} {1 << 56} a").join(";")
+  expect replay_of(lines).heap_peak.actual == i128(255) * (1 << 56)
 }
 
 test "an endless chain of copies is summarized, and a short one beside it is still followed" {

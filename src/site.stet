@@ -78,6 +78,8 @@ pub fn Site.new(name: Str, tried_size: Size? = none) -> Site {
   Site { name, trial: tried_size.map(size => Trial.new(size)) }
 }
 
+pub fn Site.tried_size(self) -> Size? { @trial?.size() }
+
 // `number` is what the block will know this site by.
 pub fn Site.allocate(edit self, number: Size, size: Size) -> Block {
   var block = Block { site: number, size: Gauge.new<Size>(0, @sizes.peak) }
