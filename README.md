@@ -37,10 +37,12 @@ With no file, or `-`, it reads standard input, so a tracer can be piped straight
 | `-p`, `--profiles` | Prints every site's profile by offset. |
 | `--site NAME` | Prints one site's profile. It can be repeated. |
 | `--flat` | Lists every record in a profile, and not one for all. |
+| `--try NAME=SIZE` | Says how many of a site's blocks would fit in that size. It can be repeated. |
 | `--copy-budget N` | Follows more copies one by one, at 100 to 200 bytes each. The default is 250,000. |
 
 It exits with 0 after a report, 1 for a bad line in the trace, 2 for a wrong option or an unreadable
-file, and 3 if the report couldn't be written. A closed pipe ends it quietly, with 141.
+file, 3 if the report couldn't be written, and 4 after a report in which a block misses a tried size.
+A closed pipe ends it quietly, with 141.
 
 ## Several runs
 
@@ -52,6 +54,31 @@ Sites with the same name are one site, and findings, suggested sizes and profile
 Counts and *in total* add up. *At peak* comes from the run where that site's peak is highest, or the
 earliest if they tie. A line is named with its trace, as in `long.trace line 7`. The first bad line
 or unreadable file stops everything, with no report.
+
+## Trying a size
+
+`--try recv=128 --try log=32` adds this after the savings, and changes no finding. The option splits
+at its last `=`, and its size is written as in a trace, so it has no commas.
+
+```
+Sizes tried, in bytes
+recv at 128: fits 93,246 of 200,000; first miss at line 11
+  256 fits 199,892
+  7,023 fits all
+log at 32: fits 200,000 of 200,000
+Heap peak: 3,114,497 now, 3,106,209 with these sizes
+```
+
+A block *needs* the furthest end of any access to it, or 0 if there's none, and *fits* if it needs
+that size or less. A resized block counts once. The first miss is the earliest line with an access
+that doesn't fit. Below it come the powers of two that would fit more blocks, and the greatest need.
+
+The heap peak is the most bytes live at once, over all sites, in any one run. For the second figure,
+a tried site's block counts as the tried size whenever it's larger, whether it fits or not. The two
+may fall at different moments, or in different runs. All these figures are exact on any copy budget.
+
+If any block misses, the exit code is 4, so a build can check its sizes. It's a wrong option to try a
+site twice, or one that no trace has.
 
 ## The trace
 

@@ -113,6 +113,29 @@ fn some_of(shown: [Text], count: Int) -> Text {
     + if count > shown.size { " and {(count - shown.size).with_commas()} more" } else { "" }
 }
 
+// `order` lists the sites that a size was tried on, by their indexes.
+pub fn sizes_tried(summary: Summary, order: [Size], traces: [Text]) -> Text {
+  if order.is_empty() { return "" }
+  var text = "\nSizes tried, in bytes\n"
+  for number in order { text.add(trial_lines(summary.sites[number], traces)) }
+  peak = summary.heap_peak
+  text + "Heap peak: {grouped(peak.actual)} now, {grouped(peak.tried)} with these sizes\n"
+}
+
+fn trial_lines(site: Site, traces: [Text]) -> Text {
+  trial = site.trial else panic("a size was tried on this site")
+  blocks = site.blocks()
+  var text = "{name_of(site)} at {trial.size().with_commas()}: "
+    + "fits {(blocks - trial.misses()).with_commas()} of {blocks.with_commas()}"
+  miss = trial.first_miss else return text + "\n"
+  text.add("; first miss at {printf.replace_control_chars(line_at(miss, traces))}\n")
+  for rung in trial.better_sizes() {
+    text.add("  {rung.size.with_commas()} fits {(blocks - rung.misses).with_commas()}\n")
+  }
+
+  text + "  {site.reach.with_commas()} fits all\n"
+}
+
 // A profile can be long, so it's passed to `add` a line at a time.
 pub fn profile(site: Site, is_flat: Bool, add: fn([u8]) fails io.Error) {
   sizes = site.sizes

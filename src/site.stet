@@ -80,6 +80,12 @@ pub fn Site.new(name: Str, tried_size: Size? = none) -> Site {
 
 pub fn Site.tried_size(self) -> Size? { @trial?.size() }
 
+pub fn Site.has_miss(self) -> Bool {
+  claim result == (@tried_size() is some(size) and @reach > size)
+
+  @trial?.first_miss is not none
+}
+
 // `number` is what the block will know this site by.
 pub fn Site.allocate(edit self, number: Size, size: Size) -> Block {
   var block = Block { site: number, size: Gauge.new<Size>(0, @sizes.peak) }

@@ -42,18 +42,16 @@ pub fn Fields.next(edit self) -> [u8] {
   from_field[..size]
 }
 
-fn Fields.number(edit self) -> u64? {
-  field = @next()
+fn parse_number(field: [u8]) -> u64? {
   if field.strip_prefix("0x") is some(digits) { return digits.parse_digits_u64(16) }
   field.parse_digits_u64(10)
 }
 
-fn Fields.address(edit self) -> u64 { @number() else fail Malformed.bad_address }
+pub fn parse_size(field: [u8]) -> Size? { Size.of(try parse_number(field)) }
 
-fn Fields.length(edit self) -> Size {
-  number = @number() else fail Malformed.bad_size
-  Size.of(number) else fail Malformed.bad_size
-}
+fn Fields.address(edit self) -> u64 { parse_number(@next()) else fail Malformed.bad_address }
+
+fn Fields.length(edit self) -> Size { parse_size(@next()) else fail Malformed.bad_size }
 
 fn Fields.region(edit self) -> Region {
   start = @address()
