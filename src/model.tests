@@ -18,12 +18,17 @@ pub data ModelBlock {
 // A block's index, and an offset in it.
 pub data Byte { block: Int, offset: Int }
 
+// How far an access went in a block of a site. `event` counts from 1, through all the runs.
+pub data Access { event: Int, site: Text, end: Int }
+
 pub data Model {
   blocks: List<ModelBlock> = [],
   // For each byte, all the places that its present value has been copied through.
   origins: Map<Byte, List<Byte>> = Map(),
   // The site and size of each live block, after each event that gave a block a size.
   heaps: List<List<(Text, Int)>> = [],
+  accesses: List<Access> = [],
+  events: Int = 0,
   outside: Int = 0,
   stray_frees: Int = 0,
 }
@@ -112,6 +117,7 @@ fn Model.is_taken(self, region: Region, leaving: Int?) -> Bool {
 // Returns false, and changes nothing, if the event contradicts the earlier ones.
 pub fn Model.apply(edit self, event: Event) -> Bool {
   if @refuses(event) { return false }
+  @events += 1
   match event {
     :alloc(Region { start, size }, name) => {
       site = name.utf8_lossy()
@@ -228,6 +234,7 @@ fn Model.access(edit self, region: Region, use: Use) {
   for index in met {
     edit block = @blocks[index]
     block.access_ends.push(Int(end - block.start))
+    @accesses.push(Access { event: @events, site: block.site, end: Int(end - block.start) })
     if start < block.start or end > block.start + block.size { block.overruns += 1 }
   }
 }

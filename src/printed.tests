@@ -1,5 +1,6 @@
 // Gives random traces to the real main as text, and compares all that it prints with the model.
 // Only where each site's array lies is taken from the report, since that's a guess.
+import random
 import server/scenarios { CommandResult, run_command, write_file }
 import ./generator { Generator, Shape }
 import ./main
@@ -70,6 +71,82 @@ test "the printed report is the model's" (seed: u32, length: u8) with scenarios 
       expect refused.stderr.starts_with("unread: {line_name(runs, run, at + 1)}: this ")
     }
   })
+}
+
+test "the sizes tried are the model's, and change nothing else" (seed: u32, length: u8)
+    with scenarios {
+  (runs, model) = random_runs(seed, length, each(1, 3))
+  sizes = sizes_to_try(model, seed)
+  if sizes.is_empty() { return }
+  (section, has_miss) = sizes_tried(model, runs, sizes)
+  scenarios.run(main.main, autostart: false, () => {
+    options = "-p" + each("", " --copy-budget 0")
+    var parts = run_on(runs, options).stdout.split_text("\n\n").map(part => "{part}")
+    parts.insert(2, section)
+    expect run_on(runs, options + try_options(sizes))
+      == CommandResult { exit_code: if has_miss { 4 } else { 0 }, stdout: parts.join("\n\n") }
+  })
+}
+
+test "a suggested size, tried on the same traces, fits all" (seed: u32, length: u8) with scenarios {
+  (runs, model) = random_runs(seed, length, each(1, 3))
+  scenarios.run(main.main, autostart: false, () => {
+    for line in paragraphs(run_on(runs, ""))[1] {
+      [_, _, _, site, "unused", "tail:", .., size] = line.words().list() else continue
+      blocks = model.blocks_of(site).size
+      expect paragraphs(run_on(runs, "--try {site}={number(size)}"))[2][1]
+        == "{site} at {size}: fits {blocks} of {blocks}"
+    }
+  })
+}
+
+fn try_options(sizes: Map<Text, Int>) -> Text {
+  sizes.map((site, size) => " --try {site}={size}").join("")
+}
+
+// Picks some sites in any order, with sizes that are often at or beside the end of an access.
+fn sizes_to_try(model: Model, seed: u32) -> Map<Text, Int> {
+  var rng = random.new(seed), sites = site_names(model), sizes = Map<Text, Int>()
+  rng.shuffle(edit sites)
+  for site in sites.first_items(1 + rng.below(4)) {
+    ends = model.blocks_of(site).flat_map(block => block.access_ends)
+    near = (rng.choice(ends) else 1) + rng.below(3) - 1
+    sizes[site] = [0, 1 << rng.below(9), ends.max() else 0, near, near][rng.below(5)]
+  }
+
+  sizes
+}
+
+// Returns that paragraph of the report, and whether any block misses.
+fn sizes_tried(model: Model, runs: [Run], sizes: Map<Text, Int>) -> (Text, Bool) {
+  event_lines =
+    runs.flat_map(run => List.filled_by(run.lines.size, at => line_name(runs, run, at + 1)))
+  var lines: List<Text> = ["Sizes tried, in bytes"], has_miss = false
+  for site, size in sizes {
+    needs = model.blocks_of(site).map(block => block.access_ends.max() else 0)
+    var fits = needs.count(need => need <= size)
+    line = "{site} at {size.with_commas()}: fits {fits} of {needs.size}"
+    miss = model.accesses.first_where(access => access.site == site and access.end > size) else {
+      lines.push(line)
+      continue
+    }
+
+    has_miss = true
+    lines.push("{line}; first miss at {event_lines[miss.event - 1]}")
+    greatest = needs.max() else 0
+    for power in List.filled_by(60, bits => 1 << bits) {
+      if size < power < greatest and needs.count(need => need <= power) > fits {
+        fits = needs.count(need => need <= power)
+        lines.push("  {power.with_commas()} fits {fits}")
+      }
+    }
+
+    lines.push("  {greatest.with_commas()} fits all")
+  }
+
+  (now, tried) = (model.heap_peak(Map()), model.heap_peak(sizes))
+  lines.push("Heap peak: {now.with_commas()} now, {tried.with_commas()} with these sizes")
+  (lines.join("\n"), has_miss)
 }
 
 // Returns the lines of each paragraph, without the spaces that line them up.
