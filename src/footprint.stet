@@ -4,9 +4,8 @@
 pub data HeapBytes { actual: i128 = 0, tried: i128 = 0 }
 
 // The two figures are compared apart, as they may peak at different moments.
-pub fn HeapBytes.raise_to(edit self, other: HeapBytes) {
-  @actual = max(@actual, other.actual)
-  @tried = max(@tried, other.tried)
+pub fn HeapBytes.at_least(self, other: HeapBytes) -> HeapBytes {
+  HeapBytes { actual: max(@actual, other.actual), tried: max(@tried, other.tried) }
 }
 
 pub type Footprint { live: HeapBytes = HeapBytes {}, pub readonly peak: HeapBytes = HeapBytes {} }
@@ -18,5 +17,5 @@ pub fn Footprint.new() -> Footprint { Footprint {} }
 pub fn Footprint.resize(edit self, from: Size, to: Size, tried_size: Size?) {
   @live.actual += to - from
   @live.tried += if tried_size is some(size) { min(to, size) - min(from, size) } else { to - from }
-  @peak.raise_to(@live)
+  @peak = @peak.at_least(@live)
 }

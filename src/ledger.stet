@@ -17,7 +17,8 @@ pub type Ledger {
   numbers: Map<List<u8>, Size> = Map(),
   pub readonly sites: List<Site> = [],
   pub readonly blocks: Pool<Block> = Pool.new(),
-  pub readonly footprint: Footprint = Footprint.new(),
+  // The heap is measured only if a size is tried, since nothing else reports it.
+  pub readonly footprint: Footprint?,
   flows: Flows = Flows.new(),
 }
   claim every slot: Size {
@@ -74,7 +75,9 @@ pub spec fn Ledger.counts_as_read(self, place: Place) -> Bool {
   place.is_read(@sites) or any other: Place { @flows.leads(place, other) and other.is_read(@sites) }
 }
 
-pub fn Ledger.new(take tried_sizes: TriedSizes) -> Ledger { Ledger { tried_sizes } }
+pub fn Ledger.new(take tried_sizes: TriedSizes) -> Ledger {
+  Ledger { footprint: if tried_sizes.is_empty() { none } else { Footprint.new() }, tried_sizes }
+}
 
 // Returns none if the name isn't UTF-8.
 pub fn Ledger.site_number(edit self, name: [u8]) -> Size? {
@@ -102,7 +105,7 @@ pub fn Ledger.allocate(edit self, site: Size, size: Size) -> Size {
     and block.reach == 0
   claim @keeps_blocks_but(old self, result) and @keeps_pins(old self)
 
-  @footprint.resize(0, size, @sites[site].tried_size())
+  if edit @footprint is some(heap) { heap.resize(0, size, @sites[site].tried_size()) }
   @blocks.add(@sites[site].allocate(site, size))
 }
 
@@ -115,7 +118,10 @@ pub fn Ledger.resize(edit self, slot: Size, size: Size) {
   claim @keeps_blocks_but(old self, slot) and @keeps_pins(old self)
 
   edit block = @blocks.at(slot)
-  @footprint.resize(block.size.now, size, @sites[block.site].tried_size())
+  if edit @footprint is some(heap) {
+    heap.resize(block.size.now, size, @sites[block.site].tried_size())
+  }
+
   @sites[block.site].resize(edit block, size)
 }
 
@@ -128,7 +134,10 @@ pub fn Ledger.free(edit self, slot: Size) {
 
   edit block = @blocks.at(slot)
   if not block.is_live { panic("a block is freed only once") }
-  @footprint.resize(block.size.now, 0, @sites[block.site].tried_size())
+  if edit @footprint is some(heap) {
+    heap.resize(block.size.now, 0, @sites[block.site].tried_size())
+  }
+
   @sites[block.site].free(edit block)
   @release(slot)
 }

@@ -31,8 +31,9 @@ pub data Counts {
   stray_frees: Int = 0,  // frees and reallocs that named no live block
 }
 
-// What a whole trace showed. The sites are in the order of their first allocations.
-pub data Summary { counts: Counts, heap_peak: HeapBytes, sites: List<Site> }
+// What a whole trace showed. The sites are in the order of their first allocations. There's a
+// heap peak if any size was tried.
+pub data Summary { counts: Counts, heap_peak: HeapBytes?, sites: List<Site> }
 
 pub type Replay {
   memory: Memory,
@@ -94,7 +95,7 @@ pub fn Replay.finish(take self) -> Summary {
     ledger.free(block.slot)
   }
 
-  heap_peak = ledger.footprint.peak
+  heap_peak = ledger.footprint?.peak
   sites = ledger.into_sites()
   prove every step in old @steps { old @was_refused or step.is_recorded(sites) } by {
     step_stays_recorded(step, sites, old @memory.ledger.sites)

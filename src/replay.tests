@@ -143,8 +143,9 @@ test "a tried size's figures are exact on any budget" (seed: u32, length: u8, si
 }
 
 test "the heap can hold more than 2^63 bytes" {
-  lines = List.filled_by(255, n => "alloc {u64(n) << 56} {1 << 56} a").join(";")
-  expect replay_of(lines).heap_peak.actual == i128(255) * (1 << 56)
+  var replay = Replay.new(tried_sizes: Map.of_pairs([(copy "a".bytes, Size(8))]))
+  for n in 0..255 { replay.play("alloc {u64(n) << 56} {1 << 56} a") }
+  expect replay.finish().heap_peak == HeapBytes { actual: i128(255) * (1 << 56), tried: 255 * 8 }
 }
 
 test "an endless chain of copies is summarized, and a short one beside it is still followed" {

@@ -118,7 +118,7 @@ pub fn sizes_tried(summary: Summary, order: [Size], traces: [Text]) -> Text {
   if order.is_empty() { return "" }
   var text = "\nSizes tried, in bytes\n"
   for number in order { text.add(trial_lines(summary.sites[number], traces)) }
-  peak = summary.heap_peak
+  peak = summary.heap_peak else panic("the heap is measured when a size is tried")
   text + "Heap peak: {grouped(peak.actual)} now, {grouped(peak.tried)} with these sizes\n"
 }
 

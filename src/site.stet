@@ -56,7 +56,7 @@ pub type Site {
   // True if some bytes or blocks count as read only because their copies were too many to follow.
   pub readonly has_assumed_reads: Bool = false,
   pub readonly profile: Profile = Profile.new(),
-  pub readonly trial: Trial? = none,  // if a size is being tried
+  pub readonly trial: Box<Trial>? = none,  // if a size is being tried, which is so for few sites
   // By use. Blocks that have lost a copy are kept apart, since they may yet count as read.
   judged: [FreedBlocks; 4] = [FreedBlocks {}; 4],
   doubtful: List<FreedBlocks> = [],
@@ -75,7 +75,7 @@ pub spec fn Site.extends(self, earlier: Site) -> Bool {
 }
 
 pub fn Site.new(name: Str, tried_size: Size? = none) -> Site {
-  Site { name, trial: tried_size.map(size => Trial.new(size)) }
+  Site { name, trial: tried_size.map(size => Box.of(Trial.new(size))) }
 }
 
 pub fn Site.tried_size(self) -> Size? { @trial?.size() }

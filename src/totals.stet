@@ -1,11 +1,10 @@
 // Adds up what several runs showed. Each is replayed to its end by itself, so no block, copy or
 // summary of copies can reach another run.
-import ./footprint { HeapBytes }
 import ./replay { Counts, Summary }
 import ./site { Site }
 
 pub type Totals {
-  pub readonly summary: Summary = Summary { counts: Counts {}, heap_peak: HeapBytes {}, sites: [] },
+  pub readonly summary: Summary = Summary { counts: Counts {}, heap_peak: none, sites: [] },
   numbers: Map<Text, Size> = Map(),
 }
   // Each name has one site.
@@ -29,7 +28,10 @@ pub fn Totals.add(edit self, run: Summary) {
   @summary.counts.events += run.counts.events
   @summary.counts.outside += run.counts.outside
   @summary.counts.stray_frees += run.counts.stray_frees
-  @summary.heap_peak.raise_to(run.heap_peak)
+  if run.heap_peak is some(peak) {
+    @summary.heap_peak = peak.at_least(@summary.heap_peak else peak)
+  }
+
   for site in run.sites { @add_site(site) }
 }
 
