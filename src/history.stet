@@ -153,8 +153,29 @@ spec fn Step.meets(self, block: Placed) -> Bool {
   }
 }
 
+spec fn Memory.need_of(self, block: Placed) -> Int { @ledger.block(block.slot)?.reach else 0 }
+
+// Returns the size that the block has to have for this access, which is 0 if they share no byte.
+spec fn room_for(region: Region, block: Placed) -> Int {
+  if block.overlaps(region) { region.end() - block.region.start } else { 0 }
+}
+
+// True if each block needs just what it did before, or what the step's accesses need if that's
+// more.
+spec fn Step.raises_needs(self, after: Memory) -> Bool {
+  every block: Placed {
+    if @before.is_live(block) {
+      after.need_of(block) == max(@before.need_of(block), match @event {
+        :load(region) | :store(region) => room_for(region, block)
+        :transfer(to, from) => max(room_for(to, block), room_for(from, block))
+        else => 0
+      })
+    }
+  }
+}
+
 spec fn Step.is_followed_by(self, after: Memory) -> Bool {
-  @leads_to(after) and @leaves_others(after)
+  @leads_to(after) and @leaves_others(after) and @raises_needs(after)
 }
 
 // True if nothing has touched the block or been copied to it, and no copy leads back to it.

@@ -22,7 +22,10 @@ pub type Ledger {
   flows: Flows = Flows.new(),
 }
   claim every slot: Size {
-    @pins(slot) >= 0 and if @block(slot) is some(block) { block.site < @sites.size }
+    @pins(slot) >= 0
+      and if @block(slot) is some(block) {
+        block.site < @sites.size and 0 <= block.reach <= @sites[block.site].reach
+      }
   }
   // Each name has one site.
   claim every name, number in @numbers {
@@ -115,6 +118,7 @@ pub fn Ledger.resize(edit self, slot: Size, size: Size) {
     and now.size.now == size
     and now.site == was.site
     and now.is_live == was.is_live
+    and now.reach == was.reach
   claim @keeps_blocks_but(old self, slot) and @keeps_pins(old self)
 
   edit block = @blocks.at(slot)
@@ -130,6 +134,7 @@ pub fn Ledger.free(edit self, slot: Size) {
     and (old self).block(slot) is some(was)
     and now.site == was.site
     and not now.is_live
+    and now.reach == was.reach
   claim @keeps_blocks_but(old self, slot) and @keeps_pins(old self)
 
   edit block = @blocks.at(slot)
@@ -187,6 +192,7 @@ pub fn Ledger.access(
     and now.site == was.site
     and now.is_live == was.is_live
     and now.size.now == was.size.now
+    and now.reach == max(was.reach, to)
     and result.from == max(from, 0)
     and result.to == min(to, was.size.now)
     and result.from < result.to

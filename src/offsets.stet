@@ -81,9 +81,18 @@ pub fn OffsetSet.add(edit self, span: Span) {
 }
 
 pub fn OffsetSet.add_all(edit self, other: OffsetSet) {
-  claim every at: Size { @has(at) == ((old self).has(at) or other.has(at)) }
+  claim every at: Size {
+    @has(at) == ((old self).has(at) or (everything.has(at) and other.has(at)))
+  }
 
-  for span in other.spans() { @add(span) }
+  for span in other.spans() {
+    invariant identical(_rest.set, other) and _rest.to == everything.to
+    invariant every at: Size {
+      @has(at) == ((old self).has(at) or (at < _rest.from and other.has(at)))
+    }
+
+    @add(span)
+  }
 }
 
 // Adds `size` offsets, starting at `from` and going back to 0 at `period`.

@@ -329,6 +329,12 @@ fn Memory.access(edit self, region: Region, access: Access) {
     }
   }
 
+  claim every block: Placed {
+    if @is_live(block) {
+      @need_of(block) == max((old self).need_of(block), room_for(region, block))
+    }
+  }
+
   if region.size == 0 { return }
   var next = region.start, is_outside = true
   loop {
@@ -344,6 +350,15 @@ fn Memory.access(edit self, region: Region, access: Access) {
     invariant every block: Placed {
       if @is_live(block) and block.overlaps(region) and block.region.end() <= next {
         @has_recorded(block, region, access.use)
+      }
+    }
+
+    invariant every block: Placed {
+      if @is_live(block) {
+        @need_of(block) == max(
+          (old self).need_of(block),
+          if block.region.end() <= next { room_for(region, block) } else { 0 },
+        )
       }
     }
 
@@ -374,6 +389,7 @@ fn Memory.access_block(edit self, block: Placed, region: Region, access: Access)
   claim if access is :load | :store and (old self).has_packed_below(0) { @has_packed_below(0) }
   claim @has_same_blocks(old self) and @ledger.keeps_blocks_but(old @ledger, block.slot)
   claim @has_recorded(block, region, access.use)
+  claim @need_of(block) == max((old self).need_of(block), room_for(region, block))
   claim every end: Ledger, address: u64 {
     if end.extends(@ledger) {
       @has_accessed(old self, region, access, address, block.region.has(address), end)

@@ -56,6 +56,12 @@ pub spec fn is_safe(advice: Advice, site: Site) -> Bool {
   }
 }
 
+// A build that tries a size that's suggested for the site can't fail on it.
+pub proof fn suggested_size_fits_all(site: Site, size: Size) {
+  require is_safe(:shrink(size), site), site.tried_size() == size
+  claim site.trial is some(trial) and trial.misses() == 0 and not site.has_miss()
+}
+
 // Returns the largest saving first. Ties go by the other measure, and then by the order of the
 // sites.
 pub fn ranked(sites: [Site], measure: Measure) -> List<Saving> {

@@ -64,8 +64,12 @@ pub type Site {
   shortest_reach: Int = Int.max_value(),  // among the blocks in `own_tails`
 }
   claim every method { @extends(old self) }
+  claim @reach >= 0
   // A tried size has a first miss exactly when some access doesn't fit it.
   claim if @trial is some(tried) { (tried.first_miss is not none) == (@reach > tried.size()) }
+  claim if @trial is some(tried) {
+    every need in tried.needs { need <= @reach }
+  }
 
 // A site never forgets an access.
 pub spec fn Site.extends(self, earlier: Site) -> Bool {
@@ -106,6 +110,13 @@ fn Site.give_size(edit self, edit block: Block, size: Size) {
 }
 
 pub fn Site.free(edit self, edit block: Block) {
+  proved require block.reach <= @reach
+
+  // A tried size is judged by the block's whole need.
+  claim if (old self).trial is some(was) {
+    @trial is some(now) and now.needs == was.needs + [block.reach]
+  }
+
   if 0 < block.reach < block.largest {
     tail = Bytes {
       at_peak: max(block.size.at(@sizes.peak) - block.reach, 0),
@@ -193,7 +204,7 @@ pub fn Site.access(
   position: Position,
 ) -> Span {
   require max(from, 0) < min(to, block.size.now)
-  claim @reach == max(old @reach, to)
+  claim @reach == max(old @reach, to) and block.reach == max(old block.reach, to)
 
   if from < 0 or to > block.size.now { @overruns += 1 }
   block.reach = max(block.reach, to)

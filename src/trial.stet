@@ -13,15 +13,21 @@ pub type Trial {
   // For the claims: what each block needed.
   pub readonly needs: ProofOnly<List<Int>> = proof_only([]),
 }
-  claim @rungs.size > 0
+  claim @rungs.size > 0 and @rungs.size == 58 - first_power(@rungs[0].size)
+  claim every index in 1..@rungs.size {
+    @rungs[index].size == 1 << (first_power(@rungs[0].size) + index - 1)
+  }
   // A block is counted as a miss exactly when it needs more than the size.
   claim every rung in @rungs { rung.misses == @needs.count(need => need > rung.size) }
+
+// Returns the exponent of the first power of two that's above the size.
+fn first_power(size: Size) -> Int { u64(size).bit_width() }
 
 pub fn Trial.new(size: Size) -> Trial {
   claim result.size() == size and result.first_miss is none and result.needs.size == 0
 
   var rungs: List<Rung> = [Rung { size }]
-  for bits in u64(size).bit_width()..57 { rungs.push(Rung { size: 1 << bits }) }
+  for bits in first_power(size)..57 { rungs.push(Rung { size: 1 << bits }) }
   Trial { rungs }
 }
 
