@@ -1,9 +1,10 @@
 """Runs the built program, for the scripts beside this file."""
 import os
+import re
 import subprocess
 
 
-def run(pieces, *options):
+def run(pieces, *options, code=0):
     """Returns the report for a trace, and the program's peak memory in megabytes.
 
     The time has to be in proportion to the trace. This allows several times the usual.
@@ -15,8 +16,9 @@ def run(pieces, *options):
     child.stdin.close()
     report = child.stdout.read()
     _, status, usage = os.wait4(child.pid, 0)
-    assert status == 0, f"the program ended with status {status}"
-    events, seconds = int(report.split()[0].replace(",", "")), usage.ru_utime + usage.ru_stime
+    assert os.waitstatus_to_exitcode(status) == code, f"the program ended with status {status}"
+    events = int(re.search(r"([\d,]+) event", report)[1].replace(",", ""))
+    seconds = usage.ru_utime + usage.ru_stime
     assert seconds < 15 + events * 15e-6, f"{events:,} events took {seconds:.0f} s"
     return report, usage.ru_maxrss / 1024
 

@@ -22,6 +22,15 @@ printf 'alloc 0x1000 64 a.c:1\nwrite 0x1000 8\nread 0x1000 8\n' > in
 expect_exit 0 "$PROGRAM" in
 expect_text out '3 events'
 
+expect_exit 4 "$PROGRAM" in in --try a.c:1=7
+expect_text out 'first miss at in line 2'
+
+# A report that's lost matters more than a miss.
+if [ -w /dev/full ]; then
+  expect_exit 3 sh -c '"$PROGRAM" in --try a.c:1=7 > /dev/full'
+  expect_text err 'the report is incomplete'
+fi
+
 echo 'peek 0x1000 8' >> in
 expect_exit 1 "$PROGRAM" < in
 expect_text err 'line 4'
