@@ -128,6 +128,9 @@ their budget, the longest are merged into a summary by site, which can take as m
 profile. That may count a byte as read when it wasn't, but never the reverse, and the report names
 the sites.
 
+With several traces, one run is held at a time, beside the sites of those before it. So a site can
+take twice as much, however many traces there are. A site that's tried takes up to 2 KB more.
+
 | Trace, on a small virtual machine | Time | Memory |
 |-|-|-|
 | 20 million events over 10,000 live blocks | 3 to 4 s | 11 MB |
@@ -160,6 +163,15 @@ Proved:
   leads to it or from it. An event can't change the use, reach or size of a live block that it
   doesn't touch, except to mark it as read. That it's marked only if a copy of it was read is only
   tested.
+  Each run starts with no live block.
+- **Adding up runs loses no access.** Each name has one site, which has every use and the furthest
+  access of that site in every run. So the first two rules hold over all the runs. Adding up counts
+  and bytes, and which run's findings count at the peak, are only tested.
+- **A tried size misses exactly when an access doesn't fit.** A block's need starts at 0, and each
+  event raises it to just the end of its accesses to that block. At the tried size and each power of
+  two above it, a need is counted as a miss exactly when it's larger. A site has a first miss exactly
+  when its furthest access ends past the size, so a size that's suggested for it has no miss. That
+  each block is counted once, and which line misses first, are only tested.
 - An event is refused exactly when it overlaps a live block, frees or moves one from the inside, or
   has a name that isn't UTF-8.
 - The counts of links between copies, which the budget goes by, miss none. Once the live blocks have
@@ -173,6 +185,9 @@ to 5,000 bytes, sizes that share a class, arrays, and addresses up to the very t
   listed, their order, and the line number of a refusal. This is what checks the reading of lines
   and the wording, which no proof covers. Only where an array lies is taken on trust. Each row about
   bytes or fields is also true when it's read alone.
+- The same for three runs together, and that `--try` changes nothing else in the report.
+- The sizes tried, the heap peaks and the exit code, also with no copy budget. Each suggested size
+  is tried in a second command, and fits all.
 - The findings about whole blocks: untouched blocks, write-only blocks and uneven tails.
 - No saving is overstated, or understated by more than NOTES.md allows.
 - Within the budget, nothing counts as read that wasn't. Past it, the report names each site where
@@ -183,6 +198,8 @@ Tested by examples:
 - Memory stays flat on seven shapes of long trace, four of which copy within a block, and on lines
   of 100 MB. A 64 MB block's profile and summary stay within their bits for each byte. The other
   figures for memory, and those for time, were only measured.
+- Memory stays flat over 100 large traces, 20,000 small ones, and 2 million different needs.
+- A read in one run doesn't count for a copy in another, even one that was summarized.
 - Time stays in proportion to the events on those traces, and on five that read through many copies.
   Filling a buffer by copies, and reading most of a table of them, stay within the budget's memory.
 
