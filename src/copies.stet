@@ -653,8 +653,8 @@ fn Copies.follow(edit self, edit ledger: Ledger, link: Link, ceiling: Int) {
     if link.hop(at) is some(hop) {
       prove is_held(old @snapshots, hop)
         and place_of(cut.snapshots, hop) == marked.place(slot, hop.at)
-      prove end.counts_as_read(marked.place(slot, hop.at))
-      prove next_hop(cut.snapshots, hop) is none
+      prove end.counts_as_read(marked.place(slot, hop.at))  // by `mark_read`
+      prove next_hop(cut.snapshots, hop) is none            // by `loosen_snapshot`
     }
   }
 

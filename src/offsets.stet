@@ -86,7 +86,6 @@ pub fn OffsetSet.add_all(edit self, other: OffsetSet) {
   }
 
   for span in other.spans() {
-    invariant identical(_rest.set, other) and _rest.to == everything.to
     invariant every at: Size {
       @has(at) == ((old self).has(at) or (at < _rest.from and other.has(at)))
     }
