@@ -171,7 +171,8 @@ Proved:
   event raises it to just the end of its accesses to that block. At the tried size and each power of
   two above it, a need is counted as a miss exactly when it's larger. A site has a first miss exactly
   when its furthest access ends past the size, so a size that's suggested for it has no miss. That
-  each block is counted once, and which line misses first, are only tested.
+  each block is counted once, which line misses first, and which powers of two are listed are only
+  tested.
 - An event is refused exactly when it overlaps a live block, frees or moves one from the inside, or
   has a name that isn't UTF-8.
 - The counts of links between copies, which the budget goes by, miss none. Once the live blocks have

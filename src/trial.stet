@@ -21,7 +21,11 @@ pub type Trial {
   claim every rung in @rungs { rung.misses == @needs.count(need => need > rung.size) }
 
 // Returns the exponent of the first power of two that's above the size.
-fn first_power(size: Size) -> Int { u64(size).bit_width() }
+fn first_power(size: Size) -> Int {
+  claim 0 <= result <= 57 and size < 1 << result and (result == 0 or 1 << (result - 1) <= size)
+
+  u64(size).bit_width()
+}
 
 pub fn Trial.new(size: Size) -> Trial {
   claim result.size() == size and result.first_miss is none and result.needs.size == 0
