@@ -13,15 +13,17 @@ pub table Shape | largest: Int | spacing: Int | more_steps: Int {
 }
 
 // One part of each record, and what's done with it.
-data Field { offset: Int, size: Int, is_read: Bool }
+data Field { offset: Int, size: Int, use: FieldUse }
+type FieldUse = load | store | clear
 
-// Reads are rare in some traces, or nothing would stay unread.
+// Reads are rare in some traces, or nothing would stay unread. Half of the traces clear nothing.
 pub type Generator {
   pub readonly steps: Int,
   rng: random.Rng,
   shape: Shape,
   base: i128,
   read_weight: Int,
+  has_clears: Bool,
   site_count: Int,
   usual_size: Int,
   header: Int,
@@ -39,18 +41,21 @@ pub fn Generator.new(shape: Shape, seed: u32, length: u8) -> Generator {
   middle = 12 * shape.spacing
   bases: List<i128> = [0, (1 << 32) - middle, top / 2 + 1 - middle, top - 23 * shape.spacing]
   stride = 4 + rng.below(37)
+  has_clears = rng.below(2) == 0
   Generator {
     steps: 10 + Int(length) * shape.more_steps / 255,
     shape,
     base: bases[rng.below(bases.size)],
     read_weight: rng.below(5),
+    has_clears,
     site_count: 1 + rng.below(if shape is :tiny { 8 } else { 4 }),
     usual_size: shape.largest - 8 - rng.below(shape.largest / 4),
     header: 8 * rng.below(3),
     stride,
     fields: List.filled_by(1 + rng.below(3), _ => {
       offset = rng.below(stride)
-      Field { offset, size: 1 + rng.below(min(stride - offset, 8)), is_read: rng.below(2) == 0 }
+      use = FieldUse.all[rng.below(if has_clears { 3 } else { 2 })]
+      Field { offset, size: 1 + rng.below(min(stride - offset, 8)), use }
     }),
     rng,
   }
@@ -81,7 +86,12 @@ pub fn Generator.step(edit self, model: Model) -> List<Event> {
     else => :load(target)
   }
 
-  [event]
+  if not @has_clears or @rng.below(2) == 0 { return [event] }
+  match event {
+    :alloc(block, _) | :realloc(_, block) => [event, :clear(block)]
+    :store(bytes) => [:clear(bytes)]
+    else => [event]
+  }
 }
 
 // A region is cut short at the top of the address space.
@@ -115,16 +125,22 @@ fn Generator.field_at(self, block: ModelBlock, record: Int, field: Field) -> Reg
   region(block.start + @header + record * @stride + field.offset, field.size)
 }
 
-// Reads a block's header, and uses the fields of most of its first few records.
+// Reads a block's header, and uses the fields of most of its first few records. Sometimes it only
+// clears them, and may go on to later records.
 fn Generator.sweep(edit self, block: ModelBlock) -> List<Event> {
   from constants
 
   var events: List<Event> = [:load(region(block.start, min(@header, block.size)))]
-  for record in 0..min(@records_in(block), 3 + @rng.below(12)) {
+  only_clears = @has_clears and @rng.below(4) == 0
+  for record in 0..min(@records_in(block), 3 + @rng.below(if only_clears { 24 } else { 12 })) {
     if @rng.below(10) == 0 { continue }
     for field in @fields {
       bytes = @field_at(block, record, field)
-      events.push(if field.is_read { :load(bytes) } else { :store(bytes) })
+      events.push(match if only_clears { FieldUse.clear } else { field.use } {
+        :load => :load(bytes)
+        :store => :store(bytes)
+        :clear => :clear(bytes)
+      })
     }
   }
 

@@ -34,7 +34,7 @@ spec fn Step.source_of(self, address: u64) -> u64? {
       block = try block_at(@before.live.blocks, from + address - to.start)
       if block.region.start == from { u64(from + address - to.start) } else { none }
     }
-    :store(region) | :alloc(region, _) if region.has(address) => none
+    :store(region) | :clear(region) | :alloc(region, _) if region.has(address) => none
     else => address
   }
 }
@@ -69,7 +69,7 @@ pub spec fn was_read(steps: [Step], place: Place) -> Bool {
 spec fn Step.uses(self, region: Region, use: Use) -> Bool {
   match @event {
     :load(bytes) => region == bytes and use is :loaded
-    :store(bytes) => region == bytes and use is :written
+    :store(bytes) | :clear(bytes) => region == bytes and use is :written
     :transfer(to, from) => (region == from and use is :copied) or (region == to and use is :written)
     else => false
   }
@@ -147,7 +147,7 @@ spec fn Step.leaves_others(self, after: Memory) -> Bool {
 
 spec fn Step.meets(self, block: Placed) -> Bool {
   match @event {
-    :load(region) | :store(region) => block.overlaps(region)
+    :load(region) | :store(region) | :clear(region) => block.overlaps(region)
     :transfer(to, from) => block.overlaps(to) or block.overlaps(from)
     else => false
   }
@@ -166,7 +166,7 @@ spec fn Step.raises_needs(self, after: Memory) -> Bool {
   every block: Placed {
     if @before.is_live(block) {
       after.need_of(block) == max(@before.need_of(block), match @event {
-        :load(region) | :store(region) => room_for(region, block)
+        :load(region) | :store(region) | :clear(region) => room_for(region, block)
         :transfer(to, from) => max(room_for(to, block), room_for(from, block))
         else => 0
       })

@@ -38,6 +38,10 @@ test "a damaged trace is refused by line number, with no report" with scenarios 
       == refusal("line 2: this overlaps the live block at 0x10, from a.c:1")
     expect run_command("", input: "alloc 16 8 a.c:1\nfree 20\n")
       == refusal("line 2: this is inside the live block at 0x10, from a.c:1")
+    expect run_command("", input: "alloc 0x1000 64 a\nzero 0x1000 64\nzero 0x1000\n")
+      == refusal("line 3: expected a size from 0 to 2^56, in decimal or after 0x")
+    expect run_command("", input: "clear 16 8\n")
+      == refusal("line 1: expected alloc, realloc, free, read, write, zero or copy")
     write_file("latin", concat(["alloc 16 8 caf", [0xe9]]))
     expect run_command("latin") == refusal("line 1: the name of the call site isn't UTF-8")
   })

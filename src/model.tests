@@ -98,7 +98,7 @@ fn Model.refuses(self, event: Event) -> Bool {
     :alloc(to, _) => @is_taken(to, none)
     :free(address) => @is_inside_block(address)
     :realloc(from, to) => @is_inside_block(from) or @is_taken(to, @occupant(from))
-    :load(_) | :store(_) | :transfer(_, _) => false
+    :load(_) | :store(_) | :clear(_) | :transfer(_, _) => false
   }
 }
 
@@ -139,7 +139,7 @@ pub fn Model.apply(edit self, event: Event) -> Bool {
       @access(region, :loaded)
       for byte in @places(region).flatten() { @mark(byte, :loaded) }
     }
-    :store(region) => {
+    :store(region) | :clear(region) => {
       @access(region, :written)
       @put(region, List.filled(region.size, List<Byte>()))
     }

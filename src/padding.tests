@@ -5,6 +5,7 @@ table Verb | text: Str {
   realloc  | "realloc"
   free     | "free"
   load     | "read"
+  clear    | "zero"
   transfer | "copy"
   comment  | "#"
   nothing  | ""

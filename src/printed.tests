@@ -16,6 +16,7 @@ fn line_for(event: Event) -> Text {
     :free(address) => "free {address}\n"
     :load(bytes) => "read {bytes.start} {bytes.size}\n"
     :store(bytes) => "write 0x{bytes.start.hex(1)} {bytes.size}\n"
+    :clear(bytes) => "zero {bytes.start} {bytes.size}\n"
     :transfer(to, from) => "copy {to.start} {from.start} 0x{to.size.hex(1)}\n"
   }
 }
@@ -97,6 +98,18 @@ test "a suggested size, tried on the same traces, fits all" (seed: u32, length: 
       expect paragraphs(run_on(runs, "--try {site}={number(size)}"))[2][1]
         == "{site} at {size}: fits {blocks} of {blocks}"
     }
+  })
+}
+
+test "the heading and the profiles are the same if each zero is a write" (seed: u32, length: u8)
+    with scenarios {
+  (runs, _) = random_runs(seed, length, each(1, 3))
+  written =
+    runs.map(run => Run { ..run, lines: run.lines.map(line => line.replace("zero", "write")) })
+  scenarios.run(main.main, autostart: false, () => {
+    options = "-p" + each("", " --copy-budget 0")
+    (actual, expected) = (paragraphs(run_on(runs, options)), paragraphs(run_on(written, options)))
+    expect actual[0] == expected[0] and actual[2..] == expected[2..]
   })
 }
 

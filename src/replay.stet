@@ -145,6 +145,7 @@ fn Memory.apply(edit self, event: Event, position: Position) {
     :free(address) => @free(address)
     :load(region) => @access(region, :load)
     :store(region) => @access(region, :store)
+    :clear(region) => @access(region, :clear)
     :transfer(to, from) => @transfer(to, from)
   }
 
@@ -310,6 +311,7 @@ fn Memory.transfer(edit self, to: Region, from: Region) {
 table Access | use: Use {
   load       | :loaded
   store      | :written
+  clear      | :written
   copy_from  | :copied
   copy_to    | :written
 }
@@ -386,7 +388,10 @@ fn Memory.access_block(edit self, block: Placed, region: Region, access: Access)
       and every end: Ledger { @copies.keeps_parcel(old @copies, end) }
   }
 
-  claim if access is :load | :store and (old self).has_packed_below(0) { @has_packed_below(0) }
+  claim if access is :load | :store | :clear and (old self).has_packed_below(0) {
+    @has_packed_below(0)
+  }
+
   claim @has_same_blocks(old self) and @ledger.keeps_blocks_but(old @ledger, block.slot)
   claim @has_recorded(block, region, access.use)
   claim @need_of(block) == max((old self).need_of(block), room_for(region, block))
@@ -401,7 +406,7 @@ fn Memory.access_block(edit self, block: Placed, region: Region, access: Access)
   span = @ledger.access(block.slot, access.use, start, start + region.size, @position)
   match access {
     :load => @copies.on_read(edit @ledger, block.slot, span)
-    :store => @copies.forget(edit @ledger, block.slot, span)
+    :store | :clear => @copies.forget(edit @ledger, block.slot, span)
     :copy_from => @copies.pack(edit @ledger, block.slot, span, start)
     :copy_to => @copies.deliver(edit @ledger, block.slot, span, start)
   }

@@ -266,6 +266,7 @@ test "a byte is read through a chain of copies, even after it's freed" {
 test "a copy that's gone before the read doesn't count" {
   expect read_of_first("read 200 16; copy 200 100 16") == []
   expect read_of_first("copy 200 100 16; write 204 8; read 200 16") == [(0, 4), (12, 16)]
+  expect read_of_first("copy 200 100 16; zero 204 8; read 200 16") == [(0, 4), (12, 16)]
   expect read_of_first("copy 200 100 16; copy 200 900 16; read 200 16") == []
   expect read_of_first("copy 200 100 16; free 200; alloc 200 16 b; read 200 16") == []
   expect read_of_first("copy 200 100 16; realloc 200 200 4; realloc 200 200 16; read 204 9") == []

@@ -17,10 +17,11 @@ pub type Event =
   | free(address: u64)
   | load(Region)
   | store(Region)
+  | clear(Region)
   | transfer(to: Region, from: Region)
 
 pub table Malformed | message: Str {
-  unknown_event     | "expected alloc, realloc, free, read, write or copy"
+  unknown_event     | "expected alloc, realloc, free, read, write, zero or copy"
   bad_address       | "expected an address of up to 64 bits, in decimal or after 0x"
   bad_size          | "expected a size from 0 to 2^56, in decimal or after 0x"
   wraps             | "these bytes reach the top of the address space"
@@ -72,6 +73,7 @@ pub fn parse(line: [u8]) -> Event? {
   event: Event = match verb {
     "read" => :load(fields.region())
     "write" => :store(fields.region())
+    "zero" => :clear(fields.region())
     "free" => :free(fields.address())
     "realloc" => :realloc(fields.address(), fields.region())
     "copy" => {

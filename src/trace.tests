@@ -6,6 +6,7 @@ test "each kind of event is read" {
   expect parse("free 16") == :free(16)
   expect parse("read 0x10 4") == :load(at(16, 4))
   expect parse("write 0x10 0") == :store(at(16, 0))
+  expect parse("zero 0x10 4096") == :clear(at(16, 4096))
   expect parse("copy 0x20 0x10 8") == :transfer(at(32, 8), at(16, 8))
 }
 
@@ -35,6 +36,13 @@ test "numbers are refused just past their limits" {
   expect parse("read 0 0x100000000000001") fails :bad_size
   expect parse("read 0xfffffffffffffffe 1") == :load(at(u64.max_value() - 1, 1))
   expect parse(each("read 0xfffffffffffffffe 2", "copy 0xfffffffffffffffe 0 2")) fails :wraps
+}
+
+test "a zero is refused as a write is" {
+  expect parse(each("zero", "zero x 1")) fails :bad_address
+  expect parse(each("zero 1", "zero 0 0x100000000000001")) fails :bad_size
+  expect parse("zero 0xfffffffffffffffe 2") fails :wraps
+  expect parse("zero 1 2 3") fails :extra_field
 }
 
 test "any number reads back, in either base" (address: u64) {
