@@ -178,12 +178,14 @@ pub spec fn Ledger.has_recorded(self, slot: Size, use: Use, from: Int, to: Int) 
 }
 
 // Records an access, whose offsets may lie outside the block, and returns the part that's inside.
+// `need` is the size that the block has to have for it.
 pub fn Ledger.access(
   edit self,
   slot: Size,
   use: Use,
   from: Int,
   to: Int,
+  need: Int,
   position: Position,
 ) -> Span {
   claim @keeps_blocks_but(old self, slot) and @keeps_pins(old self)
@@ -192,14 +194,14 @@ pub fn Ledger.access(
     and now.site == was.site
     and now.is_live == was.is_live
     and now.size.now == was.size.now
-    and now.reach == max(was.reach, to)
+    and now.reach == max(was.reach, need)
     and result.from == max(from, 0)
     and result.to == min(to, was.size.now)
     and result.from < result.to
   claim @has_recorded(slot, use, from, to)
 
   edit block = @blocks.at(slot)
-  @sites[block.site].access(edit block, use, from, to, position)
+  @sites[block.site].access(edit block, use, from, to, need, position)
 }
 
 pub spec fn Ledger.has_read(self, slot: Size, span: Span) -> Bool {

@@ -450,3 +450,121 @@ test "a tried site has to be in one of the traces" with scenarios {
     expect output("a.trace - --try b=8", "alloc 0 8 b").contains("b at 8: fits 1 of 1\n")
   })
 }
+
+test "a cleared buffer can shrink, and fits the size that it's used to" with scenarios {
+  lines =
+    "alloc 0x1000 4096 reply; zero 0x1000 4096; write 0x1000 100; read 0x1000 512; free 0x1000"
+  with_tool(() => {
+    expect output("--try reply=512 --site reply", lines) == """
+      5 events, 1 block, 1 site
+
+      Possible savings, in bytes
+      #  at peak  in total  site   finding
+      1    3,584     3,584  reply  unused tail: shrink from 4,096 bytes to 512
+
+      Sizes tried, in bytes
+      reply at 512: fits 1 of 1
+      Heap peak: 4,096 now, 512 with these sizes
+
+      reply
+        1 block of 4,096 bytes; 4,096 at peak, 4,096 in total
+        blocks: 1 read
+        0..512      read
+        512..4096   written, never read
+
+      """
+  })
+}
+
+test "unread bytes stop at a cleared tail, and a block that's written needs it all" with scenarios {
+  lines = "alloc 0x1000 256 cleared; zero 0x1000 256; read 0x1000 8; write 0x1020 8;"
+    + "alloc 0x2000 128 filled; write 0x2000 128; read 0x2000 8; free 0x2000"
+  with_tool(() => {
+    expect output("", lines) == """
+      8 events, 2 blocks, 2 sites
+
+      Possible savings, in bytes
+      #  at peak  in total  site     finding
+      1      216       216  cleared  unused tail: shrink from 256 bytes to 40
+      2      120       120  filled   unread bytes: 8..128
+      3       32        32  cleared  unread bytes: 8..40
+
+      """
+  })
+}
+
+test "a block that's only cleared is write-only, and needs 0" with scenarios {
+  with_tool(() => {
+    expect output("--try spare=0", "alloc 0x1000 64 spare; zero 0x1000 64; zero 0x7000 32") == """
+      3 events, 1 block, 1 site
+      Accesses that met no live block: 1
+
+      Possible savings, in bytes
+      #  at peak  in total  site   finding
+      1       64        64  spare  write-only blocks: 1 of 1
+
+      Sizes tried, in bytes
+      spare at 0: fits 1 of 1
+      Heap peak: 64 now, 0 with these sizes
+
+      """
+  })
+}
+
+test "clearing replaces a copy, which still needed its room" with scenarios {
+  lines = "alloc 0x1000 16 name; write 0x1000 16; alloc 0x2000 64 line; copy 0x2000 0x1000 16;"
+    + "zero 0x2000 64; read 0x2000 4"
+  with_tool(() => {
+    expect output("", lines) == """
+      6 events, 2 blocks, 2 sites
+
+      Possible savings, in bytes
+      #  at peak  in total  site  finding
+      1       48        48  line  unused tail: shrink from 64 bytes to 16
+      2       16        16  name  write-only blocks: 1 of 1
+      3       12        12  line  unread bytes: 4..16
+
+      """
+  })
+}
+
+test "clearing hides no uneven tail, and is never the first miss" with scenarios {
+  with_tool(() => {
+    cleared = "alloc 0x1000 1024 reply; zero 0x1000 1024;"
+    save_trace("a.trace", cleared + "read 0x1000 40; zero 0x1000 1024")
+    save_trace("b.trace", cleared + "copy 0x9000 0x1000 300; free 0x1000")
+    expect run_command("a.trace b.trace --try reply=64") == CommandResult {
+      exit_code: 4,
+      stdout: """
+        2 traces, 8 events, 2 blocks, 1 site
+        Accesses that met no live block: 1
+
+        Possible savings, in bytes
+        #  at peak  in total  site   finding
+        1      984     1,708  reply  uneven tails: size each block for what it holds
+        2      724     1,448  reply  unused tail: shrink from 1,024 bytes to 300
+
+        Sizes tried, in bytes
+        reply at 64: fits 1 of 2; first miss at b.trace line 3
+          300 fits all
+        Heap peak: 1,024 now, 64 with these sizes
+
+        """,
+    }
+  })
+}
+
+test "a block that's cleared again after it grows can still shrink" with scenarios {
+  lines = "alloc 0x1000 64 grow; zero 0x1000 64; read 0x1000 16; realloc 0x1000 0x2000 128;"
+    + "zero 0x2000 128; read 0x2010 8"
+  with_tool(() => {
+    expect output("", lines) == """
+      6 events, 1 block, 1 site
+
+      Possible savings, in bytes
+      #  at peak  in total  site  finding
+      1      104       144  grow  unused tail: shrink from up to 128 bytes to 24
+
+      """
+  })
+}

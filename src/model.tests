@@ -11,7 +11,7 @@ pub data ModelBlock {
   sizes: List<Int>,             // every size that it has had
   size_at_peak: Int = 0,        // when its site first had the most live bytes
   uses: Map<Int, Use> = Map(),  // by offset
-  access_ends: List<Int> = [],
+  access_ends: List<Int> = [],  // of reads, writes and copies, and not of clearing
   overruns: Int = 0,
 }
 
@@ -140,7 +140,7 @@ pub fn Model.apply(edit self, event: Event) -> Bool {
       for byte in @places(region).flatten() { @mark(byte, :loaded) }
     }
     :store(region) | :clear(region) => {
-      @access(region, :written)
+      @access(region, :written, is_clearing: event is :clear(_))
       @put(region, List.filled(region.size, List<Byte>()))
     }
     :transfer(to, from) => {
@@ -221,7 +221,7 @@ fn Model.put(edit self, region: Region, values: [List<Byte>]) {
   }
 }
 
-fn Model.access(edit self, region: Region, use: Use) {
+fn Model.access(edit self, region: Region, use: Use, is_clearing: Bool = false) {
   (start, end) = (i128(region.start), i128(region.start) + region.size)
   var met = Set<Int>()
   for at in 0..region.size {
@@ -233,8 +233,9 @@ fn Model.access(edit self, region: Region, use: Use) {
   if met.is_empty() and start < end { @outside += 1 }
   for index in met {
     edit block = @blocks[index]
+    if start < block.start or end > block.start + block.size { block.overruns += 1 }
+    if is_clearing { continue }
     block.access_ends.push(Int(end - block.start))
     @accesses.push(Access { event: @events, site: block.site, end: Int(end - block.start) })
-    if start < block.start or end > block.start + block.size { block.overruns += 1 }
   }
 }

@@ -382,19 +382,21 @@ fn findings(model: Model, site: Str, array: Array?) -> List<Finding> {
     })
   }
 
-  found.append(wasted(blocks, uses, array, "untouched", [:untouched]))
+  found.append(wasted(blocks, uses, array, size, "untouched", [:untouched]))
   if blocks.any(block => use_of(block) is :loaded | :copied) {
-    found.append(wasted(blocks, uses, array, "unread", [:copied, :written]))
+    found.append(wasted(blocks, uses, array, size, "unread", [:copied, :written]))
   }
 
   found
 }
 
-// Finds the fields, and then the other bytes, whose use is one of these.
+// Finds the fields, and then the other bytes, whose use is one of these. The unused tail begins at
+// `needed`.
 fn wasted(
   blocks: [ModelBlock],
   uses: [Use],
   array: Array?,
+  needed: Int,
   word: Str,
   waste: [Use],
 ) -> List<Finding> {
@@ -415,7 +417,7 @@ fn wasted(
     })
   }
 
-  tail = (uses.find_last_where(use => use != :untouched) else -1) + 1
+  tail = min(needed, (uses.find_last_where(use => use != :untouched) else -1) + 1)
   counts =
     List.filled_by(tail, at => waste.has(uses[at]) and (field_uses[at] else :loaded) == :loaded)
   spans = stretches(tail, at => waste.has(uses[at])).filter(((a, b)) => counts[a..b].has(true))

@@ -308,12 +308,13 @@ fn Memory.transfer(edit self, to: Region, from: Region) {
   }
 }
 
-table Access | use: Use {
-  load       | :loaded
-  store      | :written
-  clear      | :written
-  copy_from  | :copied
-  copy_to    | :written
+// The length that's cleared would shrink along with its block, so it needs no room there.
+table Access | use: Use | needs_room: Bool {
+  load       | :loaded  | true
+  store      | :written | true
+  clear      | :written | false
+  copy_from  | :copied  | true
+  copy_to    | :written | true
 }
 
 fn Memory.access(edit self, region: Region, access: Access) {
@@ -403,7 +404,9 @@ fn Memory.access_block(edit self, block: Placed, region: Region, access: Access)
 
   proof one_block_at(self)
   start = distance(block.region.start, region.start)
-  span = @ledger.access(block.slot, access.use, start, start + region.size, @position)
+  end = start + region.size
+  need = if access.needs_room { end } else { 0 }
+  span = @ledger.access(block.slot, access.use, start, end, need, @position)
   match access {
     :load => @copies.on_read(edit @ledger, block.slot, span)
     :store | :clear => @copies.forget(edit @ledger, block.slot, span)

@@ -109,13 +109,16 @@ fn of_site(site: Site, number: Size) -> List<Saving> {
   found.map(((advice, bytes)) => Saving { site: number, advice, bytes })
 }
 
-// Returns a size for the site's blocks that has room for every access, and doesn't cut a record in
-// two. It's none if that's no smaller than the largest block, or if no block was touched.
+// Returns the least size that has all the room that the site's blocks need, and doesn't cut a
+// record in two. The unused tail begins there.
+fn needed_size(site: Site, array: Records?) -> Int { max(site.reach, array?.span().to else 0) }
+
+// Returns that size, unless it's 0 or no smaller than the largest block.
 fn smaller_size(site: Site, array: Records?) -> Int? {
   claim if result is some(size) { site.reach <= size < site.sizes.largest }
   claim if array is none and 0 < site.reach < site.sizes.largest { result == site.reach }
 
-  size = max(site.reach, array?.span().to else 0)
+  size = needed_size(site, array)
   if 0 < size < site.sizes.largest { size } else { none }
 }
 
@@ -133,8 +136,9 @@ fn wasted_bytes(site: Site, array: Records?, waste: Waste) -> (Advice, Bytes) {
   claim is_safe(result.0, site)
 
   fields = array?.fields.filter(field => field.use != :loaded).map(field => field.span) else []
+  end: Size = min(needed_size(site, array), site.profile.end)
   var first = List<Span>(), count = 0
-  each_wasted(site.profile, Span { from: 0, to: site.profile.end }, waste, span => {
+  each_wasted(site.profile, Span { from: 0, to: end }, waste, span => {
     if others_in(span, array, fields) == 0 { return }
     if count < spans_kept { first.push(span) }
     count += 1
@@ -143,17 +147,18 @@ fn wasted_bytes(site: Site, array: Records?, waste: Waste) -> (Advice, Bytes) {
   if count == 0 { return (:drop_bytes(waste, first, count), Bytes {}) }
   bytes = site.sizes.bytes_counted(within => {
     var others = 0
-    each_wasted(site.profile, within, waste, span => others += others_in(span, array, fields))
+    before_tail = Span { ..within, to: min(within.to, end) }
+    each_wasted(site.profile, before_tail, waste, span => others += others_in(span, array, fields))
     others
   })
 
   (:drop_bytes(waste, first, count), bytes)
 }
 
-// Visits each whole span of this waste that's within a span, and before the unused tail.
+// Visits each whole span of this waste that's within a span.
 fn each_wasted(profile: Profile, within: Span, waste: Waste, visit: fn(Span)) {
   var wasted = Span { from: within.from, to: within.from }
-  for run in profile.runs(within.from, min(within.to, profile.end)) {
+  for run in profile.runs(within.from, within.to) {
     invariant identical(_rest.profile, profile) and wasted.to == _rest.from
     invariant is_all_wasted(wasted, profile, waste)
 

@@ -60,6 +60,27 @@ test "records that aren't used are counted apart from fields that aren't" {
   ]
 }
 
+test "no clearing needs room, wherever it starts and ends" {
+  cleared = each("100 64", "100 63", "108 56", "132 8", "90 74", "100 200")
+  expect advice_for("alloc 100 64 a; zero {cleared}; read 100 8") == [(:shrink(8), 56)]
+}
+
+test "bytes that were cleared and then copied out are needed" {
+  expect advice_for("alloc 0 64 a; zero 0 64; copy 900 0 48") == [(:shrink(48), 16)]
+}
+
+test "a block that's only cleared has no uneven tail, and doesn't hide another's" {
+  blocks = "alloc 0 64 a; zero 0 64; alloc 100 64 a; zero 100 64; read 100 64;"
+  expect advice_for(blocks) == [(:drop_write_only_blocks(1), 64)]
+  expect advice_for(blocks + "alloc 200 64 a; zero 200 64; read 200 4")
+    == [(:drop_write_only_blocks(1), 64), (:fit_each_block, 60)]
+}
+
+test "a site whose blocks are only cleared is just write-only" {
+  cleared = each("zero 0 64", "zero 0 8", "zero 16 8")
+  expect advice_for("alloc 0 64 a; {cleared}") == [(:drop_write_only_blocks(1), 64)]
+}
+
 test "savings are ranked by either measure" {
   lines = "alloc 0 100 kept;" + "alloc 200 30 churned; write 200 30; free 200;".repeat(5)
   kept = Saving {
@@ -105,9 +126,18 @@ test "the random traces have arrays, close sizes, large blocks and high addresse
   expect arrays >= 10 and close_sizes >= 3 and large >= 10 and at_the_top >= 1
 }
 
+fn suggested_size(savings: [Saving], site: Size) -> Int? {
+  for saving in savings {
+    if saving.site == site and saving.advice is :shrink(size) { return size }
+  }
+
+  none
+}
+
 test "the model bears out every piece of advice, and its size" (seed: u32, length: u8) {
   (sites, model) = random_sites(each(Shape.all), seed, length)
-  for saving in ranked(sites, :peak) {
+  savings = ranked(sites, :peak)
+  for saving in savings {
     site = sites[saving.site]
     blocks = model.blocks_of(site.name)
     uses = model.profile(site.name)
@@ -148,8 +178,9 @@ test "the model bears out every piece of advice, and its size" (seed: u32, lengt
 
         // The spans that aren't kept come after those that are.
         expect spans.size == min(count, spans_kept)
+        end = min(suggested_size(savings, saving.site) else uses.size, site.profile.end)
         bytes = bytes_where(blocks, (_, at) => {
-          is_later = count > spans.size and spans[spans.size - 1].to <= at < site.profile.end
+          is_later = count > spans.size and spans[spans.size - 1].to <= at < end
           has(spans, at)
             or (is_later
               and uses[at] != :loaded

@@ -50,6 +50,7 @@ pub type Site {
   pub readonly name: Text,
   pub readonly sizes: Sizes = Sizes.new(),
   // The furthest that any access has ended from the start of its block, even past the block's end.
+  // Clearing doesn't count, so the profile may go further.
   pub readonly reach: Int = 0,
   // How many accesses lay partly outside their block.
   pub readonly overruns: Int = 0,
@@ -195,21 +196,23 @@ fn Site.share_of(self, freed: FreedBytes, has_peak: Bool) -> Bytes {
 }
 
 // Records an access, whose offsets may lie outside the block, and returns the part that's inside.
+// `need` is the size that the block has to have for it.
 pub fn Site.access(
   edit self,
   edit block: Block,
   use: Use,
   from: Int,
   to: Int,
+  need: Int,
   position: Position,
 ) -> Span {
   require max(from, 0) < min(to, block.size.now)
-  claim @reach == max(old @reach, to) and block.reach == max(old block.reach, to)
+  claim @reach == max(old @reach, need) and block.reach == max(old block.reach, need)
 
   if from < 0 or to > block.size.now { @overruns += 1 }
-  block.reach = max(block.reach, to)
-  @reach = max(@reach, to)
-  if edit @trial is some(tried) { tried.access(to, position) }
+  block.reach = max(block.reach, need)
+  @reach = max(@reach, need)
+  if edit @trial is some(tried) { tried.access(need, position) }
   inside = Span { from: max(from, 0), to: min(to, block.size.now) }
   @mark(edit block, use, inside)
   inside
@@ -230,8 +233,8 @@ pub fn Site.bytes_of_blocks_with(self, use: Use) -> Bytes {
   @judged[Int(use)].bytes.at(@sizes.peak)
 }
 
-// Returns the bytes past each touched block's own furthest access. It's none if those blocks all
-// reached as far as the site did, since one size then suits them all.
+// Returns the bytes past each block's own need, for the blocks that need any. It's none if those
+// all reached as far as the site did, since one size then suits them all.
 pub fn Site.uneven_tails(self) -> Bytes? {
   if @shortest_reach < @reach { @own_tails.at(@sizes.peak) } else { none }
 }

@@ -1,5 +1,5 @@
-// Tries a size on a site's blocks. A block needs the furthest end of any access to it, and fits a
-// size if it needs that or less.
+// Tries a size on a site's blocks. A block needs the furthest end of any read, write or copy of it,
+// and fits a size if it needs that or less.
 import ./trace { Position }
 
 // A size, and how many blocks don't fit it.
@@ -39,11 +39,11 @@ pub fn Trial.size(self) -> Size { @rungs[0].size }
 
 pub fn Trial.misses(self) -> Int { @rungs[0].misses }
 
-// `end` is where the access ends, from the start of its block.
-pub fn Trial.access(edit self, end: Int, position: Position) {
-  claim @first_miss == (old @first_miss else if end > @size() { position } else { none })
+// `need` is the size that the block has to have for this access.
+pub fn Trial.access(edit self, need: Int, position: Position) {
+  claim @first_miss == (old @first_miss else if need > @size() { position } else { none })
 
-  if end > @size() and @first_miss is none { @first_miss = position }
+  if need > @size() and @first_miss is none { @first_miss = position }
 }
 
 // Call this once for each block, after its last access.
