@@ -568,3 +568,19 @@ test "a block that's cleared again after it grows can still shrink" with scenari
       """
   })
 }
+
+test "a cleared array's size and fields end with its last record that's needed" with scenarios {
+  lines = "alloc 0x1000 320 table; zero 0x1000 320;"
+    + List.filled_by(6, n => "read {0x1000 + 16 * n} 8").join(";")
+  with_tool(() => {
+    expect output("", lines) == """
+      8 events, 1 block, 1 site
+
+      Possible savings, in bytes
+      #  at peak  in total  site   finding
+      1      224       224  table  unused tail: shrink from 320 bytes to 96
+      2       48        48  table  unread fields: +8..16 of each 16-byte record in 0..96
+
+      """
+  })
+}

@@ -347,9 +347,17 @@ fn stretches(size: Int, is_in: fn(Int) -> Bool) -> List<(Int, Int)> {
 
 data Finding { words: Text, bytes: Bytes, allowed: Bytes = Bytes {} }
 
-fn findings(model: Model, site: Str, array: Array?) -> List<Finding> {
+// Drops records from the end, until the last is one that's needed.
+fn Array.needed_part(self, reach: Int) -> Array? {
+  var part = self
+  while part.count > 0 and part.end() - @stride >= reach { part.count -= 1 }
+  if part.count > 0 { part } else { none }
+}
+
+fn findings(model: Model, site: Str, whole_array: Array?) -> List<Finding> {
   (blocks, uses) = (model.blocks_of(site), model.profile(site))
   reach = blocks.flat_map(block => block.access_ends).max() else 0
+  array = whole_array?.needed_part(reach)
   var found = List<Finding>()
 
   size = max(reach, array?.end() else 0)

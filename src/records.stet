@@ -51,6 +51,22 @@ pub fn find(profile: Profile, size: Size) -> Records? {
   Records { start, stride: guess.stride, count, fields: try fold(profile, span, guess.stride) }
 }
 
+// Leaves out the records that start at `offset` or beyond. Returns none if that's all of them.
+pub fn Records.before(self, offset: Int, profile: Profile) -> Records? {
+  count = (offset - @start).ceil_div(@stride)
+  if count >= @count { return self }
+  if count <= 0 { return none }
+
+  // Fewer records can have more fields. If they have too many, those of the whole array still hold.
+  span = Span { from: @start, to: @start + count * @stride }
+  Records {
+    start: @start,
+    stride: @stride,
+    count,
+    fields: fold(profile, span, @stride) else @fields,
+  }
+}
+
 // Lays the records in the span on top of each other. Returns none if that makes too many fields.
 fn fold(profile: Profile, span: Span, stride: Size) -> List<Run>? {
   require stride > 0

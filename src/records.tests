@@ -36,6 +36,22 @@ test "elements that are all used alike have no fields to tell apart" {
   expect find_in(picture) is none
 }
 
+test "the records before an offset have their own fields" {
+  picture = "rrrr" + "rr..".repeat(3) + "wwww".repeat(2)
+  whole = records_of(4, 5, "rrww")
+  expect whole.before(each(21, 24, 99), drawn(picture)) == whole
+  expect whole.before(each(17, 20), drawn(picture)) == records_of(4, 4, "rrww")
+  expect whole.before(each(13, 16), drawn(picture)) == records_of(4, 3, "rr..")
+  expect whole.before(5, drawn(picture)) == records_of(4, 1, "rr..")
+  expect whole.before(each(0, 4), drawn(picture)) is none
+}
+
+test "records that would have too many fields keep those of the whole array" {
+  record = "r" + "w".repeat(2000)
+  profile = drawn("r" + "w.".repeat(1000) + "w".repeat(2001))
+  expect records_of(0, 2, record).before(2000, profile) == records_of(0, 1, record)
+}
+
 type Count = Int where 0 <= it <= 40
 
 fn letters(uses: [Use]) -> Text { uses.map(use => ".cwr"[Int(use)..Int(use) + 1]).join("") }

@@ -83,7 +83,8 @@ pub fn ranked(sites: [Site], measure: Measure) -> List<Saving> {
 fn of_site(site: Site, number: Size) -> List<Saving> {
   claim every saving in result { saving.site == number and is_safe(saving.advice, site) }
 
-  array = records.find(site.profile, site.sizes.largest)
+  // An array can go on through records that were only cleared.
+  array = records.find(site.profile, site.sizes.largest)?.before(site.reach, site.profile)
   var found = List<(Advice, Bytes)>()
   if smaller_size(site, array) is some(size) {
     found.push((:shrink(size), site.sizes.bytes_from(size)))

@@ -77,8 +77,22 @@ test "a block that's only cleared has no uneven tail, and doesn't hide another's
 }
 
 test "a site whose blocks are only cleared is just write-only" {
-  cleared = each("zero 0 64", "zero 0 8", "zero 16 8")
+  cleared = each("zero 0 64", "zero 0 8", "zero 16 8", "zero 0 4; zero 8 4; zero 16 4; zero 24 4")
   expect advice_for("alloc 0 64 a; {cleared}") == [(:drop_write_only_blocks(1), 64)]
+}
+
+test "a cleared array ends with its last record that's needed, even if it's only written" {
+  lines = "alloc 0 320 a; zero 0 320; read 0 8; read 16 8; read 32 8; read 48 8; write 105 1"
+  expect advice_for(lines) == [
+    (:shrink(112), 208),
+    (:drop_fields(:unread, [span(8, 16)], 16, span(0, 112)), 56),
+    (:drop_bytes(:unread, [span(56, 112)], 1), 24),
+  ]
+}
+
+test "records that are only cleared don't hold up a size that ends before them" {
+  fields = List.filled_by(10, n => "zero {32 + 16 * n} 4").join(";")
+  expect advice_for("alloc 0 320 a; read 0 24; {fields}") == [(:shrink(24), 296)]
 }
 
 test "savings are ranked by either measure" {
@@ -124,6 +138,41 @@ test "the random traces have arrays, close sizes, large blocks and high addresse
   }
 
   expect arrays >= 10 and close_sizes >= 3 and large >= 10 and at_the_top >= 1
+}
+
+test "the random traces have cleared tails, and arrays that go on into them" {
+  var tails = 0, arrays = 0
+  for seed in 0..40 {
+    (sites, _) = random_sites(:arrays, u32(seed), 128)
+    tails += sites.count(site => 0 < site.reach < site.profile.end)
+    arrays += sites.count(site => {
+      array = records.find(site.profile, site.sizes.largest) else return false
+      array.start < site.reach <= array.span().to - array.stride
+    })
+  }
+
+  expect tails >= 10 and arrays >= 5
+}
+
+test "a site's tail, fields and bytes add up to no more than it never read" (
+  seed: u32,
+  length: u8,
+) {
+  (sites, model) = random_sites(each(Shape.all), seed, length)
+  savings = ranked(sites, :peak)
+  for number, site in sites {
+    var sum = Bytes {}
+    for saving in savings {
+      if saving.site == number
+          and saving.advice is :shrink(_) | :drop_fields(_, _, _, _) | :drop_bytes(_, _, _) {
+        sum.add(saving.bytes)
+      }
+    }
+
+    uses = model.profile(site.name)
+    unread = bytes_where(model.blocks_of(site.name), (_, at) => uses[at] != :loaded)
+    expect sum.at_peak <= unread.at_peak and sum.in_total <= unread.in_total
+  }
 }
 
 fn suggested_size(savings: [Saving], site: Size) -> Int? {
