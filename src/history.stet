@@ -76,20 +76,29 @@ spec fn Step.uses(self, region: Region, use: Use) -> Bool {
 }
 
 // True if, for each byte of the region that's in a live block, the block's site has this use at
-// its offset, and reaches to the end of the region.
-spec fn is_recorded(sites: [Site], before: Memory, region: Region, use: Use) -> Bool {
+// its offset. If the access needs room, the site also reaches to the end of the region.
+spec fn is_recorded(
+  sites: [Site],
+  before: Memory,
+  region: Region,
+  use: Use,
+  needs_room: Bool,
+) -> Bool {
   every address: u64 {
     if region.has(address) and before.place_at(address) is some(place) {
       sites.get(place.site) is some(site)
         and use.is_at_most(site.profile.use_at(place.at))
-        and site.reach >= place.at + region.end() - address
+        and if needs_room { site.reach >= place.at + region.end() - address }
     }
   }
 }
 
+// Every access but clearing needs room.
 pub spec fn Step.is_recorded(self, sites: [Site]) -> Bool {
   every region: Region, use: Use {
-    if @uses(region, use) { is_recorded(sites, @before, region, use) }
+    if @uses(region, use) {
+      is_recorded(sites, @before, region, use, @event is not :clear(_))
+    }
   }
 }
 
@@ -161,12 +170,12 @@ spec fn room_for(region: Region, block: Placed) -> Int {
 }
 
 // True if each block needs just what it did before, or what the step's accesses need if that's
-// more.
+// more. Clearing needs nothing.
 spec fn Step.raises_needs(self, after: Memory) -> Bool {
   every block: Placed {
     if @before.is_live(block) {
       after.need_of(block) == max(@before.need_of(block), match @event {
-        :load(region) | :store(region) | :clear(region) => room_for(region, block)
+        :load(region) | :store(region) => room_for(region, block)
         :transfer(to, from) => max(room_for(to, block), room_for(from, block))
         else => 0
       })

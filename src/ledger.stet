@@ -166,12 +166,12 @@ pub fn Ledger.release(edit self, slot: Size) {
   }
 }
 
-// True if the block's site reaches to the access's end, and has its use at each offset of the block
-// that it covers.
-pub spec fn Ledger.has_recorded(self, slot: Size, use: Use, from: Int, to: Int) -> Bool {
+// True if the block's site reaches as far as the access needs, and has its use at each offset of
+// the block that it covers.
+pub spec fn Ledger.has_recorded(self, slot: Size, use: Use, from: Int, to: Int, need: Int) -> Bool {
   @block(slot) is some(block)
     and @sites.get(block.site) is some(site)
-    and site.reach >= to
+    and site.reach >= need
     and every at: Offset {
       if from <= at < min(to, block.size.now) { use.is_at_most(site.profile.use_at(at)) }
     }
@@ -198,7 +198,7 @@ pub fn Ledger.access(
     and result.from == max(from, 0)
     and result.to == min(to, was.size.now)
     and result.from < result.to
-  claim @has_recorded(slot, use, from, to)
+  claim @has_recorded(slot, use, from, to, need)
 
   edit block = @blocks.at(slot)
   @sites[block.site].access(edit block, use, from, to, need, position)

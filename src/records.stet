@@ -53,6 +53,9 @@ pub fn find(profile: Profile, size: Size) -> Records? {
 
 // Leaves out the records that start at `offset` or beyond. Returns none if that's all of them.
 pub fn Records.before(self, offset: Int, profile: Profile) -> Records? {
+  proved require covers(@fields, profile, @span(), @stride)
+  claim if result is some(array) { covers(array.fields, profile, array.span(), array.stride) }
+
   count = (offset - @start).ceil_div(@stride)
   if count >= @count { return self }
   if count <= 0 { return none }

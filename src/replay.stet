@@ -77,7 +77,8 @@ pub fn Replay.apply(edit self, event: Event, position: Position = Position {}) {
 
 // Blocks that are still live are judged as if they had been freed.
 pub fn Replay.finish(take self) -> Summary {
-  // Every access to a live block is in its site's profile, and within that site's reach.
+  // Every access to a live block is in its site's profile, and within that site's reach
+  // unless it only clears.
   claim old @was_refused or every step in old @steps { step.is_recorded(result.sites) }
 
   // Whatever was read, directly or through copies, is marked as read, on any budget.
@@ -279,8 +280,8 @@ fn Memory.transfer(edit self, to: Region, from: Region) {
   require to.size == from.size
   proved require @has_packed_below(0)
   claim @has_packed_below(0) and @has_same_blocks(old self)
-  claim is_recorded(@ledger.sites, old self, from, :copied)
-    and is_recorded(@ledger.sites, old self, to, :written)
+  claim is_recorded(@ledger.sites, old self, from, :copied, true)
+    and is_recorded(@ledger.sites, old self, to, :written, true)
   claim Step { before: old self, event: :transfer(to, from) }.is_followed_by(self)
   claim @passes_credit(Step { before: old self, event: :transfer(to, from) })
 
@@ -320,7 +321,8 @@ table Access | use: Use | needs_room: Bool {
 fn Memory.access(edit self, region: Region, access: Access) {
   proved require access is :copy_to or @has_packed_below(0)
   claim access is :copy_from | :copy_to or @has_packed_below(0)
-  claim @has_same_blocks(old self) and is_recorded(@ledger.sites, old self, region, access.use)
+  claim @has_same_blocks(old self)
+    and is_recorded(@ledger.sites, old self, region, access.use, access.needs_room)
   claim every end: Ledger, address: u64 {
     if end.extends(@ledger) { @has_accessed(old self, region, access, address, true, end) }
   }
@@ -334,7 +336,7 @@ fn Memory.access(edit self, region: Region, access: Access) {
 
   claim every block: Placed {
     if @is_live(block) {
-      @need_of(block) == max((old self).need_of(block), room_for(region, block))
+      @need_of(block) == max((old self).need_of(block), access.need(region, block))
     }
   }
 
@@ -352,7 +354,7 @@ fn Memory.access(edit self, region: Region, access: Access) {
 
     invariant every block: Placed {
       if @is_live(block) and block.overlaps(region) and block.region.end() <= next {
-        @has_recorded(block, region, access.use)
+        @has_recorded(block, region, access)
       }
     }
 
@@ -360,7 +362,7 @@ fn Memory.access(edit self, region: Region, access: Access) {
       if @is_live(block) {
         @need_of(block) == max(
           (old self).need_of(block),
-          if block.region.end() <= next { room_for(region, block) } else { 0 },
+          if block.region.end() <= next { access.need(region, block) } else { 0 },
         )
       }
     }
@@ -394,8 +396,8 @@ fn Memory.access_block(edit self, block: Placed, region: Region, access: Access)
   }
 
   claim @has_same_blocks(old self) and @ledger.keeps_blocks_but(old @ledger, block.slot)
-  claim @has_recorded(block, region, access.use)
-  claim @need_of(block) == max((old self).need_of(block), room_for(region, block))
+  claim @has_recorded(block, region, access)
+  claim @need_of(block) == max((old self).need_of(block), access.need(region, block))
   claim every end: Ledger, address: u64 {
     if end.extends(@ledger) {
       @has_accessed(old self, region, access, address, block.region.has(address), end)

@@ -71,13 +71,18 @@ spec fn Memory.has_packed_below(self, position: Int) -> Bool {
   }
 }
 
-spec fn Memory.has_recorded(self, block: Placed, region: Region, use: Use) -> Bool {
+spec fn Memory.has_recorded(self, block: Placed, region: Region, access: Access) -> Bool {
   @ledger.has_recorded(
     block.slot,
-    use,
+    access.use,
     region.start - block.region.start,
     region.end() - block.region.start,
+    access.need(region, block),
   )
+}
+
+spec fn Access.need(self, region: Region, block: Placed) -> Int {
+  if @needs_room { room_for(region, block) } else { 0 }
 }
 
 proof fn one_block_at(memory: Memory) {
