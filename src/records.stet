@@ -56,9 +56,17 @@ pub fn Records.before(self, offset: Int, profile: Profile) -> Records? {
   proved require covers(@fields, profile, @span(), @stride)
   claim if result is some(array) { covers(array.fields, profile, array.span(), array.stride) }
 
+  // It keeps just the records that start before the offset.
+  claim (result is none) == (offset <= @start)
+  claim if result is some(array) {
+    array.start == @start
+      and array.stride == @stride
+      and min(offset, @span().to) <= array.span().to < offset + @stride
+  }
+
+  if offset <= @start { return none }
   count = (offset - @start).ceil_div(@stride)
   if count >= @count { return self }
-  if count <= 0 { return none }
 
   // Fewer records can have more fields. If they have too many, those of the whole array still hold.
   span = Span { from: @start, to: @start + count * @stride }

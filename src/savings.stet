@@ -41,11 +41,11 @@ spec fn is_all_wasted(span: Span, profile: Profile, waste: Waste) -> Bool {
   every at in span.from..span.to { is_wasted(profile.use_at(at), waste) }
 }
 
-// A suggested size is really smaller, and still has room for the furthest access. The bytes and
-// fields that are called waste are so in the site's profile, in every record.
+// A suggested size is really smaller, and still has room for the greatest need, which isn't 0. The
+// bytes and fields that are called waste are so in the site's profile, in every record.
 pub spec fn is_safe(advice: Advice, site: Site) -> Bool {
   match advice {
-    :shrink(size) => site.reach <= size < site.sizes.largest
+    :shrink(size) => 0 < site.reach <= size < site.sizes.largest
     :drop_bytes(waste, spans, _) => every span in spans { is_all_wasted(span, site.profile, waste) }
     :drop_fields(waste, fields, stride, array) => stride > 0 and every field in fields {
       every at in array.from..array.to {
@@ -53,6 +53,26 @@ pub spec fn is_safe(advice: Advice, site: Site) -> Bool {
       }
     }
     :fit_each_block | :drop_untouched_blocks(_) | :drop_write_only_blocks(_) => true
+  }
+}
+
+// True unless the advice lists bytes or fields at this offset or beyond, or has the tail begin
+// anywhere else.
+spec fn stops_at(advice: Advice, offset: Int) -> Bool {
+  match advice {
+    :drop_bytes(_, spans, _) => every span in spans { span.to <= offset }
+    :drop_fields(_, _, _, array) => array.to <= offset
+    :shrink(size) => size == offset
+    else => true
+  }
+}
+
+// No finding about bytes or fields goes on into its site's unused tail.
+pub spec fn stop_at_tails(savings: [Saving]) -> Bool {
+  every tail in savings {
+    every other in savings {
+      if other.site == tail.site and tail.advice is :shrink(size) { stops_at(other.advice, size) }
+    }
   }
 }
 
@@ -69,6 +89,8 @@ pub fn ranked(sites: [Site], measure: Measure) -> List<Saving> {
     saving.site < sites.size and is_safe(saving.advice, sites[saving.site])
   }
 
+  claim stop_at_tails(result)
+
   var savings = List<Saving>()
   for number, site in sites { savings.append(of_site(site, number)) }
   savings.sorted_by(saving => {
@@ -82,6 +104,7 @@ pub fn ranked(sites: [Site], measure: Measure) -> List<Saving> {
 
 fn of_site(site: Site, number: Size) -> List<Saving> {
   claim every saving in result { saving.site == number and is_safe(saving.advice, site) }
+  claim stop_at_tails(result)
 
   // An array can go on through records that were only cleared.
   array = records.find(site.profile, site.sizes.largest)?.before(site.reach, site.profile)
@@ -101,6 +124,10 @@ fn of_site(site: Site, number: Size) -> List<Saving> {
   // If every block that was touched is write-only, listing their unread bytes would add nothing.
   is_write_only = site.blocks_with(:loaded) == 0 and site.blocks_with(:copied) == 0
   for waste in Waste.all {
+    invariant every entry in found {
+      is_safe(entry.0, site) and stops_at(entry.0, needed_size(site, array))
+    }
+
     if waste is :unread and is_write_only { continue }
     if array is some(repeated) { found.push(wasted_fields(site, repeated, waste)) }
     found.push(wasted_bytes(site, array, waste))
@@ -134,7 +161,7 @@ fn wasted_fields(site: Site, array: Records, waste: Waste) -> (Advice, Bytes) {
 
 // Finds the waste that's neither in a wasted field nor in the unused tail.
 fn wasted_bytes(site: Site, array: Records?, waste: Waste) -> (Advice, Bytes) {
-  claim is_safe(result.0, site)
+  claim is_safe(result.0, site) and stops_at(result.0, needed_size(site, array))
 
   fields = array?.fields.filter(field => field.use != :loaded).map(field => field.span) else []
   end: Size = min(needed_size(site, array), site.profile.end)
