@@ -294,6 +294,7 @@ fn Memory.transfer(edit self, to: Region, from: Region) {
     if end.extends(@ledger) { end.extends(delivered.ledger) and end.extends(packed.ledger) }
   }
 
+  // Credit goes from the destination back to the parcel, and in the next step on to the source.
   prove every end: Ledger, address: u64 {
     if end.extends(@ledger) and to.has(address) and @credits(address, end) {
       packed.copies.credits_parcel(address - to.start, end)
