@@ -62,6 +62,12 @@ def resized(rounds):
         yield f"realloc {old} {new} {5000 + n * 7919 % 1_000_000}\nfree {old}\nread {old} 8\n"
 
 
+def cleared(rounds):
+    """A reply buffer is cleared before each use, which also drops the copy that was in it."""
+    yield "alloc 0 512 text\nwrite 0 512\nalloc 4096 4096 reply\n"
+    yield from ("zero 4096 4096\ncopy 4096 0 512\nread 4096 100\n" for _ in range(rounds))
+
+
 for trace, findings in [
     (churn, ["bytes to 100\n", "buffer  unread bytes: 60..100\n"]),
     (chain, ["first  unread bytes: 0..8, 16..64\n", "next   unread bytes: 0..8, 16..64\n"]),
@@ -70,6 +76,7 @@ for trace, findings in [
     (shuffle, ["sorted  unread fields: +8..24 of each 24-byte record in 0..24024\n"]),
     (ragged, ["text  write-only blocks: 1 of 1\n"]),
     (resized, ["bytes to 8\n"]),
+    (cleared, ["shrink from 4,096 bytes to 512\n", "reply  unread bytes: 100..512\n"]),
 ]:
     short_report, short_memory = run(trace(300_000))
     long_report, long_memory = run(trace(2_400_000))
@@ -97,6 +104,9 @@ report, _ = run([
     f"write 0 {largest}\ncopy {largest} 0 {largest}\nread {2 * largest - 8} 8\n",
 ])
 expect(report, f"from  unread bytes: 0..{largest - 8}\n", f"to    unread bytes: 0..{largest - 8}\n")
+
+report, _ = run([f"alloc 0 {largest} all\nzero 0 {largest}\nread 8 8\n"], "--try", "all=16")
+expect(report, " bytes to 16\n", "all   unread bytes: 0..8\n", "all at 16: fits 1 of 1\n")
 
 
 def long_line(start, filler, end):
@@ -139,6 +149,21 @@ for offsets, finding in [
     report, memory = run(table(offsets), "--profiles")
     expect(report, finding)
     assert memory < least_memory + 27, f"a 64 MB table took {memory:.0f} MB"
+
+
+def cleared_table():
+    """The whole table is cleared, and the first half of its records are read."""
+    yield "alloc 0 64000000 table\nzero 0 64000000\n"
+    yield from (f"read {at} 8\n" for at in range(0, 32_000_000, 16))
+
+
+report, memory = run(cleared_table())
+expect(
+    report,
+    "32,000,000  table  unused tail: shrink from 64,000,000 bytes to 32,000,000\n",
+    "16,000,000  table  unread fields: +8..16 of each 16-byte record in 0..32000000\n",
+)
+assert memory < least_memory + 27, f"a cleared 64 MB table took {memory:.0f} MB"
 
 
 def summarized_table():
