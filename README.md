@@ -69,9 +69,10 @@ log at 32: fits 200,000 of 200,000
 Heap peak: 3,114,497 now, 3,106,209 with these sizes
 ```
 
-A block *needs* the furthest end of any access to it, or 0 if there's none, and *fits* if it needs
-that size or less. A resized block counts once. The first miss is the earliest line with an access
-that doesn't fit. Below it come the powers of two that would fit more blocks, and the greatest need.
+A block *needs* the furthest end of any read, write or copy of it, or 0 if there's none, and *fits*
+if it needs that size or less. A resized block counts once. The first miss is the earliest line with
+such an access that doesn't fit. Below it come the powers of two that would fit more blocks, and the
+greatest need.
 
 The heap peak is the most bytes live at once, over all sites, in any one run. For the second figure,
 a tried site's block counts as the tried size whenever it's larger, whether it fits or not. The two
@@ -91,11 +92,17 @@ A trace is text with one event on each line, in the order they happened.
 | `free ADDRESS` | A block is freed. |
 | `read ADDRESS SIZE` | Bytes are read. |
 | `write ADDRESS SIZE` | Bytes are written. |
+| `zero ADDRESS SIZE` | Bytes are cleared, as by `calloc`, `bzero` or `memset` to 0. |
 | `copy TO FROM SIZE` | Bytes are copied, as by `memcpy` or `memmove`. |
 
 Numbers are decimal, or hexadecimal after `0x`. Addresses have 64 bits, and sizes go up to 2^56.
 Blank lines and lines that begin with `#` are skipped. Leave out allocations that returned null.
 Write a `realloc` of a null pointer as an `alloc`, and one that freed its block as a `free`.
+
+A `zero` is a `write` that adds nothing to what a block needs, since the length that you clear would
+shrink along with it. So it doesn't hold up a suggested size, hide an uneven tail or miss a tried
+size. A block that's only cleared is write-only, and a site that has only such blocks gets no size.
+If a length wouldn't shrink, as when `memset` clears one field, trace it as a `write`.
 
 The advice is only as good as the trace. Include what libraries and system calls read and write, and
 remember that another input may use more of a buffer.
@@ -107,14 +114,15 @@ the site had its most live bytes, and *in total* counts every allocation and `re
 
 | Finding | Meaning |
 |-|-|
-| unused tail | Every access to the site's blocks fits in the smaller size. |
+| unused tail | Every read, write and copy of the site's blocks fits in the smaller size. |
 | uneven tails | The blocks used different amounts, and this is what each had to spare. |
 | untouched fields, unread fields | In every record of the span that's given, nothing accessed these bytes, or nothing read them. The fields are counted from the span's start, which is a guess. |
 | untouched bytes, unread bytes | The same, for other offsets. |
-| untouched blocks, write-only blocks | Nothing accessed these blocks, or they were written and nothing read them. |
+| untouched blocks, write-only blocks | Nothing accessed these blocks, or they were written or cleared and nothing read them. |
 
-A site's unused tail, fields and bytes never overlap, so they add up. Its findings about whole
-blocks and uneven tails may count the same bytes again.
+A site's unused tail, fields and bytes never overlap, so they add up. In a cleared array, the tail
+begins after the last record that's needed. A site's findings about whole blocks and uneven tails
+may count the same bytes again.
 
 A copy isn't a read. Its source counts as read once the copy is, through any number of further
 copies, and even after the source is freed. Bytes that are copied out of the heap count as read.
@@ -151,9 +159,13 @@ The proofs run from the parsed events to the ranked savings. They cover every tr
 refused, on any copy budget, for a run that doesn't crash. src/history.stet has their definitions.
 
 Proved:
-- **A suggested size has room for every access.** Each read, write and copy is recorded for the site
-  of every live block that it has a byte in. A suggested size is at least the furthest end of any of
-  them, and is below the site's largest block.
+- **A suggested size has room for every read, write and copy.** Each is recorded for the site of
+  every live block that it has a byte in. A suggested size is at least the furthest end of any of
+  them, and is below the site's largest block. That it's no larger than it has to be is only tested.
+- **A `zero` adds to no block's need,** and its bytes are recorded as written. That it replaces what
+  was copied to them, and that a site that's only cleared gets no size, are only tested.
+- **Findings about bytes and fields stop at the site's suggested size.** This is about the offsets
+  that they list. That the tail, fields and bytes count no byte twice is only tested.
 - **A byte or a field is called unread only if nothing read it,** in any block or record, directly
   or through any number of copies. That holds after the source is freed or moved, and when copies
   are summarized. One is called untouched only if nothing accessed it. This is about the offsets
@@ -164,15 +176,15 @@ Proved:
   doesn't touch, except to mark it as read. That it's marked only if a copy of it was read is only
   tested.
   Each run starts with no live block.
-- **Adding up runs loses no access.** Each name has one site, which has every use and the furthest
-  access of that site in every run. So the first two rules hold over all the runs. Adding up counts
-  and bytes, and which run's findings count at the peak, are only tested.
-- **A tried size misses exactly when an access doesn't fit.** A block's need starts at 0, and each
-  event raises it to just the end of its accesses to that block. At the tried size and each power of
-  two above it, a need is counted as a miss exactly when it's larger. A site has a first miss exactly
-  when its furthest access ends past the size, so a size that's suggested for it has no miss. That
-  each block is counted once, which line misses first, and which powers of two are listed are only
-  tested.
+- **Adding up runs loses no access.** Each name has one site, which has every use and the greatest
+  need of that site in every run. So the rules about suggested sizes and unread bytes hold over all
+  the runs. Adding up counts and bytes, and which run's findings count at the peak, are only tested.
+- **A tried size misses exactly when a read, write or copy doesn't fit.** A block's need starts at 0,
+  and each of those raises it to just the end of its accesses to that block. At the tried size and
+  each power of two above it, a need is counted as a miss exactly when it's larger. A site has a
+  first miss exactly when its greatest need is above the size, so a size that's suggested for it has
+  no miss. That each block is counted once, which line misses first, and which powers of two are
+  listed are only tested.
 - An event is refused exactly when it overlaps a live block, frees or moves one from the inside, or
   has a name that isn't UTF-8.
 - The counts of links between copies, which the budget goes by, miss none. Once the live blocks have
@@ -181,7 +193,8 @@ Proved:
 - No line can crash the code that parses a line.
 
 Tested on random traces, against a plain model that keeps every byte. The traces have blocks of up
-to 5,000 bytes, sizes that share a class, arrays, and addresses up to the very top:
+to 5,000 bytes, sizes that share a class, arrays, and addresses up to the very top. Half of them
+clear blocks, parts of blocks and fields:
 - The whole printed report, from the trace's text: the heading, the profiles, which savings are
   listed, their order, and the line number of a refusal. This is what checks the reading of lines
   and the wording, which no proof covers. Only where an array lies is taken on trust. Each row about
@@ -189,6 +202,7 @@ to 5,000 bytes, sizes that share a class, arrays, and addresses up to the very t
 - The same for three runs together, and that `--try` changes nothing else in the report.
 - The sizes tried, the heap peaks and the exit code, also with no copy budget. Each suggested size
   is tried in a second command, and fits all.
+- The heading and the profiles are the same if each `zero` is a `write`.
 - The findings about whole blocks: untouched blocks, write-only blocks and uneven tails.
 - No saving is overstated, or understated by more than NOTES.md allows.
 - Within the budget, nothing counts as read that wasn't. Past it, the report names each site where
@@ -196,7 +210,7 @@ to 5,000 bytes, sizes that share a class, arrays, and addresses up to the very t
 
 Tested by examples:
 - Finding strides, which is a guess.
-- Memory stays flat on seven shapes of long trace, four of which copy within a block, and on lines
+- Memory stays flat on eight shapes of long trace, four of which copy within a block, and on lines
   of 100 MB. A 64 MB block's profile and summary stay within their bits for each byte. The other
   figures for memory, and those for time, were only measured.
 - Memory stays flat over 100 large traces, 20,000 small ones, and 2 million different needs.
