@@ -179,12 +179,12 @@ Proved:
 - **Adding up runs loses no access.** Each name has one site, which has every use and the greatest
   need of that site in every run. So the rules about suggested sizes and unread bytes hold over all
   the runs. Adding up counts and bytes, and which run's findings count at the peak, are only tested.
-- **A tried size misses exactly when a read, write or copy doesn't fit.** A block's need starts at 0,
-  and each of those raises it to just the end of its accesses to that block. At the tried size and
-  each power of two above it, a need is counted as a miss exactly when it's larger. A site has a
+- **A tried size misses exactly when a read, write or copy doesn't fit.** A block's need starts at
+  0, and each of those raises it to just the end of its accesses to that block. At the tried size
+  and each power of two above it, a need is counted as a miss exactly when it's larger. A site has a
   first miss exactly when its greatest need is above the size, so a size that's suggested for it has
-  no miss. That each block is counted once, which line misses first, and which powers of two are
-  listed are only tested.
+  no miss. That each block is counted once, that a `zero` is never the first miss, which line misses
+  first, and which powers of two are listed are only tested.
 - An event is refused exactly when it overlaps a live block, frees or moves one from the inside, or
   has a name that isn't UTF-8.
 - The counts of links between copies, which the budget goes by, miss none. Once the live blocks have
