@@ -4,13 +4,21 @@ import re
 import subprocess
 
 
-def run(pieces, *options, code=0):
+def keep_to_one_core():
+    os.sched_setaffinity(0, [min(os.sched_getaffinity(0))])
+
+
+def run(pieces, *options, code=0, one_core=False):
     """Returns the report for a trace, and the program's peak memory in megabytes.
 
     The time has to be in proportion to the trace. This allows several times the usual.
     """
     child = subprocess.Popen(
-        [os.environ["PROGRAM"], *options], stdin=subprocess.PIPE, stdout=subprocess.PIPE, text=True
+        [os.environ["PROGRAM"], *options],
+        stdin=subprocess.PIPE,
+        stdout=subprocess.PIPE,
+        text=True,
+        preexec_fn=keep_to_one_core if one_core else None,
     )
     child.stdin.writelines(pieces)
     child.stdin.close()

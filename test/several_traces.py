@@ -1,6 +1,7 @@
 #!/usr/bin/env python3
 """Checks that memory doesn't depend on how many traces there are, or on how long a tried one is."""
 import sys
+from itertools import product
 
 sys.dont_write_bytecode = True
 from driver import expect, run
@@ -18,18 +19,20 @@ def left_live(blocks):
         yield f"alloc {64 * n} 64 node\ncopy {64 * n} {64 * n - 64} 24\n"
 
 
+# On one core, the peak is the same each time. On several, it varies by 10 MB from one try to the
+# next, however many traces there are, so it needs more room.
 save("heap", left_live(50_000))
-for budget in ["250000", "0"]:
+for budget, (one_core, growth) in product(["250000", "0"], [(True, 10), (False, 30)]):
     options = ["--try", "node=24", "--copy-budget", budget]
-    _, few_memory = run([], *["heap"] * 2, *options)
-    report, many_memory = run([], *["heap"] * 100, *options)
+    _, few_memory = run([], *["heap"] * 2, *options, one_core=one_core)
+    report, many_memory = run([], *["heap"] * 100, *options, one_core=one_core)
     expect(
         report,
         "100 traces, 10,000,000 events, 5,000,000 blocks, 1 site\n",
         "node at 24: fits 5,000,000 of 5,000,000\n",
         "Heap peak: 3,200,000 now, 1,200,000 with these sizes\n",
     )
-    assert many_memory < few_memory + 10, f"{few_memory:.0f} MB grew to {many_memory:.0f} MB"
+    assert many_memory < few_memory + growth, f"{few_memory:.0f} MB grew to {many_memory:.0f} MB"
 
 _, least_memory = run([])
 save("t", ["alloc 0 64 a\nread 0 8\n"])
