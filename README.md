@@ -155,42 +155,46 @@ takes about 10 s.
 
 ## What's proved and what's tested
 
-The proofs run from the parsed events to the ranked savings. They cover every trace that isn't
-refused, on any copy budget, for a run that doesn't crash. src/history.stet has their definitions.
+The proofs cover the work from parsed lines to ranked savings, for any trace that isn't refused and
+on any copy budget. src/history.stet has their definitions. They don't cover reading the files and
+options, printing the report or the exit code, and they don't rule out a crash.
+
+They show that a suggested size, and the offsets that a finding lists, are safe. These are only
+tested: that no saving is missed, the *at peak* and *in total* figures, the heap peaks, and the
+findings about untouched blocks, write-only blocks and uneven tails.
 
 Proved:
-- **A suggested size has room for every read, write and copy.** Each is recorded for the site of
-  every live block that it has a byte in. A suggested size is at least the furthest end of any of
-  them, and is below the site's largest block. That it's no larger than it has to be is only tested.
-- **A `zero` adds to no block's need,** and its bytes are recorded as written. That it replaces what
-  was copied to them, and that a site that's only cleared gets no size, are only tested.
-- **Findings about bytes and fields stop at the site's suggested size.** This is about the offsets
-  that they list. That the tail, fields and bytes count no byte twice is only tested.
+- **A suggested size has room for every read, write and copy** that has a byte in one of the site's
+  live blocks. That it's no larger than it has to be is only tested.
+- **A `zero` adds to no block's need,** and its bytes count as written. So a suggested or tried size
+  may have no room for it, even if it clears just one field. That it replaces what was copied to
+  those bytes, and that a site that's only cleared gets no size, are only tested.
+- **The bytes and fields that a finding lists stop at the site's suggested size.** That the tail,
+  fields and bytes count no byte twice is only tested.
 - **A byte or a field is called unread only if nothing read it,** in any block or record, directly
   or through any number of copies. That holds after the source is freed or moved, and when copies
-  are summarized. One is called untouched only if nothing accessed it. This is about the offsets
-  that a finding lists. Its counts of bytes, and of further spans, are only tested.
-- **Reused addresses never mix histories.** The live blocks are just those that the trace says are,
-  and no two share an address or a history. A new block's history is empty, and no earlier copy
-  leads to it or from it. An event can't change the use, reach or size of a live block that it
-  doesn't touch, except to mark it as read. That it's marked only if a copy of it was read is only
-  tested.
-  Each run starts with no live block.
-- **Adding up runs loses no access.** Each name has one site, which has every use and the greatest
-  need of that site in every run. So the rules about suggested sizes and unread bytes hold over all
-  the runs. Adding up counts and bytes, and which run's findings count at the peak, are only tested.
-- **A tried size misses exactly when a read, write or copy doesn't fit.** A block's need starts at
-  0, and each of those raises it to just the end of its accesses to that block. At the tried size
-  and each power of two above it, a need is counted as a miss exactly when it's larger. A site has a
-  first miss exactly when its greatest need is above the size, so a size that's suggested for it has
-  no miss. That each block is counted once, that a `zero` is never the first miss, which line misses
-  first, and which powers of two are listed are only tested.
-- An event is refused exactly when it overlaps a live block, frees or moves one from the inside, or
-  has a name that isn't UTF-8.
-- The counts of links between copies, which the budget goes by, miss none. Once the live blocks have
-  more links than `--copy-budget`, a copy hands on at most 16 from each block. Staying within the
-  budget is only tested.
-- No line can crash the code that parses a line.
+  are summarized. One is called untouched only if nothing accessed it.
+- **Reused addresses never mix histories.** A run starts with no live block, and from then on has
+  just those that the trace says are live. A new block starts unused, with no tie to any earlier
+  copy. An event can't change the use, need or size of a live block that it doesn't touch, except
+  to mark it as read. That this happens only when a copy of the block is read is only tested.
+- **Adding up runs loses no access.** So the rules about suggested sizes and unread bytes hold over
+  all the runs. Adding up counts and bytes, and which run gives the peak, are only tested.
+- **A tried size misses exactly when a read, write or copy doesn't fit,** and the same goes for each
+  power of two above it. So a suggested size, tried on the same traces, has no miss. That each block
+  is counted once, which line is named as the first miss, and which powers of two are listed are
+  only tested.
+- **A well-formed line is refused exactly when** it puts a block on top of a live one, frees or
+  moves a block by an address inside it, or has a site's name that isn't UTF-8.
+- **Past the copy budget, a copy passes on only a few earlier copies.** The program tracks each
+  piece of a block that was copied in and is still unread, and its count misses none. Once the live
+  blocks have more such pieces than `--copy-budget`, a copy passes on at most 16 from each block.
+- **No line can crash the code that parses a line.** Splitting the input into lines, and shortening
+  very long ones, are only tested.
+
+No bound on memory or time is proved, and staying within the copy budget is only tested. That budget
+isn't a cap on memory: the pieces in live blocks are all kept, and each of those pieces and blocks
+adds four to it.
 
 Tested on random traces, against a plain model that keeps every byte. The traces have blocks of up
 to 5,000 bytes, sizes that share a class, arrays, and addresses up to the very top. Half of them
@@ -218,4 +222,4 @@ Tested by examples:
 - Time stays in proportion to the events on those traces, and on five that read through many copies.
   Filling a buffer by copies, and reading most of a table of them, stay within the budget's memory.
 
-Checked at run time: every block is judged before the report is printed.
+Checked on every run: every block has been judged before the report is printed.
