@@ -584,3 +584,93 @@ test "a cleared array's size and fields end with its last record that's needed" 
       """
   })
 }
+
+test "clearing one field needs room" with scenarios {
+  lines = "alloc 0x1000 256 conn; zero 0x1040 32; read 0x1000 8"
+  with_tool(() => {
+    expect run_command("--try conn=8", input: lines.replace(";", "\n")) == CommandResult {
+      exit_code: 4,
+      stdout: """
+        3 events, 1 block, 1 site
+
+        Possible savings, in bytes
+        #  at peak  in total  site  finding
+        1      160       160  conn  unused tail: shrink from 256 bytes to 96
+        2       56        56  conn  untouched bytes: 8..64
+        3       32        32  conn  unread bytes: 64..96
+
+        Sizes tried, in bytes
+        conn at 8: fits 0 of 1; first miss at line 2
+          96 fits all
+        Heap peak: 256 now, 8 with these sizes
+
+        """,
+    }
+  })
+}
+
+test "clearing past a block's end needs room" with scenarios {
+  lines = "alloc 0x1000 256 conn; zero 0x1000 300; read 0x1000 8"
+  with_tool(() => {
+    expect run_command("--try conn=256", input: lines.replace(";", "\n")) == CommandResult {
+      exit_code: 4,
+      stdout: """
+        3 events, 1 block, 1 site
+        Accesses that crossed the edge of a block: 1, at conn
+
+        Possible savings, in bytes
+        #  at peak  in total  site  finding
+        1      248       248  conn  unread bytes: 8..256
+
+        Sizes tried, in bytes
+        conn at 256: fits 0 of 1; first miss at line 2
+          300 fits all
+        Heap peak: 256 now, 256 with these sizes
+
+        """,
+    }
+  })
+}
+
+test "clearing two blocks at once needs room in both" with scenarios {
+  lines = "alloc 0x1000 64 left; alloc 0x1040 64 right; zero 0x1000 128; read 0x1000 8;"
+    + "read 0x1040 16"
+  with_tool(() => {
+    expect output("", lines) == """
+      5 events, 2 blocks, 2 sites
+      Accesses that crossed the edge of a block: 2, at left, right
+
+      Possible savings, in bytes
+      #  at peak  in total  site   finding
+      1       56        56  left   unread bytes: 8..64
+      2       48        48  right  unread bytes: 16..64
+
+      """
+  })
+}
+
+test "clearing a block's old size, or just its start, needs room" with scenarios {
+  lines = "alloc 0x1000 64 grow; zero 0x1000 64; read 0x1000 8; realloc 0x1000 0x2000 128;"
+    + "zero 0x2000 64; alloc 0x3000 200 part; zero 0x3000 40"
+  with_tool(() => {
+    expect run_command("--try grow=8", input: lines.replace(";", "\n")) == CommandResult {
+      exit_code: 4,
+      stdout: """
+        7 events, 2 blocks, 2 sites
+
+        Possible savings, in bytes
+        #  at peak  in total  site  finding
+        1      200       200  part  write-only blocks: 1 of 1
+        2      160       160  part  unused tail: shrink from 200 bytes to 40
+        3       64        64  grow  unused tail: shrink from up to 128 bytes to 64
+        4       56       112  grow  unread bytes: 8..64
+
+        Sizes tried, in bytes
+        grow at 8: fits 0 of 1; first miss at line 5
+          64 fits all
+        Heap peak: 328 now, 208 with these sizes
+
+        """,
+    }
+  })
+}
