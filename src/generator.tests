@@ -89,9 +89,19 @@ pub fn Generator.step(edit self, model: Model) -> List<Event> {
   if not @has_clears or @rng.below(2) == 0 { return [event] }
   match event {
     :alloc(block, _) | :realloc(_, block) => [event, :clear(block)]
-    :store(bytes) => [:clear(bytes)]
+    :store(bytes) => [
+      :clear(if @rng.choice(live) is some(block) { @near(block, bytes) } else { bytes }),
+    ]
     else => [event]
   }
+}
+
+// Returns a region that's easily taken for the whole block, or half the time the other one. It has
+// a size that the block has had, and either end may be off by one.
+fn Generator.near(edit self, block: ModelBlock, other: Region) -> Region {
+  if @rng.below(2) == 0 { return other }
+  size = block.sizes[@rng.below(block.sizes.size)]
+  region(max(block.start + @rng.below(3) - 1, 0), max(size + @rng.below(3) - 1, 0))
 }
 
 // A region is cut short at the top of the address space.

@@ -93,11 +93,17 @@ spec fn is_recorded(
   }
 }
 
-// Every access but clearing needs room.
+// True if the step clears exactly one whole block, at the size that it has now.
+spec fn Step.clears_whole_block(self) -> Bool {
+  @event is :clear(region)
+    and any block: Placed { @before.is_live(block) and block.region == region }
+}
+
+// Every other access needs room.
 pub spec fn Step.is_recorded(self, sites: [Site]) -> Bool {
   every region: Region, use: Use {
     if @uses(region, use) {
-      is_recorded(sites, @before, region, use, @event is not :clear(_))
+      is_recorded(sites, @before, region, use, not @clears_whole_block())
     }
   }
 }
@@ -170,12 +176,13 @@ spec fn room_for(region: Region, block: Placed) -> Int {
 }
 
 // True if each block needs just what it did before, or what the step's accesses need if that's
-// more. Clearing needs nothing.
+// more. Clearing all of it, and no more, needs nothing.
 spec fn Step.raises_needs(self, after: Memory) -> Bool {
   every block: Placed {
     if @before.is_live(block) {
       after.need_of(block) == max(@before.need_of(block), match @event {
         :load(region) | :store(region) => room_for(region, block)
+        :clear(region) if region != block.region => room_for(region, block)
         :transfer(to, from) => max(room_for(to, block), room_for(from, block))
         else => 0
       })

@@ -11,7 +11,7 @@ pub data ModelBlock {
   sizes: List<Int>,             // every size that it has had
   size_at_peak: Int = 0,        // when its site first had the most live bytes
   uses: Map<Int, Use> = Map(),  // by offset
-  access_ends: List<Int> = [],  // of reads, writes and copies, and not of clearing
+  access_ends: List<Int> = [],  // of every access, but for clearing the whole block
   overruns: Int = 0,
 }
 
@@ -234,7 +234,7 @@ fn Model.access(edit self, region: Region, use: Use, is_clearing: Bool = false) 
   for index in met {
     edit block = @blocks[index]
     if start < block.start or end > block.start + block.size { block.overruns += 1 }
-    if is_clearing { continue }
+    if is_clearing and start == block.start and region.size == block.size { continue }
     block.access_ends.push(Int(end - block.start))
     @accesses.push(Access { event: @events, site: block.site, end: Int(end - block.start) })
   }

@@ -113,6 +113,27 @@ test "the heading and the profiles are the same if each zero is a write" (seed: 
   })
 }
 
+test "a zero is a write in every way, unless it clears exactly one whole block" (
+  seed: u32,
+  length: u8,
+) with scenarios {
+  (runs, model) = random_runs(seed, length, each(1, 3))
+  var written = copy runs, event = 0
+  for edit run in written {
+    for edit line in run.lines {
+      event += 1
+      if model.accesses.any(access => access.event == event) {
+        line = line.replace("zero", "write")
+      }
+    }
+  }
+
+  scenarios.run(main.main, autostart: false, () => {
+    options = "-p" + try_options(sizes_to_try(model, seed))
+    expect run_on(runs, options) == run_on(written, options)
+  })
+}
+
 fn try_options(sizes: Map<Text, Int>) -> Text {
   sizes.map((site, size) => " --try {site}={size}").join("")
 }

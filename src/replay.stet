@@ -78,7 +78,7 @@ pub fn Replay.apply(edit self, event: Event, position: Position = Position {}) {
 // Blocks that are still live are judged as if they had been freed.
 pub fn Replay.finish(take self) -> Summary {
   // Every access to a live block is in its site's profile, and within that site's reach
-  // unless it only clears.
+  // unless it clears exactly one whole block.
   claim old @was_refused or every step in old @steps { step.is_recorded(result.sites) }
 
   // Whatever was read, directly or through copies, is marked as read, on any budget.
