@@ -1,15 +1,11 @@
 # Notes
 
 ## Open questions
-- Should a `zero` of only a part of a block add to its need? Today no `zero` does, as the ticket
-  says. But a `memset` of a fixed length, such as one field's, doesn't shrink with its buffer, and
-  could run past a suggested size. README.md says to trace such a call as a `write`.
-- SPEC.md still says that a suggested size contains every access. Since the ticket, that leaves out
-  `zero` lines.
+None.
 
 ## Rules that must always hold
-1. If I shrink a site's blocks to the suggested size, every read, write and copy in my traces still
-   fits. A `zero` needs no room, since its length shrinks with the block.
+1. If I shrink a site's blocks to the suggested size, every access in my traces still fits. Only a
+   `zero` of exactly one whole block needs no room, since its length shrinks with the block.
 2. A byte, a field or a block is called unread only if nothing read it, directly or through copies.
 3. A byte or a field is called untouched only if nothing accessed it, in any block or any record.
 4. A block never inherits the history of another that had its address, or of one from another run.
@@ -17,11 +13,10 @@
 6. Memory is bounded by the live heap and the sites' profiles, however many and however long the
    traces are.
 7. A trace that's malformed or contradicts itself is refused by line number, and gets no report.
-8. A size is said to fit a block exactly when every read, write and copy of that block fits. So a
+8. A size is said to fit a block exactly when all those accesses to that block fit. So a
    suggested size, tried on the same traces, always fits all.
 9. `--try` changes no finding, and its figures are exact on any copy budget.
 10. A site's unused tail, fields and bytes never count the same byte twice.
-11. A trace with no `zero` line gets the report that it got before there was such a line, as fast.
 
 ## Other rules
 - A block that overlaps a live one, a `free` or `realloc` inside a block, and a site's name that
@@ -32,7 +27,7 @@
 - A `realloc` from address 0 is passed over, and one to address 0 puts a block there.
 - A trace has no mark at its end, so one that was cut short gets a report.
 - An access that crosses a block's edge counts for each block that it meets. A suggested size has
-  room for the part that ran past the end, unless it's a `zero`.
+  room for the part that ran past the end.
 - Both ends of a copy are accesses, so a suggested size has room for them. The move in a `realloc`
   isn't one, and nor is an access of no bytes.
 - A line ends at LF or CR LF, and can be of any length. A CR alone doesn't end it.
@@ -44,8 +39,8 @@
 - An offset counts as read if it was read in any of the site's blocks, even before it was written.
 - A suggested size ends with a whole record. A site with no access gets no size, and is listed as
   untouched blocks.
-- A site whose blocks are only cleared gets no finding about bytes or fields, even if just a part of
-  each was cleared. It needs none of its bytes, so they're all in its unused tail.
+- A site whose blocks are only cleared whole gets no finding about bytes or fields. It needs none of
+  its bytes, so they're all in its unused tail.
 - A profile is the same as if each `zero` were a `write`. So it can show more records of a cleared
   array than a finding's span has. A finding's fields go by the records in its own span.
 - A stride needs at least three repeats, and fields that differ in their use. A site has at most one

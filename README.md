@@ -69,10 +69,10 @@ log at 32: fits 200,000 of 200,000
 Heap peak: 3,114,497 now, 3,106,209 with these sizes
 ```
 
-A block *needs* the furthest end of any read, write or copy of it, or 0 if there's none, and *fits*
-if it needs that size or less. A resized block counts once. The first miss is the earliest line with
-such an access that doesn't fit. Below it come the powers of two that would fit more blocks, and the
-greatest need.
+A block *needs* the furthest end of any access to it, or 0 if there's none, and *fits* if it needs
+that size or less. Only a `zero` of exactly the whole block is left out. A resized block counts once.
+The first miss is the earliest line with such an access that doesn't fit. Below it come the powers
+of two that would fit more blocks, and the greatest need.
 
 The heap peak is the most bytes live at once, over all sites, in any one run. For the second figure,
 a tried site's block counts as the tried size whenever it's larger, whether it fits or not. The two
@@ -99,10 +99,10 @@ Numbers are decimal, or hexadecimal after `0x`. Addresses have 64 bits, and size
 Blank lines and lines that begin with `#` are skipped. Leave out allocations that returned null.
 Write a `realloc` of a null pointer as an `alloc`, and one that freed its block as a `free`.
 
-A `zero` is a `write` that adds nothing to what a block needs, since the length that you clear would
-shrink along with it. So it doesn't hold up a suggested size, hide an uneven tail or miss a tried
-size. A block that's only cleared is write-only, and a site that has only such blocks gets no size.
-If a length wouldn't shrink, as when `memset` clears one field, trace it as a `write`.
+A `zero` of exactly one whole block, at its size at that moment, adds nothing to what the block
+needs, since the length that you clear would shrink along with it. So it doesn't hold up a suggested
+size, hide an uneven tail or miss a tried size. A block that's only cleared like that is write-only,
+and a site that has only such blocks gets no size. Every other `zero` is a `write` in every way.
 
 The advice is only as good as the trace. Include what libraries and system calls read and write, and
 remember that another input may use more of a buffer.
@@ -114,7 +114,7 @@ the site had its most live bytes, and *in total* counts every allocation and `re
 
 | Finding | Meaning |
 |-|-|
-| unused tail | Every read, write and copy of the site's blocks fits in the smaller size. |
+| unused tail | Every access to the site's blocks fits in the smaller size, but for clearing one whole. |
 | uneven tails | The blocks used different amounts, and this is what each had to spare. |
 | untouched fields, unread fields | In every record of the span that's given, nothing accessed these bytes, or nothing read them. The fields are counted from the span's start, which is a guess. |
 | untouched bytes, unread bytes | The same, for other offsets. |
@@ -164,11 +164,11 @@ tested: that no saving is missed, the *at peak* and *in total* figures, the heap
 findings about untouched blocks, write-only blocks and uneven tails.
 
 Proved:
-- **A suggested size has room for every read, write and copy** that has a byte in one of the site's
-  live blocks. That it's no larger than it has to be is only tested.
-- **A `zero` adds to no block's need,** and its bytes count as written. So a suggested or tried size
-  may have no room for it, even if it clears just one field. That it replaces what was copied to
-  those bytes, and that a site that's only cleared gets no size, are only tested.
+- **A suggested size has room for every access** that has a byte in one of the site's live blocks,
+  except a `zero` of exactly one whole block. That it's no larger than it has to be is only tested.
+- **A `zero` of exactly one whole block adds nothing to its need,** and any other adds what a `write`
+  would. The bytes of both count as written. That a `zero` replaces what was copied to those bytes,
+  and that a site that's only cleared whole gets no size, are only tested.
 - **The bytes and fields that a finding lists stop at the site's suggested size.** That the tail,
   fields and bytes count no byte twice is only tested.
 - **A byte or a field is called unread only if nothing read it,** in any block or record, directly
@@ -180,10 +180,10 @@ Proved:
   to mark it as read. That this happens only when a copy of the block is read is only tested.
 - **Adding up runs loses no access.** So the rules about suggested sizes and unread bytes hold over
   all the runs. Adding up counts and bytes, and which run gives the peak, are only tested.
-- **A tried size misses exactly when a read, write or copy doesn't fit,** and the same goes for each
-  power of two above it. So a suggested size, tried on the same traces, has no miss. That each block
-  is counted once, which line is named as the first miss, and which powers of two are listed are
-  only tested.
+- **A tried size misses exactly when an access doesn't fit,** leaving out only a `zero` of exactly
+  one whole block. The same goes for each power of two above it. So a suggested size, tried on the
+  same traces, has no miss. That each block is counted once, which line is named as the first miss,
+  and which powers of two are listed are only tested.
 - **A well-formed line is refused exactly when** it puts a block on top of a live one, frees or
   moves a block by an address inside it, or has a site's name that isn't UTF-8.
 - **Past the copy budget, a copy passes on only a few earlier copies.** The program tracks each
@@ -206,7 +206,8 @@ clear blocks, parts of blocks and fields:
 - The same for three runs together, and that `--try` changes nothing else in the report.
 - The sizes tried, the heap peaks and the exit code, also with no copy budget. Each suggested size
   is tried in a second command, and fits all.
-- The heading and the profiles are the same if each `zero` is a `write`.
+- The heading and the profiles are the same if each `zero` is a `write`. So is the whole report, if
+  those that clear exactly one whole block are left as they are.
 - The findings about whole blocks: untouched blocks, write-only blocks and uneven tails.
 - No saving is overstated, or understated by more than NOTES.md allows.
 - Within the budget, nothing counts as read that wasn't. Past it, the report names each site where

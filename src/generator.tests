@@ -17,6 +17,8 @@ data Field { offset: Int, size: Int, use: FieldUse }
 type FieldUse = load | store | clear
 
 // Reads are rare in some traces, or nothing would stay unread. Half of the traces clear nothing.
+// In the others, an array's first field is read and its last two records are spare, so that it can
+// go on into a cleared tail.
 pub type Generator {
   pub readonly steps: Int,
   rng: random.Rng,
@@ -52,9 +54,9 @@ pub fn Generator.new(shape: Shape, seed: u32, length: u8) -> Generator {
     usual_size: shape.largest - 8 - rng.below(shape.largest / 4),
     header: 8 * rng.below(3),
     stride,
-    fields: List.filled_by(1 + rng.below(3), _ => {
+    fields: List.filled_by(1 + rng.below(3), index => {
       offset = rng.below(stride)
-      use = FieldUse.all[rng.below(if has_clears { 3 } else { 2 })]
+      use = FieldUse.all[rng.below(if not has_clears { 2 } else if index == 0 { 1 } else { 3 })]
       Field { offset, size: 1 + rng.below(min(stride - offset, 8)), use }
     }),
     rng,
@@ -99,7 +101,7 @@ pub fn Generator.step(edit self, model: Model) -> List<Event> {
 // Returns a region that's easily taken for the whole block, or half the time the other one. It has
 // a size that the block has had, and either end may be off by one.
 fn Generator.near(edit self, block: ModelBlock, other: Region) -> Region {
-  if @rng.below(2) == 0 { return other }
+  if @shape is :arrays or @rng.below(2) == 0 { return other }
   size = block.sizes[@rng.below(block.sizes.size)]
   region(max(block.start + @rng.below(3) - 1, 0), max(size + @rng.below(3) - 1, 0))
 }
@@ -129,18 +131,24 @@ fn Generator.part_of(edit self, live: [ModelBlock]) -> Region {
   region(block.start + offset, @rng.below(block.size - offset + 1))
 }
 
-fn Generator.records_in(self, block: ModelBlock) -> Int { max(block.size - @header, 0) / @stride }
+fn Generator.records_in(self, block: ModelBlock) -> Int {
+  max((block.size - @header) / @stride - if @has_clears { 2 } else { 0 }, 0)
+}
 
 fn Generator.field_at(self, block: ModelBlock, record: Int, field: Field) -> Region {
   region(block.start + @header + record * @stride + field.offset, field.size)
 }
 
 // Reads a block's header, and uses the fields of most of its first few records. Sometimes it only
-// clears them, and may go on to later records.
+// clears them, and may go on to later records. Sometimes it clears the whole block first.
 fn Generator.sweep(edit self, block: ModelBlock) -> List<Event> {
   from constants
 
   var events: List<Event> = [:load(region(block.start, min(@header, block.size)))]
+  if @has_clears and @rng.below(2) == 0 {
+    events.insert(0, :clear(region(block.start, block.size)))
+  }
+
   only_clears = @has_clears and @rng.below(4) == 0
   for record in 0..min(@records_in(block), 3 + @rng.below(if only_clears { 24 } else { 12 })) {
     if @rng.below(10) == 0 { continue }

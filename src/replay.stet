@@ -146,7 +146,7 @@ fn Memory.apply(edit self, event: Event, position: Position) {
     :free(address) => @free(address)
     :load(region) => @access(region, :load)
     :store(region) => @access(region, :store)
-    :clear(region) => @access(region, :clear)
+    :clear(region) => @clear(region)
     :transfer(to, from) => @transfer(to, from)
   }
 
@@ -310,7 +310,19 @@ fn Memory.transfer(edit self, to: Region, from: Region) {
   }
 }
 
-// The length that's cleared would shrink along with its block, so it needs no room there.
+fn Memory.clear(edit self, region: Region) {
+  proved require @has_packed_below(0)
+  claim @has_packed_below(0) and @has_same_blocks(old self)
+  claim Step { before: old self, event: :clear(region) }.is_recorded(@ledger.sites)
+  claim Step { before: old self, event: :clear(region) }.is_followed_by(self)
+  claim @passes_credit(Step { before: old self, event: :clear(region) })
+
+  is_whole_block = @live.find(region.start)?.region == region
+  @access(region, if is_whole_block { :clear } else { :store })
+}
+
+// `clear` is of exactly one whole block. That length would shrink along with the block, so it needs
+// no room there.
 table Access | use: Use | needs_room: Bool {
   load       | :loaded  | true
   store      | :written | true

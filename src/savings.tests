@@ -60,9 +60,11 @@ test "records that aren't used are counted apart from fields that aren't" {
   ]
 }
 
-test "no clearing needs room, wherever it starts and ends" {
-  cleared = each("100 64", "100 63", "108 56", "132 8", "90 74", "100 200")
-  expect advice_for("alloc 100 64 a; zero {cleared}; read 100 8") == [(:shrink(8), 56)]
+test "clearing needs room, unless it starts and ends where its block does" {
+  expect advice_for("alloc 100 64 a; zero 100 64; read 100 8") == [(:shrink(8), 56)]
+  cleared = each("100 63", "108 56", "132 8", "90 74", "100 200", "99 64", "101 64")
+  expect advice_for("alloc 100 64 a; zero {cleared}; read 100 8")
+    == advice_for("alloc 100 64 a; write {cleared}; read 100 8")
 }
 
 test "bytes that were cleared and then copied out are needed" {
@@ -76,9 +78,16 @@ test "a block that's only cleared has no uneven tail, and doesn't hide another's
     == [(:drop_write_only_blocks(1), 64), (:fit_each_block, 60)]
 }
 
-test "a site whose blocks are only cleared is just write-only" {
-  cleared = each("zero 0 64", "zero 0 8", "zero 16 8", "zero 0 4; zero 8 4; zero 16 4; zero 24 4")
-  expect advice_for("alloc 0 64 a; {cleared}") == [(:drop_write_only_blocks(1), 64)]
+test "a site whose blocks are only cleared gets a size just if it's in parts" {
+  expect advice_for("alloc 0 64 a; zero 0 64") == [(:drop_write_only_blocks(1), 64)]
+  for (cleared, size) in [
+    ("zero 0 8", 8),
+    ("zero 16 8", 24),
+    ("zero 0 4; zero 8 4; zero 16 4; zero 24 4", 32),
+  ] {
+    expect advice_for("alloc 0 64 a; {cleared}")[..2]
+      == [(:drop_write_only_blocks(1), 64), (:shrink(size), 64 - size)]
+  }
 }
 
 test "a cleared array ends with its last record that's needed, even if it's only written" {
@@ -90,9 +99,9 @@ test "a cleared array ends with its last record that's needed, even if it's only
   ]
 }
 
-test "records that are only cleared don't hold up a size that ends before them" {
+test "records whose fields are only cleared hold up a size" {
   fields = List.filled_by(10, n => "zero {32 + 16 * n} 4").join(";")
-  expect advice_for("alloc 0 320 a; read 0 24; {fields}") == [(:shrink(24), 296)]
+  expect advice_for("alloc 0 320 a; read 0 24; {fields}").has((:shrink(184), 136))
 }
 
 test "savings are ranked by either measure" {

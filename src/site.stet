@@ -50,7 +50,7 @@ pub type Site {
   pub readonly name: Text,
   pub readonly sizes: Sizes = Sizes.new(),
   // The furthest that any access has ended from the start of its block, even past the block's end.
-  // Clearing doesn't count, so the profile may go further.
+  // Clearing a whole block doesn't count, so the profile may go further.
   pub readonly reach: Int = 0,
   // How many accesses lay partly outside their block.
   pub readonly overruns: Int = 0,

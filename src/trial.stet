@@ -1,5 +1,5 @@
-// Tries a size on a site's blocks. A block needs the furthest end of any read, write or copy of it,
-// and fits a size if it needs that or less.
+// Tries a size on a site's blocks. A block needs the furthest end of any access to it, but for
+// clearing it whole, and fits a size if it needs that or less.
 import ./trace { Position }
 
 // A size, and how many blocks don't fit it.
