@@ -674,3 +674,20 @@ test "clearing a block's old size, or just its start, needs room" with scenarios
     }
   })
 }
+
+test "a realloc to address 0 and size 0 frees its block" with scenarios {
+  lines = "alloc 0x1000 256 a; alloc 0x3000 128 b; realloc 0x1000 0 0; realloc 0x3000 0 0;"
+    + "realloc 0 0x2000 64; read 0x2000 64"
+  with_tool(() => {
+    expect output("", lines) == """
+      6 events, 2 blocks, 2 sites
+      Accesses that met no live block: 1
+
+      Possible savings, in bytes
+      #  at peak  in total  site  finding
+      1      256       256  a     untouched blocks: 1 of 1
+      2      128       128  b     untouched blocks: 1 of 1
+
+      """
+  })
+}

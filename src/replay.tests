@@ -281,3 +281,16 @@ test "bytes that are copied out of the heap count as read" {
   expect read_of_first("copy 900 100 4") == [(0, 4)]
   expect read_of_first("copy 212 100 8") == [(4, 8)]
 }
+
+test "a block that a realloc freed isn't brought back by one from address 0" {
+  summary = replay_of("alloc 0x1000 256 a; realloc 0x1000 0 0; realloc 0 0x2000 64; read 0x2000 64")
+  expect summary.sites[0].blocks_with(:untouched) == 1
+  expect summary.counts == Counts { events: 4, outside: 1 }
+}
+
+test "any other realloc to address 0, or to size 0, keeps its block" {
+  for (to, from) in [("0 1", 0), ("1 0", 1)] {
+    summary = replay_of("alloc 16 8 a; realloc 16 {to}; realloc {from} 32 8; read 32 8")
+    expect summary.sites[0].blocks_with(:loaded) == 1 and summary.counts == Counts { events: 4 }
+  }
+}
