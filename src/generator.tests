@@ -77,8 +77,13 @@ pub fn Generator.step(edit self, model: Model) -> List<Event> {
   start = if @rng.below(8) == 0 { target.start } else { u64(@rng.choice(live)?.start else 0) }
   event: Event = match @rng.below(20 + @read_weight) {
     0..=4 => :alloc(anywhere, site_names[@rng.below(@site_count)].bytes)
-    5..=6 => :free(start)
-    7 => :realloc(start, anywhere)
+    5 => :free(start)
+    // Null pointers and sizes of 0 come both together and apart.
+    6 => :realloc(
+      start,
+      [region(0, 0), region(0, 0), region(0, 1), region(start, 0)][@rng.below(4)],
+    )
+    7 => :realloc(if @rng.below(4) == 0 { 0 } else { start }, anywhere)
     8 => :realloc(start, region(start, anywhere.size))
     9..=11 => :store(target)
     12..=19 => {

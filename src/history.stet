@@ -108,6 +108,9 @@ pub spec fn Step.is_recorded(self, sites: [Site]) -> Bool {
   }
 }
 
+// True if a realloc to this region returned no block, and so was a free.
+spec fn is_null(region: Region) -> Bool { region.start == 0 and region.size == 0 }
+
 // True if the block was live before the step, and isn't the one that it frees or moves.
 spec fn Step.spares(self, block: Placed) -> Bool {
   @before.is_live(block) and match @event {
@@ -123,7 +126,7 @@ spec fn Step.makes(self, block: Placed, after: Memory) -> Bool {
     :alloc(region, name) => block.region == region
       and after.ledger.sites.get(after.site_of(block)) is some(site)
       and site.name.bytes == name
-    :realloc(from, to) => block.region == to
+    :realloc(from, to) if not is_null(to) => block.region == to
       and after.site_of(block) == @before.site_of(block)
       and any moved: Placed {
         @before.is_live(moved) and moved.region.start == from and moved.slot == block.slot
@@ -143,7 +146,7 @@ spec fn Step.leads_to(self, after: Memory) -> Bool {
   })
     and match @event {
       :alloc(region, _) => any block: Placed { after.is_live(block) and block.region == region }
-      :realloc(from, to) => every moved: Placed {
+      :realloc(from, to) if not is_null(to) => every moved: Placed {
         if @before.is_live(moved) and moved.region.start == from {
           after.is_live(Placed { ..moved, region: to })
         }
@@ -209,6 +212,7 @@ spec fn Memory.refuses(self, event: Event) -> Bool {
     :alloc(region, name) => not is_utf8(name)
       or any block: Placed { @is_live(block) and block.is_in_the_way(region) }
     :free(address) => @is_inside_block(address)
+    :realloc(from, to) if is_null(to) => @is_inside_block(from)
     :realloc(from, to) => @is_inside_block(from) or any block: Placed {
       @is_live(block) and block.region.start != from and block.is_in_the_way(to)
     }

@@ -116,6 +116,7 @@ fn Model.is_taken(self, region: Region, leaving: Int?) -> Bool {
 
 // Returns false, and changes nothing, if the event contradicts the earlier ones.
 pub fn Model.apply(edit self, event: Event) -> Bool {
+  if event is :realloc(from, Region { start: 0, size: 0 }) { return @apply(:free(from)) }
   if @refuses(event) { return false }
   @events += 1
   match event {
