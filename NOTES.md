@@ -24,7 +24,8 @@ None.
 - An access that meets no live block, such as one to the stack or to freed memory, is counted at the
   top of the report and credited to no site. So is a `free` or `realloc` of no live block, unless
   its address is 0.
-- A `realloc` from address 0 is passed over, and one to address 0 puts a block there.
+- A `realloc` from address 0 is passed over, unless a block is live there. One to address 0 puts a
+  block there, unless its size is 0.
 - A trace has no mark at its end, so one that was cut short gets a report.
 - An access that crosses a block's edge counts for each block that it meets. A suggested size has
   room for the part that ran past the end.

@@ -97,7 +97,7 @@ A trace is text with one event on each line, in the order they happened.
 
 Numbers are decimal, or hexadecimal after `0x`. Addresses have 64 bits, and sizes go up to 2^56.
 Blank lines and lines that begin with `#` are skipped. Leave out allocations that returned null.
-Write a `realloc` of a null pointer as an `alloc`, and one that freed its block as a `free`.
+Write a `realloc` of a null pointer as an `alloc`. `realloc OLD 0 0` is the same as `free OLD`.
 
 A `zero` of exactly one whole block, at its size at that moment, adds nothing to what the block
 needs, since the length that you clear would shrink along with it. So it doesn't hold up a suggested

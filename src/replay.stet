@@ -261,6 +261,7 @@ fn Memory.reallocate(edit self, from: u64, to: Region) {
     @passes_credit(Step { before: old self, event: :realloc(from, to) })
   }
 
+  if to.start == 0 and to.size == 0 { return @free(from) }
   proof one_block_at(self)
   block = @unplace(from) else {
     // There's no site to follow this block for, but it still can't land on a live one.
