@@ -691,3 +691,20 @@ test "a realloc to address 0 and size 0 frees its block" with scenarios {
       """
   })
 }
+
+test "a read through a copy counts for what the table held when it was copied" with scenarios {
+  lines = "alloc 0x1000 16 sent; write 0x1000 16; alloc 0x1100 16 late; write 0x1100 16;"
+    + "alloc 0x2000 32 table; alloc 0x3000 32 out; copy 0x2000 0x1000 16;"
+    + "copy 0x2010 0x1000 16; copy 0x3000 0x2000 32; copy 0x2010 0x1100 16; read 0x3000 32;"
+    + "copy 0x3000 0x2000 32; read 0x3010 4"
+  with_tool(() => {
+    expect output("", lines) == """
+      13 events, 4 blocks, 4 sites
+
+      Possible savings, in bytes
+      #  at peak  in total  site  finding
+      1       12        12  late  unread bytes: 4..16
+
+      """
+  })
+}
