@@ -46,7 +46,7 @@ pub type Copies {
   // recursion.
   loose: List<Link> = [],
   budget: Budget,
-  live_links: Size = 0,
+  pub readonly live_links: Size = 0,
   snapshot_links: Size = 0,
   most_live: Int = 0,
   spare_steps: i128,

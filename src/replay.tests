@@ -1,3 +1,4 @@
+import random
 import ./generator { Generator, Shape }
 import ./model { Model, most }
 import ./sizes { Bytes }
@@ -214,6 +215,65 @@ test "one read of scattered bytes can't multiply a chain" {
   expect replay.memory.copies.kept() <= 2000
   site = replay.finish().sites[0]
   expect site.read_spans() == List.filled_by(200, at => Span { from: 2 * at, to: 2 * at + 1 })
+}
+
+// Returns how many links and snapshots there are, wherever they're kept.
+fn Replay.held(self) -> Int { @memory.copies.kept() + @memory.copies.live_links }
+
+// Copies bytes through this many new blocks, and frees all but the last. Returns their address.
+fn Replay.pass_on(edit self, from: Int, size: Int, hops: Int) -> Int {
+  var at = from
+  for hop in 0..hops {
+    next = (2 + hop) << 32
+    @play("alloc {next} {size} buffer; copy {next} {at} {size}")
+    if hop > 0 { @play("free {at}") }
+    at = next
+  }
+
+  at
+}
+
+type Hops = Int where 1 <= it <= 4
+type Reading = at_once | in_shuffled_parts | off_the_heap
+
+fn Replay.send(edit self, from: Int, size: Int, hops: Hops, reading: Reading, seed: u32) {
+  at = @pass_on(from, size, hops)
+  match reading {
+    :at_once => @play("read {at} {size}")
+    :off_the_heap => @play("copy {1 << 48} {at} {size}")
+    :in_shuffled_parts => {
+      var rng = random.new(seed), parts = List.filled_by(4, n => n * size / 4)
+      rng.shuffle(edit parts)
+      for part in parts { @play("read {at + part} {size / 4}") }
+    }
+  }
+
+  @play("free {at}")
+}
+
+test "copies that have been read don't pile up, however they came and went" (
+  before: Hops,
+  after: Hops,
+  reading: Reading,
+  is_sent_by_item: Bool,
+  seed: u32,
+) {
+  var replay = Replay.new()
+  (table, items, few) = (1 << 32, 2000, 1500)
+  replay.play("alloc {table} {16 * items} table")
+  for n in 0..items {
+    replay.play("alloc 0 16 item; write 0 16")
+    from = replay.pass_on(0, 16, before - 1)
+    replay.play("copy {table + 16 * n} {from} 16; free {from}; free 0")
+    if is_sent_by_item {
+      replay.send(table + 16 * n, 16, after, reading, seed +% u32(n))
+      expect replay.held() < few
+    }
+  }
+
+  for _ in 0..100 { replay.send(table, 16 * items, after, reading, seed) }
+  expect replay.held() < few
+  expect replay.finish().sites.all(site => site.blocks_with(:loaded) == site.blocks())
 }
 
 test "a reused address starts a new history" {
