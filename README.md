@@ -147,6 +147,9 @@ take twice as much, however many traces there are. A site that's tried takes up 
 | 10 million events over 50,000 live blocks, a fifth of them copies | 13 s | 120 MB |
 | 8 million events, over the 16-byte records of one 64 MB block | 1 s | 23 MB |
 
+A copy that has been read through a further copy is let go a little later, by a sweep that keeps pace
+with the copying.
+
 A read takes a step for each unread copy that its bytes have been through. For chains of more than
 16 copies, the steps have a budget too: 16 times `--copy-budget`, and 4 more for each event. A long
 chain that's read when they've run out is merged into the summary. A copy takes a step for each
@@ -218,6 +221,8 @@ Tested by examples:
 - Memory stays flat on eight shapes of long trace, four of which copy within a block, and on lines
   of 100 MB. A 64 MB block's profile and summary stay within their bits for each byte. The other
   figures for memory, and those for time, were only measured.
+- Copies that were read through a further copy are let go: a 1 MB table of them is sent 20,000 times
+  in seconds, and a 64 MB log takes under 20 MB. That's also tested on random routes, by a count.
 - Memory stays flat over 100 large traces, 20,000 small ones, and 2 million different needs.
 - A read in one run doesn't count for a copy in another, even one that was summarized.
 - Time stays in proportion to the events on those traces, and on five that read through many copies.

@@ -3,7 +3,8 @@
 // A copy takes a snapshot of its source: the block, and the links that the block had at that
 // moment. The destination gets a link to the snapshot. A snapshot outlives its block for as long as
 // a link leads to it, and later changes to the block or its address don't affect it. A read follows
-// the links and removes them, since they have nothing more to tell.
+// the links and removes them, since they have nothing more to tell. Other links to the same bytes
+// are then spent too, and a sweep removes those from time to time.
 //
 // proofs/copies.stet explains the claims. `stet doc src/copies.stet --code` prints this without
 // them.
@@ -32,6 +33,8 @@ pub data Budget {
   // How many links a copy may hand on from one block, once the live blocks have over `base`. Until
   // then it's 64 times as many, as bundling them makes chains longer and so leads to summaries.
   per_copy: Size = 16,
+  // How many links and snapshots may be added between sweeps, however few the last one left.
+  between_sweeps: Size = 1024,
 }
 
 pub const default_base = 250_000
@@ -50,6 +53,9 @@ pub type Copies {
   snapshot_links: Size = 0,
   most_live: Int = 0,
   spare_steps: i128,
+  // How many links have been duplicated since the last sweep, and the load that brings on the next.
+  duplicated: Int = 0,
+  sweep_at: Int = 0,
 }
   // A snapshot is never dropped, or its number reused, while a link leads to it.
   claim every snapshot: Size { @spare_holds(snapshot) >= 0 }
@@ -111,8 +117,41 @@ pub fn Copies.keep_within_budget(edit self, edit ledger: Ledger, live: LiveBlock
   }
 
   @spare_steps += @budget.steps_per_event
+  if @load() > @sweep_at { @sweep(edit ledger) }
   @most_live = max(@most_live, live.size + @live_links)
   if @kept() > @limit() { @shed_longest_chains(edit ledger, live) }
+}
+
+// Spent links cost memory while they're kept, and time whenever they're duplicated.
+fn Copies.load(self) -> Int { @kept() + @live_links + @duplicated / 8 }
+
+// Removes the links that are spent. The load has to double before the next sweep, so that sweeping
+// takes only a share of the time.
+fn Copies.sweep(edit self, edit ledger: Ledger) {
+  proved require @is_ready(ledger)
+  claim @is_ready(ledger) and ledger.extends(old ledger) and ledger.keeps_blocks(old ledger)
+  claim @adds_no_link(old self)
+  claim every end: Ledger, slot: Size, at: Offset {
+    if end.extends(ledger) { @keeps_byte(old self, slot, at, end) }
+  }
+
+  var links = List<Link>()
+  for slot in 0..@links.size {
+    @links[slot].list_within(everything, edit links)
+    for link in links {
+      if @is_spent(ledger, link) { @on_read(edit ledger, slot, link.span) }
+    }
+  }
+
+  @duplicated = 0
+  @sweep_at = 2 * @load() + @links.size / 4 + @budget.between_sweeps
+}
+
+// Returns true if following the link would do nothing but remove it.
+fn Copies.is_spent(self, ledger: Ledger, link: Link) -> Bool {
+  source = @snapshots.at(link.source)
+  source.links.first_meeting(link.origin()) is none
+    and ledger.is_known_read(source.block, link.origin())
 }
 
 // Hands chains over to the ledger's summary, until half the budget is free. That can hide a saving,
@@ -286,7 +325,7 @@ pub fn Copies.forget(edit self, edit ledger: Ledger, slot: Size, span: Span) {
 // Adds bytes of a live block to the copy that's under way, which starts at offset `start` in that
 // block. All of a copy is packed before any is delivered, as its two ends may overlap.
 pub fn Copies.pack(edit self, edit ledger: Ledger, slot: Size, span: Span, start: Int) {
-  proved require every at: Offset {
+  proved require span.from < span.to and every at: Offset {
     if @has_packed(at) { at < span.from - start }
   }
 
@@ -316,6 +355,7 @@ pub fn Copies.pack(edit self, edit ledger: Ledger, slot: Size, span: Span, start
   // unless its links have to be bundled.
   is_crowded = @loose.size > @budget.per_copy * if @live_links > @budget.base { 1 } else { 64 }
   if is_crowded or not ledger.is_known_read(slot, span) { @take_snapshot(edit ledger, slot, span) }
+  prove every at: Size { hop_in(@loose, at) is none or span.has(at) }
   @wrap_loose(start)
 }
 
@@ -347,6 +387,7 @@ fn Copies.share(edit self, slot: Size, span: Span) {
 
   if not @has_links(slot) { return }
   @links[slot].list_within(span, edit @loose)
+  @duplicated += @loose.size
   for done, link in @loose {
     invariant every snapshot: Size {
       @snapshots.holds(snapshot)
@@ -657,6 +698,8 @@ fn Copies.follow(edit self, edit ledger: Ledger, link: Link, ceiling: Int) {
       prove next_hop(cut.snapshots, hop) is none            // by `loosen_snapshot`
     }
   }
+
+  if @loose.size == first { return }
 
   // One read of scattered bytes could split every link of a long chain into as many pieces.
   if @kept() > ceiling or not @spend_step(link.source) { @shed_loose(edit ledger, slot, first) }

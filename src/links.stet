@@ -240,6 +240,20 @@ fn ByEnd.list_within(self, span: Span, edit parts: List<Link>) {
   }
 }
 
+// Returns the whole of the first link that has a byte in the span.
+pub fn Links.first_meeting(self, span: Span) -> Link? {
+  link = match self {
+    :empty => return none
+    :one(only) => only
+    :many(by_end) => {
+      var later = by_end.links.iter().greater_than(span.from)
+      copy (try later.next()).value
+    }
+  }
+
+  if link.within(span.from, span.to) is none { none } else { link }
+}
+
 // Removes the part of the first link that lies in the span. Returns it, and how many links are left
 // of that one: up to two, with one on each side.
 pub fn Links.cut_first(edit self, span: Span) -> (Link, Size)? {

@@ -23,6 +23,8 @@ test "links agree with a list of bytes" (steps: List<Step>) {
     span = Span { from: min(step.a, step.b), to: max(step.a, step.b) }
     inside = bytes.filter(byte => span.from <= byte.0 < span.to)
     expect bytes_of(links.list(span)) == inside
+    expect links.first_meeting(span) == links.list(offsets.everything)
+      .first_where(link => inside.any(byte => bytes_of([link]).has(byte)))
 
     var removed = List<Link>(), count = links.size()
     while links.cut_first(span) is some((part, remnants)) {

@@ -20,7 +20,7 @@ data Options {
   sites: List<Text>,  // print this site's profile
   flat: Bool,  // in a profile, list every record and not just one for all
   tries: List<cli.AnyText>,  // say how many of this site's blocks fit in this size
-  copy_budget: Size = default_base,  // remember up to N unread copies
+  copy_budget: Size = default_base,  // follow N more copies one by one; this doesn't cap memory
 } where files.count(file => file.path() is none) <= 1, "standard input (-) can be read only once"
 
 Options is cli.Cli {

@@ -68,7 +68,8 @@ fn Site.read_spans(self) -> List<Span> { @profile.loaded.spans().list() }
 
 test "every site agrees with the model" (seed: u32, length: u8) {
   bundling = Budget { base: 0, per_live: 1 << 20, steps_per_event: 1 << 20, per_copy: 1 }
-  (summary, model) = replay_both(seed, length, each(Budget {}, bundling))
+  (summary, model) =
+    replay_both(seed, length, each(Budget {}, Budget { between_sweeps: 0 }, bundling))
   expect summary.counts.outside == model.outside
   expect summary.counts.stray_frees == model.stray_frees
   expect summary.sites.sum(site => site.blocks()) == model.blocks.size
@@ -96,7 +97,7 @@ test "on any budget, nothing that was read is called unread, and every guess is 
   length: u8,
   base: Tiny,
 ) {
-  short_of_memory = Budget { base, per_live: 0, per_copy: base }
+  short_of_memory = Budget { base, per_live: 0, per_copy: base, between_sweeps: base }
   short_of_time = Budget { base, per_live: 1000, short_chain: base % 2, steps_per_event: 0 }
   (summary, model) = replay_both(seed, length, each(short_of_memory, short_of_time))
   for site in summary.sites {
