@@ -708,3 +708,22 @@ test "a read through a copy counts for what the table held when it was copied" w
       """
   })
 }
+
+test "a table's other fields are still followed once its keys have been read" with scenarios {
+  lines = "alloc 0x1000 64 input; write 0x1000 64; alloc 0x2000 64 table;"
+    + "alloc 0x3000 64 backup; copy 0x2000 0x1000 64; free 0x1000; read 0x2000 8;"
+    + "read 0x2010 8; read 0x2020 8; read 0x2030 8; copy 0x3000 0x2000 64; read 0x3008 4;"
+    + "read 0x3018 4; read 0x3028 4; read 0x3038 4"
+  with_tool(() => {
+    expect output("", lines) == """
+      15 events, 3 blocks, 3 sites
+
+      Possible savings, in bytes
+      #  at peak  in total  site    finding
+      1       48        48  backup  unread fields: +0..8, +12..16 of each 16-byte record in 0..64
+      2       16        16  input   unread fields: +12..16 of each 16-byte record in 0..64
+      3       16        16  table   unread fields: +12..16 of each 16-byte record in 0..64
+
+      """
+  })
+}
