@@ -47,7 +47,11 @@ fn replay_run(
   for _ in 0..generator.steps {
     for event in generator.step(model) {
       if model.apply(event) {
+        pieces = replay.memory.copies.live_links
         replay.apply(event)
+
+        // Every later copy of a block pays for its pieces, so a read mustn't make more of them.
+        expect event is not :load(_) or replay.memory.copies.live_links <= pieces
         expect replay.memory.copies.kept() <= replay.memory.copies.limit()
       } else {
         var doomed = copy replay
@@ -275,6 +279,34 @@ test "copies that have been read don't pile up, however they came and went" (
   for _ in 0..100 { replay.send(table, 16 * items, after, reading, seed) }
   expect replay.held() < few
   expect replay.finish().sites.all(site => site.blocks_with(:loaded) == site.blocks())
+}
+
+type ShortChain = Int where 1 <= it <= 16
+
+test "reading parts of a copy doesn't cut it up, however it came and they're read" (
+  before: ShortChain,
+  after: Hops,
+  reading: Reading,
+  fields: List<u8>,
+) {
+  var replay = Replay.new()
+  replay.play("alloc 0 2048 input; write 0 2048")
+  table = 1 << 32
+  from = replay.pass_on(0, 2048, before - 1)
+  replay.play("alloc {table} 2048 table; copy {table} {from} 2048; free {from}")
+  held = replay.held()
+  for field in fields {
+    if after == 1 {
+      replay.play("read {table + 8 * Int(field)} 4")
+    } else {
+      replay.send(table + 8 * Int(field), 4, after - 1, reading, field)
+    }
+
+    expect replay.held() <= held
+  }
+
+  expect replay.finish().sites[0].read_spans()
+    == Set.of(fields).keys().sorted().map(n => Span { from: 8 * Int(n), to: 8 * Int(n) + 4 })
 }
 
 test "a reused address starts a new history" {
