@@ -154,7 +154,8 @@ A read takes a step for each unread copy that its bytes have been through. For c
 16 copies, the steps have a budget too: 16 times `--copy-budget`, and 4 more for each event. A long
 chain that's read when they've run out is merged into the summary. A copy takes a step for each
 unread copy in its source, and that has no budget: copying a table of 10,000 of them 10,000 times
-takes about 10 s.
+takes about 10 s. A copy that's partly read is still one unread copy, however its reads are
+scattered. But one whose middle is overwritten becomes two.
 
 ## What's proved and what's tested
 
@@ -223,6 +224,8 @@ Tested by examples:
   figures for memory, and those for time, were only measured.
 - Copies that were read through a further copy are let go: a 1 MB table of them is sent 20,000 times
   in seconds, and a 64 MB log takes under 20 MB. That's also tested on random routes, by a count.
+- A 1 MB copy that's read field by field is backed up 20,000 times in seconds, and a 64 MB one takes
+  under 50 MB. That no read cuts a live block's copy in two is also tested on the random traces.
 - Memory stays flat over 100 large traces, 20,000 small ones, and 2 million different needs.
 - A read in one run doesn't count for a copy in another, even one that was summarized.
 - Time stays in proportion to the events on those traces, and on five that read through many copies.

@@ -3,8 +3,9 @@
 // A copy takes a snapshot of its source: the block, and the links that the block had at that
 // moment. The destination gets a link to the snapshot. A snapshot outlives its block for as long as
 // a link leads to it, and later changes to the block or its address don't affect it. A read follows
-// the links and removes them, since they have nothing more to tell. Other links to the same bytes
-// are then spent too, and a sweep removes those from time to time.
+// the links and removes them, since they have nothing more to tell. But it never cuts a live
+// block's link in two, as following one again does no harm. So links can be spent, by reads like
+// that or by reads of other copies, and a sweep removes those from time to time.
 //
 // proofs/copies.stet explains the claims. `stet doc src/copies.stet --code` prints this without
 // them.
@@ -135,7 +136,15 @@ fn Copies.sweep(edit self, edit ledger: Ledger) {
     if end.extends(ledger) { @keeps_byte(old self, slot, at, end) }
   }
 
+  // A link is spent only once those behind it have gone.
   var links = List<Link>()
+  for snapshot in @linked_snapshots() {
+    @snapshots.at(snapshot).links.list_within(everything, edit links)
+    for link in links {
+      if @is_spent(ledger, link) { @follow_from(edit ledger, snapshot, link.span) }
+    }
+  }
+
   for slot in 0..@links.size {
     @links[slot].list_within(everything, edit links)
     for link in links {
@@ -144,11 +153,43 @@ fn Copies.sweep(edit self, edit ledger: Ledger) {
   }
 
   @duplicated = 0
-  @sweep_at = 2 * @load() + @links.size / 4 + @budget.between_sweeps
+  @sweep_at = 2 * @load() + (@links.size + @snapshots.entries.size) / 4 + @budget.between_sweeps
+}
+
+// Lists the snapshots that have links, with the shallowest first.
+fn Copies.linked_snapshots(self) -> List<Size> {
+  var linked = List<Size>()
+  for snapshot, entry in @snapshots.entries {
+    if entry.value.links is not :empty { linked.push(snapshot) }
+  }
+
+  linked.sort_by_int(snapshot => @snapshots.at(snapshot).depth)
+  linked
+}
+
+// Follows a snapshot's links in the span, and removes them.
+fn Copies.follow_from(edit self, edit ledger: Ledger, snapshot: Size, span: Span) {
+  proved require @is_ready(ledger)
+  claim @is_ready(ledger) and ledger.extends(old ledger) and ledger.keeps_blocks(old ledger)
+  claim @adds_no_link(old self)
+  claim every end: Ledger, slot: Size, at: Offset {
+    if end.extends(ledger) { @keeps_byte(old self, slot, at, end) }
+  }
+
+  @loosen_snapshot(snapshot, span)
+  @follow_loose(edit ledger)
+  proof links_are_held(self)
 }
 
 // Returns true if following the link would do nothing but remove it.
 fn Copies.is_spent(self, ledger: Ledger, link: Link) -> Bool {
+  proved require pins_blocks(@snapshots, ledger)
+  claim every end: Ledger {
+    if result and @snapshots.holds(link.source) > 0 and end.extends(ledger) {
+      is_followed(@snapshots, link, end)
+    }
+  }
+
   source = @snapshots.at(link.source)
   source.links.first_meeting(link.origin()) is none
     and ledger.is_known_read(source.block, link.origin())
@@ -298,9 +339,46 @@ pub fn Copies.on_read(edit self, edit ledger: Ledger, slot: Size, span: Span) {
   }
 
   if not @has_links(slot) { return }
+  if @links[slot].middle(span) is some(part) {
+    return @follow_in_place(edit ledger, proof_only(slot), part)
+  }
+
   @loosen_block(slot, span)
   @follow_loose(edit ledger)
   proof links_are_held(self)
+}
+
+// Follows a part of a live block's link, and leaves the link whole.
+fn Copies.follow_in_place(edit self, edit ledger: Ledger, slot: ProofOnly<Size>, part: Link) {
+  proved require @is_ready(ledger) and every at: Size {
+    if part.span.has(at) { @hop(slot, at) == part.hop(at) }
+  }
+
+  claim @is_ready(ledger) and ledger.extends(old ledger) and ledger.keeps_blocks(old ledger)
+  claim identical(@links, old @links)
+  claim every end: Ledger, other: Size, at: Offset {
+    if end.extends(ledger) { @keeps_byte(old self, other, at, end) }
+  }
+
+  claim every end: Ledger, at: Offset {
+    if end.extends(ledger) and part.span.has(at) { (old self).credits_byte(slot, at, end) }
+  }
+
+  proof links_are_held(self)
+  prove @hop(slot, part.span.from) is not none and @snapshots.holds(part.source) > 0
+  if @is_spent(ledger, part) { return }
+  @duplicate(part)
+  spec duplicated = self
+  prove @loose[0] == part
+  @follow_loose(edit ledger)
+  proof links_are_held(self)
+  prove every end: Ledger {
+    if end.extends(ledger) { is_followed(duplicated.snapshots, part, end) }
+  }
+
+  prove every end: Ledger {
+    if end.extends(ledger) { is_followed(old @snapshots, part, end) }
+  }
 }
 
 // Forgets where these bytes of a live block came from, as they've been overwritten or freed.
@@ -397,6 +475,17 @@ fn Copies.share(edit self, slot: Size, span: Span) {
     @snapshots.hold(link.source)
   }
 
+  proof holds_change_nothing(@snapshots, old @snapshots)
+}
+
+// Adds a part of a link to the loose ones, and leaves the link as it is.
+fn Copies.duplicate(edit self, part: Link) {
+  claim @has_same_credit(old self) and @keeps_spare_holds(old self)
+  claim has_same_snapshots(@snapshots, old @snapshots) and @loose == old @loose + [part]
+
+  @snapshots.hold(part.source)
+  @loose.push(part)
+  @duplicated += 1
   proof holds_change_nothing(@snapshots, old @snapshots)
 }
 
@@ -683,6 +772,29 @@ fn Copies.follow(edit self, edit ledger: Ledger, link: Link, ceiling: Int) {
   slot = @snapshots.at(link.source).block
   ledger.mark_read(slot, link.origin())
   spec marked = ledger
+
+  // Cutting a link here saves later reads from walking its chain again. That's worth the memory if
+  // there's plenty to spare, or if the chain is long.
+  if @kept() > @budget.base / 4
+      and @snapshots.at(link.source).links.middle(link.origin()) is some(part)
+      and @snapshots.at(part.source).depth <= @budget.short_chain {
+    @duplicate(part)
+    prove @loose[@loose.size - 1] == part
+    prove every end: Ledger, at: Offset {
+      if end.extends(ledger) and @has_followed(end) { credits(old @snapshots, link.hop(at), end) }
+    } by {
+      if link.hop(at) is some(hop) {
+        prove is_held(old @snapshots, hop)
+          and place_of(old @snapshots, hop) == marked.place(slot, hop.at)
+        prove end.counts_as_read(marked.place(slot, hop.at))
+        prove next_hop(old @snapshots, hop) == part.hop(hop.at)
+        prove credits(@snapshots, part.hop(hop.at), end)
+      }
+    }
+
+    return
+  }
+
   first = @loose.size
   @loosen_snapshot(link.source, link.origin())
   spec cut = self

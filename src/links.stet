@@ -242,6 +242,18 @@ fn ByEnd.list_within(self, span: Span, edit parts: List<Link>) {
 
 // Returns the whole of the first link that has a byte in the span.
 pub fn Links.first_meeting(self, span: Span) -> Link? {
+  claim if result is none {
+    every at: Size {
+      if span.has(at) { @hop(at) is none }
+    }
+  }
+
+  claim if result is some(link) {
+    every at: Size {
+      if link.span.has(at) { @hop(at) == link.hop(at) }
+    }
+  }
+
   link = match self {
     :empty => return none
     :one(only) => only
@@ -252,6 +264,18 @@ pub fn Links.first_meeting(self, span: Span) -> Link? {
   }
 
   if link.within(span.from, span.to) is none { none } else { link }
+}
+
+// Returns the part of a link that lies in the span, if cutting it out would leave two pieces.
+pub fn Links.middle(self, span: Span) -> Link? {
+  claim if result is some(part) {
+    part.span == span and every at: Size {
+      if span.has(at) { @hop(at) == part.hop(at) }
+    }
+  }
+
+  link = try @first_meeting(span)
+  if link.span.from < span.from and span.to < link.span.to { Link { ..link, span } } else { none }
 }
 
 // Removes the part of the first link that lies in the span. Returns it, and how many links are left

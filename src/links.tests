@@ -27,12 +27,14 @@ test "links agree with a list of bytes" (steps: List<Step>) {
       .first_where(link => inside.any(byte => bytes_of([link]).has(byte)))
 
     var removed = List<Link>(), count = links.size()
+    (middle, before) = (links.middle(span), count)
     while links.cut_first(span) is some((part, remnants)) {
       removed.push(part)
       count += remnants - 1
     }
 
     expect bytes_of(removed) == inside and links.size() == count
+    expect middle == if count > before { removed[0] } else { none }
     bytes.retain(byte => not inside.has(byte))
     if step.is_refilled and span.size() > 0 {
       link = Link { span, source, shift: 100 * source }

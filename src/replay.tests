@@ -71,9 +71,9 @@ fn Site.uses(self) -> List<Use> {
 fn Site.read_spans(self) -> List<Span> { @profile.loaded.spans().list() }
 
 test "every site agrees with the model" (seed: u32, length: u8) {
+  sweeping = Budget { base: 0, per_live: 1 << 20, steps_per_event: 1 << 20, between_sweeps: 0 }
   bundling = Budget { base: 0, per_live: 1 << 20, steps_per_event: 1 << 20, per_copy: 1 }
-  (summary, model) =
-    replay_both(seed, length, each(Budget {}, Budget { between_sweeps: 0 }, bundling))
+  (summary, model) = replay_both(seed, length, each(Budget {}, sweeping, bundling))
   expect summary.counts.outside == model.outside
   expect summary.counts.stray_frees == model.stray_frees
   expect summary.sites.sum(site => site.blocks()) == model.blocks.size
@@ -206,8 +206,9 @@ test "with no steps to spare, a read summarizes a long chain, and still follows 
   for _ in 0..16 { replay.play("copy 100 100 8") }
   replay.play("read 202 1; read 102 1")
 
-  // The long chain is down to two snapshots. Each link that's left has been cut in two by a read.
-  expect replay.memory.copies.kept() == (2 + 2 * 1) + (16 + 2 * 15)
+  // The long chain is down to two snapshots. The link between them has been cut in two by a read,
+  // and those of the short chain haven't.
+  expect replay.memory.copies.kept() == (2 + 2 * 1) + (16 + 15)
   expect replay.finish().sites.all(site => site.read_spans() == [Span { from: 2, to: 3 }])
 }
 
@@ -263,7 +264,7 @@ test "copies that have been read don't pile up, however they came and went" (
   is_sent_by_item: Bool,
   seed: u32,
 ) {
-  var replay = Replay.new()
+  var replay = Replay.new(each(Budget {}, Budget { base: 0, per_live: 1 << 20 }))
   (table, items, few) = (1 << 32, 2000, 1500)
   replay.play("alloc {table} {16 * items} table")
   for n in 0..items {
@@ -288,8 +289,9 @@ test "reading parts of a copy doesn't cut it up, however it came and they're rea
   after: Hops,
   reading: Reading,
   fields: List<u8>,
+  base: u8,
 ) {
-  var replay = Replay.new()
+  var replay = Replay.new(Budget { base, per_live: 100 })
   replay.play("alloc 0 2048 input; write 0 2048")
   table = 1 << 32
   from = replay.pass_on(0, 2048, before - 1)
@@ -302,7 +304,8 @@ test "reading parts of a copy doesn't cut it up, however it came and they're rea
       replay.send(table + 8 * Int(field), 4, after - 1, reading, field)
     }
 
-    expect replay.held() <= held
+    expect replay.memory.copies.live_links <= 1
+    expect replay.held() <= max(held, Int(base) / 4 + 2)
   }
 
   expect replay.finish().sites[0].read_spans()
