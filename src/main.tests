@@ -727,3 +727,32 @@ test "a table's other fields are still followed once its keys have been read" wi
       """
   })
 }
+
+// The same 33 fields are read in the first half of an array of 1,000-byte records.
+fn wide_records(used: Int) -> Text {
+  var lines = "alloc 0x10000 {2000 * used} conn;"
+  for n in 0..used {
+    for field in 0..33 {
+      lines.add("read {0x10000 + 1000 * n + field * (field + 9) / 2} 4;")
+    }
+  }
+
+  lines
+}
+
+test "records with many separate fields get their stride" with scenarios {
+  with_tool(() => {
+    expect output("", wide_records(10)) == """
+      331 events, 1 block, 1 site
+
+      Possible savings, in bytes
+      #  at peak  in total  site  finding
+      1   10,000    10,000  conn  unused tail: shrink from 20,000 bytes to 10,000
+      2    8,680     8,680  conn  untouched fields: +4..5, +9..11, +15..18, +22..26 and 29 more of each 1,000-byte record in 0..10000
+
+      """
+    report = output("", wide_records(200))
+    expect report.contains("unused tail: shrink from 400,000 bytes to 200,000\n")
+    expect report.contains(" of each 1,000-byte record in 0..200000\n")
+  })
+}
