@@ -36,6 +36,49 @@ test "fields that are read in only some records don't hide the stride" {
   expect stride_of(picture) == 24
 }
 
+// Fields may lie anywhere, may have several uses, may be aligned, or may be evenly spaced.
+type Layout = packed | mixed | aligned | even
+
+// Draws a record as a list of fields, each of which ends with its gap.
+fn fields_of(layout: Layout, count: Int) -> List<Text> {
+  var rng = random.new(u32(count))
+  var fields = List.filled_by(count, _ => match layout {
+    :packed => "r".repeat(1 + rng.below(8)) + ".".repeat(1 + rng.below(12))
+    :mixed => ["rrrr", "wwww", "rrww"][rng.below(3)] + ".".repeat(4 + 4 * rng.below(2))
+    :aligned => "rrrr" + ".".repeat(4 + 8 * rng.below(2))
+    :even => "rrrr...."
+  })
+
+  // One longer gap keeps the record from being an array itself.
+  fields[count - 1].add(".".repeat(40))
+  fields
+}
+
+test "a record's stride is found however many fields it has, up to 100" {
+  record = fields_of(each(Layout.all), each(1..101)).join("")
+  expect stride_of(each("", "rrrrrrrrwwww") + record.repeat(60)) == record.size
+}
+
+test "a few wide records are enough, if their fields are uneven" {
+  record = fields_of(each(Layout.packed, Layout.mixed), each(10, 33, 64, 100)).join("")
+  expect stride_of(record.repeat(each(3, 4, 10))) == record.size
+}
+
+test "wide records are found even if some of them, or some of their fields, are unused" {
+  fields = fields_of(each(Layout.packed, Layout.mixed, Layout.aligned), each(10, 33, 64, 100))
+  record = fields.join("")
+  expect stride_of(sparse_table(record, 300, each(30, 90), 1)) == record.size
+
+  var rng = random.new(7), picture = ""
+  for _ in 0..100 {
+    for field in fields {
+      picture.add(if rng.below(3) > 0 { field } else { ".".repeat(field.size) })
+    }
+  }
+
+  expect stride_of(picture) == record.size
+}
+
 test "there's no stride without repeats" {
   expect stride_of(each("", "r", "rrrr....", "rr..rr..", "r..rr.....rrrw.......rrrrrww.")) is none
   var rng = random.new(each(1, 2, 3)), noise = ""
