@@ -46,7 +46,8 @@ None.
   array than a finding's span has. A finding's fields go by the records in its own span.
 - A stride needs at least three repeats, and fields that differ in their use. A site has at most one
   array, which may have a header and a trailer. Where its first record starts is a guess, so the
-  fields may be shown rotated. Records with more than 1,024 fields are taken for noise.
+  fields may be shown rotated. README.md has the limit on fields in use. Whatever the stride, a
+  record whose profile would have more than 1,024 rows is taken for noise.
 - Where a site's blocks differ in size by less than 3%, a saving may be understated by up to 3% of
   their bytes, and so a smaller one may be left out.
 - In the total for uneven tails, a block that was resized counts once, at its largest size.

@@ -124,6 +124,10 @@ A site's unused tail, fields and bytes never overlap, so they add up. In a clear
 begins after the last record that's needed. A site's findings about whole blocks and uneven tails
 may count the same bytes again.
 
+The size of a record is a guess. It's looked for in records with up to 128 separate fields in use,
+and needs at least three records, or more if the fields are evenly spaced or seldom used. A wider
+record may be shown as several smaller ones, or not at all. What's listed is still safe.
+
 A copy isn't a read. Its source counts as read once the copy is, through any number of further
 copies, and even after the source is freed. Bytes that are copied out of the heap count as read.
 
@@ -218,7 +222,7 @@ clear blocks, parts of blocks and fields:
   something may have.
 
 Tested by examples:
-- Finding strides, which is a guess.
+- Finding strides, which is a guess. It's tried on four layouts of every width up to 128 fields.
 - Memory stays flat on eight shapes of long trace, four of which copy within a block, and on lines
   of 100 MB. A 64 MB block's profile and summary stay within their bits for each byte. The other
   figures for memory, and those for time, were only measured.

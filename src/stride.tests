@@ -54,8 +54,8 @@ fn fields_of(layout: Layout, count: Int) -> List<Text> {
   fields
 }
 
-test "a record's stride is found however many fields it has, up to 100" {
-  record = fields_of(each(Layout.all), each(1..101)).join("")
+test "a record's stride is found however many fields it has, up to 128" {
+  record = fields_of(each(Layout.all), each(1..129)).join("")
   expect stride_of(each("", "rrrrrrrrwwww") + record.repeat(60)) == record.size
 }
 
@@ -77,6 +77,11 @@ test "wide records are found even if some of them, or some of their fields, are 
   }
 
   expect stride_of(picture) == record.size
+}
+
+test "two arrays of small records aren't taken for one of wide records" {
+  (first, second) = ("rr..ww..rrrr....w.r.", "rrrr..ww..r...ww....rr..w...")
+  expect stride_of(first.repeat(each(200, 1000)) + second.repeat(each(50, 200, 3000))) == first.size
 }
 
 test "there's no stride without repeats" {
