@@ -38,8 +38,8 @@ None.
   for a copy in another.
 - A file that's named twice is two runs.
 - An offset counts as read if it was read in any of the site's blocks, even before it was written.
-- A suggested size ends with a whole record. A site with no access gets no size, and is listed as
-  untouched blocks.
+- A suggested size ends with a whole record, if an array was found. A site with no access gets no
+  size, and is listed as untouched blocks.
 - A site whose blocks are only cleared whole gets no finding about bytes or fields. It needs none of
   its bytes, so they're all in its unused tail.
 - A profile is the same as if each `zero` were a `write`. So it can show more records of a cleared

@@ -120,9 +120,12 @@ the site had its most live bytes, and *in total* counts every allocation and `re
 | untouched bytes, unread bytes | The same, for other offsets. |
 | untouched blocks, write-only blocks | Nothing accessed these blocks, or they were written or cleared and nothing read them. |
 
-A site's unused tail, fields and bytes never overlap, so they add up. In a cleared array, the tail
-begins after the last record that's needed. A site's findings about whole blocks and uneven tails
-may count the same bytes again.
+A site's unused tail, fields and bytes count no byte twice, so their figures add up. Their spans can
+overlap, as a span of bytes may run through fields that another row counts. A site's findings about
+whole blocks and uneven tails may count the same bytes again.
+
+If an array is found in a cleared block, the tail begins after the last record that's needed. But
+clearing can hide a short array, and the suggested size may then end inside its last record.
 
 The size of a record is a guess. It's looked for in records with up to 128 separate fields in use,
 and needs at least three records, or more if the fields are evenly spaced or seldom used. A wider
@@ -139,6 +142,10 @@ by 3%, and up to 3.5 bits for each byte of its largest block. When chains of unr
 their budget, the longest are merged into a summary by site, which can take as much again as the
 profile. That may count a byte as read when it wasn't, but never the reverse, and the report names
 the sites.
+
+`--copy-budget` doesn't cap memory. Each unread copy in a live block takes about 200 bytes on any
+budget, so a 64 MB table of 4 million takes 800 MB. Memory can also stay near what the heap once
+needed: 100,000 scattered survivors of 6 million small blocks take 180 MB, and not 28 MB.
 
 With several traces, one run is held at a time, beside the sites of those before it. So a site can
 take twice as much, however many traces there are. A site that's tried takes up to 2 KB more.
@@ -201,8 +208,8 @@ Proved:
   very long ones, are only tested.
 
 No bound on memory or time is proved, and staying within the copy budget is only tested. That budget
-isn't a cap on memory: the pieces in live blocks are all kept, and each of those pieces and blocks
-adds four to it.
+isn't a cap on memory: the unread pieces in live blocks are all kept, and each of those pieces and
+blocks adds four to it.
 
 Tested on random traces, against a plain model that keeps every byte. The traces have blocks of up
 to 5,000 bytes, sizes that share a class, arrays, and addresses up to the very top. Half of them
@@ -227,8 +234,8 @@ Tested by examples:
   of 100 MB. A 64 MB block's profile and summary stay within their bits for each byte. The other
   figures for memory, and those for time, were only measured.
 - Copies that were read through a further copy are let go: a 1 MB table of them is sent 20,000 times
-  in seconds, and a 64 MB log takes under 20 MB. That's also tested on random routes, by a count.
-- A 1 MB copy that's read field by field is backed up 20,000 times in seconds, and a 64 MB one takes
+  in seconds, and a 64 MB log of them adds under 20 MB. That's also tested on random routes, by a count.
+- A 1 MB copy that's read field by field is backed up 20,000 times in seconds, and a 64 MB one adds
   under 50 MB. That no read cuts a live block's copy in two is also tested on the random traces.
 - Memory stays flat over 100 large traces, 20,000 small ones, and 2 million different needs.
 - A read in one run doesn't count for a copy in another, even one that was summarized.
