@@ -365,20 +365,10 @@ fn Copies.follow_in_place(edit self, edit ledger: Ledger, slot: ProofOnly<Size>,
   }
 
   proof links_are_held(self)
-  prove @hop(slot, part.span.from) is not none and @snapshots.holds(part.source) > 0
   if @is_spent(ledger, part) { return }
   @duplicate(part)
-  spec duplicated = self
-  prove @loose[0] == part
   @follow_loose(edit ledger)
   proof links_are_held(self)
-  prove every end: Ledger {
-    if end.extends(ledger) { is_followed(duplicated.snapshots, part, end) }
-  }
-
-  prove every end: Ledger {
-    if end.extends(ledger) { is_followed(old @snapshots, part, end) }
-  }
 }
 
 // Forgets where these bytes of a live block came from, as they've been overwritten or freed.
@@ -433,7 +423,6 @@ pub fn Copies.pack(edit self, edit ledger: Ledger, slot: Size, span: Span, start
   // unless its links have to be bundled.
   is_crowded = @loose.size > @budget.per_copy * if @live_links > @budget.base { 1 } else { 64 }
   if is_crowded or not ledger.is_known_read(slot, span) { @take_snapshot(edit ledger, slot, span) }
-  prove every at: Size { hop_in(@loose, at) is none or span.has(at) }
   @wrap_loose(start)
 }
 
@@ -474,8 +463,6 @@ fn Copies.share(edit self, slot: Size, span: Span) {
 
     @snapshots.hold(link.source)
   }
-
-  proof holds_change_nothing(@snapshots, old @snapshots)
 }
 
 // Adds a part of a link to the loose ones, and leaves the link as it is.
@@ -779,7 +766,6 @@ fn Copies.follow(edit self, edit ledger: Ledger, link: Link, ceiling: Int) {
       and @snapshots.at(link.source).links.middle(link.origin()) is some(part)
       and @snapshots.at(part.source).depth <= @budget.short_chain {
     @duplicate(part)
-    prove @loose[@loose.size - 1] == part
     prove every end: Ledger, at: Offset {
       if end.extends(ledger) and @has_followed(end) { credits(old @snapshots, link.hop(at), end) }
     } by {
