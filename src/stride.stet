@@ -62,7 +62,10 @@ fn wide_record(edges: [Edge], small_stride: Size) -> Record? {
     .map(stride => (wide_cost(edges, stride), stride))
   (best_cost, stride) = try costs.min_by(pair => pair)
   is_better = best_cost <= wide_cost(edges, small_stride) and best_cost < 0.9 * wide_cost(edges, 1)
-  if is_better { record_of(edges, stride) } else { none }
+
+  // Scattered edges fall together by chance, but seldom so often.
+  is_repeated = 2 * edges.size > 5 * fold(edges, stride).size
+  if is_better and is_repeated { record_of(edges, stride) } else { none }
 }
 
 // Returns true if a record's usual edges make it a wide one, and not several that are alike.

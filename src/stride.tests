@@ -84,6 +84,18 @@ test "two arrays of small records aren't taken for one of wide records" {
   expect stride_of(first.repeat(each(200, 1000)) + second.repeat(each(50, 200, 3000))) == first.size
 }
 
+test "scattered accesses aren't taken for wide records" {
+  for seed in 0..300 {
+    var rng = random.new(u32(seed)), letters = List.filled(508, u8('.'))
+    for _ in 0..50 + rng.below(100) {
+      (at, letter) = (4 * rng.below(125), "rww".bytes[rng.below(3)])
+      for step in 0..=rng.below([1, 2, 8][rng.below(3)]) { letters[at + step] = letter }
+    }
+
+    expect (stride_of(letters.utf8_lossy()) else 0) <= max_small_edges
+  }
+}
+
 test "there's no stride without repeats" {
   expect stride_of(each("", "r", "rrrr....", "rr..rr..", "r..rr.....rrrw.......rrrrrww.")) is none
   var rng = random.new(each(1, 2, 3)), noise = ""
