@@ -756,3 +756,178 @@ test "records with many separate fields get their stride" with scenarios {
     expect report.contains(" of each 1,000-byte record in 0..200000\n")
   })
 }
+
+test "savings that tie go by the other measure, and then by the order of their sites"
+    with scenarios {
+  lines = "alloc 0x1000 100 kept;"
+    + "alloc 0x2000 30 churned; write 0x2000 30; free 0x2000;".repeat(5)
+    + "alloc 0x3000 50 batch; write 0x3000 50; free 0x3000;".repeat(3)
+    + "alloc 0x4000 100 also"
+  with_tool(() => {
+    expect output("--rank total --top 3", lines) == """
+      26 events, 10 blocks, 4 sites
+
+      Possible savings, in bytes
+      #  at peak  in total  site     finding
+      1       50       150  batch    write-only blocks: 3 of 3
+      2       30       150  churned  write-only blocks: 5 of 5
+      3      100       100  kept     untouched blocks: 1 of 1
+      and 1 more
+
+      """
+  })
+}
+
+test "an array's findings start after its header" with scenarios {
+  lines = "alloc 1000 256 items; read 1000 16;"
+    + List.filled_by(6, n => "write {1016 + 24 * n} 12; read {1016 + 24 * n} 8").join(";")
+  with_tool(() => {
+    expect output("-p", lines) == """
+      14 events, 1 block, 1 site
+
+      Possible savings, in bytes
+      #  at peak  in total  site   finding
+      1       96        96  items  unused tail: shrink from 256 bytes to 160
+      2       72        72  items  untouched fields: +12..24 of each 24-byte record in 16..160
+      3       24        24  items  unread fields: +8..12 of each 24-byte record in 16..160
+
+      items
+        1 block of 256 bytes; 256 at peak, 256 in total
+        blocks: 1 read
+        0..16      read
+        16..160    6 records of 24 bytes:
+          +0..8    read
+          +8..12   written, never read
+          +12..24  untouched
+        160..256   untouched
+
+      """
+  })
+}
+
+test "a flat profile leaves the findings about fields as they are" with scenarios {
+  lines = "alloc 0x100 64 rows; alloc 0x200 4 spare;"
+    + List.filled_by(4, n => "read {256 + 16 * n} 4; copy 0x200 {260 + 16 * n} 4").join(";")
+  with_tool(() => {
+    expect output("--flat --site rows", lines) == """
+      10 events, 2 blocks, 2 sites
+
+      Possible savings, in bytes
+      #  at peak  in total  site   finding
+      1       32        32  rows   untouched fields: +8..16 of each 16-byte record in 0..64
+      2       16        16  rows   unread fields: +4..8 of each 16-byte record in 0..64
+      3        4         4  spare  write-only blocks: 1 of 1
+
+      rows
+        1 block of 64 bytes; 64 at peak, 64 in total
+        blocks: 1 read
+        0..4    read
+        4..8    copied out, never read
+        8..16   untouched
+        16..20  read
+        20..24  copied out, never read
+        24..32  untouched
+        32..36  read
+        36..40  copied out, never read
+        40..48  untouched
+        48..52  read
+        52..56  copied out, never read
+        56..64  untouched
+
+      """
+  })
+}
+
+test "a read counts through a chain that was summarized, with a warning" with scenarios {
+  lines = "alloc 0x100 16 first; write 0x100 16;"
+    + "alloc 0x200 16 next; copy 0x200 0x100 16; free 0x100; realloc 0x200 0x100 16;".repeat(40)
+    + "read 0x104 4"
+  with_tool(() => {
+    expect output("--copy-budget 0 --site first", lines) == """
+      163 events, 41 blocks, 2 sites
+      Some copies were too many to follow, so unread bytes may have been missed at first, next. A larger --copy-budget may help.
+
+      Possible savings, in bytes
+      #  at peak  in total  site   finding
+      1       24       960  next   unread bytes: 0..4, 8..16
+      2       12        12  first  unread bytes: 0..4, 8..16
+
+      first
+        1 block of 16 bytes; 16 at peak, 16 in total
+        blocks: 1 read
+        some reads are assumed, for copies too many to follow
+        0..4    written, never read
+        4..8    read
+        8..16   written, never read
+
+      """
+  })
+}
+
+test "a trace may have a byte-order mark, CR LF, tabs and padded numbers" with scenarios {
+  with_tool(() => {
+    write_file(
+      "a.trace",
+      "\u{feff}# from another system\r\n\r\n\talloc  0xaB0\t64  grow < main #3 \r\n"
+        + "write 2736 0x14\r\n  # a note\r\nread 0x0AB0 008\r\nread 0xae0 0\r\nfree 0",
+    )
+    expect output("a.trace", "") == """
+      5 events, 1 block, 1 site
+
+      Possible savings, in bytes
+      #  at peak  in total  site            finding
+      1       44        44  grow < main #3  unused tail: shrink from 64 bytes to 20
+      2       12        12  grow < main #3  unread bytes: 8..20
+
+      """
+  })
+}
+
+test "an empty block occupies its address" with scenarios {
+  lines = "alloc 0x1000 0 empty\n# the next block covers its address\nalloc 0xff8 16 big\n"
+  with_tool(() => {
+    expect run_command("", input: lines)
+      == refusal("line 3: this overlaps the live block at 0x1000, from empty")
+  })
+}
+
+test "a block lives on at address 0, and at size 0, until it's freed" with scenarios {
+  lines = "alloc 0x1000 64 vec; write 0x1000 24; realloc 0x1000 0 128; realloc 0 0x2000 128;"
+    + "read 0x2000 16; realloc 0x2000 0x2000 0; free 0x2000; free 0x2000"
+  with_tool(() => {
+    expect output("", lines) == """
+      8 events, 1 block, 1 site
+      Frees and reallocs of no live block: 1
+
+      Possible savings, in bytes
+      #  at peak  in total  site  finding
+      1      104       248  vec   unused tail: shrink from up to 128 bytes to 24
+      2        8        24  vec   unread bytes: 16..24
+
+      """
+  })
+}
+
+test "wide records are found after a header, though one of them is unused" with scenarios {
+  var lines = "alloc 0 16016 table; read 0 16;"
+  for record in [0, 1, 2, 3, 5, 6, 7, 8, 9] {
+    for field in 0..36 {
+      verb = if field == 1 { "write" } else { "read" }
+      lines.add("{verb} {16 + 800 * record + field * (field + 9) / 2} 4;")
+    }
+  }
+
+  with_tool(() => {
+    expect output("-n 3", lines) == """
+      326 events, 1 block, 1 site
+
+      Possible savings, in bytes
+      #  at peak  in total  site   finding
+      1    8,000     8,000  table  unused tail: shrink from 16,016 bytes to 8,016
+      2    6,560     6,560  table  untouched fields: +4..5, +9..11, +15..18, +22..26 and 32 more of each 800-byte record in 16..8016
+      3      140       140  table  untouched bytes: 3190..4016
+      and 1 more
+
+      """
+  })
+}
