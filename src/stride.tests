@@ -92,7 +92,7 @@ test "scattered accesses aren't taken for wide records" {
       for step in 0..=rng.below([1, 2, 8][rng.below(3)]) { letters[at + step] = letter }
     }
 
-    expect (stride_of(letters.utf8_lossy()) else 0) <= max_small_edges
+    expect (stride_of(letters.utf8_lossy()) else 0) < min_wide_stride
   }
 }
 
