@@ -76,7 +76,7 @@ spec fn Step.uses(self, region: Region, use: Use) -> Bool {
 }
 
 // True if, for each byte of the region that's in a live block, the block's site has this use at
-// its offset. If the access needs room, the site also reaches to the end of the region.
+// its offset. If the access needs room, the site's need also goes to the end of the region.
 spec fn is_recorded(
   sites: [Site],
   before: Memory,
@@ -88,7 +88,7 @@ spec fn is_recorded(
     if region.has(address) and before.place_at(address) is some(place) {
       sites.get(place.site) is some(site)
         and use.is_at_most(site.profile.use_at(place.at))
-        and if needs_room { site.reach >= place.at + region.end() - address }
+        and if needs_room { site.need >= place.at + region.end() - address }
     }
   }
 }
@@ -171,7 +171,7 @@ spec fn Step.meets(self, block: Placed) -> Bool {
   }
 }
 
-spec fn Memory.need_of(self, block: Placed) -> Int { @ledger.block(block.slot)?.reach else 0 }
+spec fn Memory.need_of(self, block: Placed) -> Int { @ledger.block(block.slot)?.need else 0 }
 
 // Returns the size that the block has to have for this access, which is 0 if they share no byte.
 spec fn room_for(region: Region, block: Placed) -> Int {
@@ -201,7 +201,7 @@ spec fn Step.is_followed_by(self, after: Memory) -> Bool {
 spec fn Memory.is_fresh(self, block: Placed) -> Bool {
   @ledger.block(block.slot) is some(history)
     and history.use is :untouched
-    and history.reach == 0
+    and history.need == 0
     and @ledger.pins(block.slot) == 0
     and every at: Offset { @copies.hop(block.slot, at) is none }
 }

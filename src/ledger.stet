@@ -6,7 +6,7 @@ import ./footprint { Footprint }
 import ./offsets { Offset, Span }
 import ./pool { Pool }
 import ./runs { Use }
-import ./site { Block, Site }
+import ./site { Block, Site, need_for }
 import ./trace { Position }
 
 // The size to try for each site that has one, by its name.
@@ -24,7 +24,7 @@ pub type Ledger {
   claim every slot: Size {
     @pins(slot) >= 0
       and if @block(slot) is some(block) {
-        block.site < @sites.size and 0 <= block.reach <= @sites[block.site].reach
+        block.site < @sites.size and 0 <= block.need <= @sites[block.site].need
       }
   }
   // Each name has one site.
@@ -105,7 +105,7 @@ pub fn Ledger.allocate(edit self, site: Size, size: Size) -> Size {
     and block.is_live
     and block.size.now == size
     and block.use is :untouched
-    and block.reach == 0
+    and block.need == 0
   claim @keeps_blocks_but(old self, result) and @keeps_pins(old self)
 
   if edit @footprint is some(heap) { heap.resize(0, size, @sites[site].tried_size()) }
@@ -118,7 +118,7 @@ pub fn Ledger.resize(edit self, slot: Size, size: Size) {
     and now.size.now == size
     and now.site == was.site
     and now.is_live == was.is_live
-    and now.reach == was.reach
+    and now.need == was.need
   claim @keeps_blocks_but(old self, slot) and @keeps_pins(old self)
 
   edit block = @blocks.at(slot)
@@ -134,7 +134,7 @@ pub fn Ledger.free(edit self, slot: Size) {
     and (old self).block(slot) is some(was)
     and now.site == was.site
     and not now.is_live
-    and now.reach == was.reach
+    and now.need == was.need
   claim @keeps_blocks_but(old self, slot) and @keeps_pins(old self)
 
   edit block = @blocks.at(slot)
@@ -166,26 +166,26 @@ pub fn Ledger.release(edit self, slot: Size) {
   }
 }
 
-// True if the block's site reaches as far as the access needs, and has its use at each offset of
-// the block that it covers.
+// True if the block's site needs this much or more, and has the access's use at each offset of the
+// block that it covers.
 pub spec fn Ledger.has_recorded(self, slot: Size, use: Use, from: Int, to: Int, need: Int) -> Bool {
   @block(slot) is some(block)
     and @sites.get(block.site) is some(site)
-    and site.reach >= need
+    and site.need >= need
     and every at: Offset {
       if from <= at < min(to, block.size.now) { use.is_at_most(site.profile.use_at(at)) }
     }
 }
 
 // Records an access, whose offsets may lie outside the block, and returns the part that's inside.
-// `need` is the size that the block has to have for it.
+// If it needs room, the block needs a size of `to` or more.
 pub fn Ledger.access(
   edit self,
   slot: Size,
   use: Use,
   from: Int,
   to: Int,
-  need: Int,
+  needs_room: Bool,
   position: Position,
 ) -> Span {
   claim @keeps_blocks_but(old self, slot) and @keeps_pins(old self)
@@ -194,14 +194,14 @@ pub fn Ledger.access(
     and now.site == was.site
     and now.is_live == was.is_live
     and now.size.now == was.size.now
-    and now.reach == max(was.reach, need)
+    and now.need == max(was.need, need_for(to, needs_room))
     and result.from == max(from, 0)
     and result.to == min(to, was.size.now)
     and result.from < result.to
-  claim @has_recorded(slot, use, from, to, need)
+  claim @has_recorded(slot, use, from, to, need_for(to, needs_room))
 
   edit block = @blocks.at(slot)
-  @sites[block.site].access(edit block, use, from, to, need, position)
+  @sites[block.site].access(edit block, use, from, to, needs_room, position)
 }
 
 pub spec fn Ledger.has_read(self, slot: Size, span: Span) -> Bool {

@@ -369,19 +369,19 @@ fn stretches(size: Int, is_in: fn(Int) -> Bool) -> List<(Int, Int)> {
 data Finding { words: Text, bytes: Bytes, allowed: Bytes = Bytes {} }
 
 // Drops records from the end, until the last is one that's needed.
-fn Array.needed_part(self, reach: Int) -> Array? {
+fn Array.needed_part(self, need: Int) -> Array? {
   var part = self
-  while part.count > 0 and part.end() - @stride >= reach { part.count -= 1 }
+  while part.count > 0 and part.end() - @stride >= need { part.count -= 1 }
   if part.count > 0 { part } else { none }
 }
 
 fn findings(model: Model, site: Str, whole_array: Array?) -> List<Finding> {
   (blocks, uses) = (model.blocks_of(site), model.profile(site))
-  reach = blocks.flat_map(block => block.access_ends).max() else 0
-  array = whole_array?.needed_part(reach)
+  need = blocks.flat_map(block => block.access_ends).max() else 0
+  array = whole_array?.needed_part(need)
   var found = List<Finding>()
 
-  size = max(reach, array?.end() else 0)
+  size = max(need, array?.end() else 0)
   if 0 < size < uses.size {
     bound = if blocks.any(block => block.sizes.any(n => n < uses.size)) { "up to " } else { "" }
     found.push(Finding {
@@ -396,7 +396,7 @@ fn findings(model: Model, site: Str, whole_array: Array?) -> List<Finding> {
     end = block.access_ends.max() else continue
     tails.at_peak += max(block.size_at_peak - end, 0)
     tails.in_total += max((block.sizes.max() else 0) - end, 0)
-    if end < reach and block.sizes.any(n => end < n) { is_uneven = true }
+    if end < need and block.sizes.any(n => end < n) { is_uneven = true }
   }
 
   if is_uneven {

@@ -77,7 +77,7 @@ pub fn Replay.apply(edit self, event: Event, position: Position = Position {}) {
 
 // Blocks that are still live are judged as if they had been freed.
 pub fn Replay.finish(take self) -> Summary {
-  // Every access to a live block is in its site's profile, and within that site's reach
+  // Every access to a live block is in its site's profile, and within that site's need
   // unless it clears exactly one whole block.
   claim old @was_refused or every step in old @steps { step.is_recorded(result.sites) }
 
@@ -319,17 +319,17 @@ fn Memory.clear(edit self, region: Region) {
   claim @passes_credit(Step { before: old self, event: :clear(region) })
 
   is_whole_block = @live.find(region.start)?.region == region
-  @access(region, if is_whole_block { :clear } else { :store })
+  @access(region, if is_whole_block { :clear_whole } else { :store })
 }
 
-// `clear` is of exactly one whole block. That length would shrink along with the block, so it needs
-// no room there.
-table Access | use: Use | needs_room: Bool {
-  load       | :loaded  | true
-  store      | :written | true
-  clear      | :written | false
-  copy_from  | :copied  | true
-  copy_to    | :written | true
+// `clear_whole` is a `zero` of exactly one whole block. That length would shrink along with the
+// block, so it needs no room there. Any other `zero` is a `store`.
+table Access  | use: Use | needs_room: Bool {
+  load        | :loaded  | true
+  store       | :written | true
+  clear_whole | :written | false
+  copy_from   | :copied  | true
+  copy_to     | :written | true
 }
 
 fn Memory.access(edit self, region: Region, access: Access) {
@@ -405,7 +405,7 @@ fn Memory.access_block(edit self, block: Placed, region: Region, access: Access)
       and every end: Ledger { @copies.keeps_parcel(old @copies, end) }
   }
 
-  claim if access is :load | :store | :clear and (old self).has_packed_below(0) {
+  claim if access is :load | :store | :clear_whole and (old self).has_packed_below(0) {
     @has_packed_below(0)
   }
 
@@ -421,11 +421,10 @@ fn Memory.access_block(edit self, block: Placed, region: Region, access: Access)
   proof one_block_at(self)
   start = distance(block.region.start, region.start)
   end = start + region.size
-  need = if access.needs_room { end } else { 0 }
-  span = @ledger.access(block.slot, access.use, start, end, need, @position)
+  span = @ledger.access(block.slot, access.use, start, end, access.needs_room, @position)
   match access {
     :load => @copies.on_read(edit @ledger, block.slot, span)
-    :store | :clear => @copies.forget(edit @ledger, block.slot, span)
+    :store | :clear_whole => @copies.forget(edit @ledger, block.slot, span)
     :copy_from => @copies.pack(edit @ledger, block.slot, span, start)
     :copy_to => @copies.deliver(edit @ledger, block.slot, span, start)
   }

@@ -80,7 +80,7 @@ test "every site agrees with the model" (seed: u32, length: u8) {
   for site in summary.sites {
     blocks = model.blocks_of(site.name)
     expect site.uses() == model.profile(site.name)
-    expect site.reach == (blocks.flat_map(block => block.access_ends).max() else 0)
+    expect site.need == (blocks.flat_map(block => block.access_ends).max() else 0)
     expect not site.has_assumed_reads
     expect site.overruns == blocks.sum(block => block.overruns)
     for use in Use.all {
@@ -316,14 +316,14 @@ test "a reused address starts a new history" {
   [first, second] = replay_of("alloc 16 8 a; write 16 8; free 16; alloc 16 8 b; read 16 4").sites
     else panic("there are two sites")
   expect first.read_spans() == [] and first.blocks_with(:written) == 1
-  expect second.profile.written.spans().list() == [] and second.reach == 4
+  expect second.profile.written.spans().list() == [] and second.need == 4
 }
 
 test "a block that's moved keeps its history, and leaves none behind" {
   summary = replay_of("alloc 16 8 a; write 16 8; realloc 16 64 32; read 16 8; read 66 2")
   expect summary.counts.outside == 1
   expect summary.sites[0].read_spans() == [Span { from: 2, to: 4 }]
-  expect summary.sites[0].blocks() == 1 and summary.sites[0].reach == 8
+  expect summary.sites[0].blocks() == 1 and summary.sites[0].need == 8
 }
 
 test "a trace that contradicts itself is refused" {
@@ -340,7 +340,7 @@ test "blocks at the top of the address space" {
   summary = replay_of(
     "alloc 0xffffffffffffffff 0 a; alloc 0xfffffffffffffff7 8 b; read 0xfffffffffffffff0 15"
   )
-  expect summary.sites.map(site => site.reach) == [0, 8]
+  expect summary.sites.map(site => site.need) == [0, 8]
 }
 
 // Returns the offsets of the first site that were read, after blocks of 16 bytes have been

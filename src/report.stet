@@ -133,7 +133,7 @@ fn trial_lines(site: Site, traces: [Text]) -> Text {
     text.add("  {rung.size.with_commas()} fits {(blocks - rung.misses).with_commas()}\n")
   }
 
-  text + "  {site.reach.with_commas()} fits all\n"
+  text + "  {site.need.with_commas()} fits all\n"
 }
 
 // A profile can be long, so it's passed to `add` a line at a time.

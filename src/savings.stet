@@ -45,7 +45,7 @@ spec fn is_all_wasted(span: Span, profile: Profile, waste: Waste) -> Bool {
 // bytes and fields that are called waste are so in the site's profile, in every record.
 pub spec fn is_safe(advice: Advice, site: Site) -> Bool {
   match advice {
-    :shrink(size) => 0 < site.reach <= size < site.sizes.largest
+    :shrink(size) => 0 < site.need <= size < site.sizes.largest
     :drop_bytes(waste, spans, _) => every span in spans { is_all_wasted(span, site.profile, waste) }
     :drop_fields(waste, fields, stride, array) => stride > 0 and every field in fields {
       every at in array.from..array.to {
@@ -107,7 +107,7 @@ fn of_site(site: Site, number: Size) -> List<Saving> {
   claim stop_at_tails(result)
 
   // An array can go on through records that were only cleared.
-  array = records.find(site.profile, site.sizes.largest)?.before(site.reach, site.profile)
+  array = records.find(site.profile, site.sizes.largest)?.before(site.need, site.profile)
   var found = List<(Advice, Bytes)>()
   if smaller_size(site, array) is some(size) {
     found.push((:shrink(size), site.sizes.bytes_from(size)))
@@ -139,12 +139,12 @@ fn of_site(site: Site, number: Size) -> List<Saving> {
 
 // Returns the least size that has all the room that the site's blocks need, and doesn't cut a
 // record in two. The unused tail begins there.
-fn needed_size(site: Site, array: Records?) -> Int { max(site.reach, array?.span().to else 0) }
+fn needed_size(site: Site, array: Records?) -> Int { max(site.need, array?.span().to else 0) }
 
 // Returns that size, unless it's 0 or no smaller than the largest block.
 fn smaller_size(site: Site, array: Records?) -> Int? {
-  claim if result is some(size) { site.reach <= size < site.sizes.largest }
-  claim if array is none and 0 < site.reach < site.sizes.largest { result == site.reach }
+  claim if result is some(size) { site.need <= size < site.sizes.largest }
+  claim if array is none and 0 < site.need < site.sizes.largest { result == site.need }
 
   size = needed_size(site, array)
   if 0 < size < site.sizes.largest { size } else { none }

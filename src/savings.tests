@@ -153,10 +153,10 @@ test "the random traces have cleared tails, and arrays that go on into them" {
   var tails = 0, arrays = 0
   for seed in 0..40 {
     (sites, _) = random_sites(:arrays, u32(seed), 128)
-    tails += sites.count(site => 0 < site.reach < site.profile.end)
+    tails += sites.count(site => 0 < site.need < site.profile.end)
     arrays += sites.count(site => {
       array = records.find(site.profile, site.sizes.largest) else return false
-      array.start < site.reach <= array.span().to - array.stride
+      array.start < site.need <= array.span().to - array.stride
     })
   }
 

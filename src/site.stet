@@ -12,7 +12,9 @@ pub type Block {
   pub readonly is_live: Bool = true,
   // True if a copy of some of it is no longer being followed, and so might be read unseen.
   pub has_lost_copy: Bool = false,
-  pub readonly reach: Int = 0,
+  // The furthest that any access has ended from the block's start, even past its end. Clearing the
+  // whole block doesn't count.
+  pub readonly need: Int = 0,
   pub readonly size: Gauge<Size>,
   allocated: i128 = 0,  // the sum of every size that it has had
   largest: Size = 0,    // the largest of them
@@ -23,7 +25,7 @@ pub spec fn Block.is_left_as(self, earlier: Block) -> Bool {
   @site == earlier.site
     and @is_live == earlier.is_live
     and @size.now == earlier.size.now
-    and @reach == earlier.reach
+    and @need == earlier.need
     and (@use == earlier.use or @use is :loaded)
 }
 
@@ -49,9 +51,8 @@ fn FreedBlocks.add(edit self, count: Int, bytes: Bytes, peak: Peak) {
 pub type Site {
   pub readonly name: Text,
   pub readonly sizes: Sizes = Sizes.new(),
-  // The furthest that any access has ended from the start of its block, even past the block's end.
-  // Clearing a whole block doesn't count, so the profile may go further.
-  pub readonly reach: Int = 0,
+  // The greatest need of any of its blocks. The profile goes further if they were cleared whole.
+  pub readonly need: Int = 0,
   // How many accesses lay partly outside their block.
   pub readonly overruns: Int = 0,
   // True if some bytes or blocks count as read only because their copies were too many to follow.
@@ -62,20 +63,20 @@ pub type Site {
   judged: [FreedBlocks; 4] = [FreedBlocks {}; 4],
   doubtful: List<FreedBlocks> = [],
   own_tails: FreedBytes = FreedBytes {},
-  shortest_reach: Int = Int.max_value(),  // among the blocks in `own_tails`
+  least_need: Int = Int.max_value(),  // among the blocks in `own_tails`
 }
   claim every method { @extends(old self) }
-  claim @reach >= 0
+  claim @need >= 0
   // A tried size has a first miss exactly when some access doesn't fit it.
-  claim if @trial is some(tried) { (tried.first_miss is not none) == (@reach > tried.size()) }
+  claim if @trial is some(tried) { (tried.first_miss is not none) == (@need > tried.size()) }
   claim if @trial is some(tried) {
-    every need in tried.needs { need <= @reach }
+    every block_need in tried.needs { block_need <= @need }
   }
 
 // A site never forgets an access.
 pub spec fn Site.extends(self, earlier: Site) -> Bool {
   @name == earlier.name
-    and @reach >= earlier.reach
+    and @need >= earlier.need
     and every at: Offset { earlier.profile.use_at(at).is_at_most(@profile.use_at(at)) }
 }
 
@@ -86,7 +87,7 @@ pub fn Site.new(name: Str, tried_size: Size? = none) -> Site {
 pub fn Site.tried_size(self) -> Size? { @trial?.size() }
 
 pub fn Site.has_miss(self) -> Bool {
-  claim result == (@tried_size() is some(size) and @reach > size)
+  claim result == (@tried_size() is some(size) and @need > size)
 
   @trial?.first_miss is not none
 }
@@ -111,24 +112,24 @@ fn Site.give_size(edit self, edit block: Block, size: Size) {
 }
 
 pub fn Site.free(edit self, edit block: Block) {
-  proved require block.reach <= @reach
+  proved require block.need <= @need
 
   // A tried size is judged by the block's whole need.
   claim if (old self).trial is some(was) {
-    @trial is some(now) and now.needs == was.needs + [block.reach]
+    @trial is some(now) and now.needs == was.needs + [block.need]
   }
 
-  if 0 < block.reach < block.largest {
+  if 0 < block.need < block.largest {
     tail = Bytes {
-      at_peak: max(block.size.at(@sizes.peak) - block.reach, 0),
-      in_total: block.largest - block.reach,
+      at_peak: max(block.size.at(@sizes.peak) - block.need, 0),
+      in_total: block.largest - block.need,
     }
 
     @own_tails.add(tail, @sizes.peak)
-    @shortest_reach = min(@shortest_reach, block.reach)
+    @least_need = min(@least_need, block.need)
   }
 
-  if edit @trial is some(tried) { tried.add_block(block.reach) }
+  if edit @trial is some(tried) { tried.add_block(block.need) }
   @sizes.free(block.size.now)
   block.size.set(0, @sizes.peak)
   block.is_live = false
@@ -172,7 +173,7 @@ pub fn Site.assume_read(edit self, assumed: OffsetSet) {
 // Adds what a later run showed of the same site. Every block of both has been judged.
 pub fn Site.add_run(edit self, later: Site) {
   require @name == later.name
-  claim @extends(later) and @reach == max(old @reach, later.reach)
+  claim @extends(later) and @need == max(old @need, later.need)
 
   is_higher = @sizes.add_run(later.sizes)
   for use, blocks in later.judged {
@@ -180,8 +181,8 @@ pub fn Site.add_run(edit self, later: Site) {
   }
 
   @own_tails.add(later.share_of(later.own_tails, is_higher), @sizes.peak)
-  @shortest_reach = min(@shortest_reach, later.shortest_reach)
-  @reach = max(@reach, later.reach)
+  @least_need = min(@least_need, later.least_need)
+  @need = max(@need, later.need)
   @overruns += later.overruns
   @has_assumed_reads = @has_assumed_reads or later.has_assumed_reads
   @profile.add_all(later.profile)
@@ -195,23 +196,30 @@ fn Site.share_of(self, freed: FreedBytes, has_peak: Bool) -> Bytes {
   if has_peak { freed.at(@sizes.peak) } else { Bytes { in_total: freed.bytes.in_total } }
 }
 
+// Returns the size that a block has to have for an access that ends here.
+pub spec fn need_for(to: Int, needs_room: Bool) -> Int {
+  if needs_room { to } else { 0 }
+}
+
 // Records an access, whose offsets may lie outside the block, and returns the part that's inside.
-// `need` is the size that the block has to have for it.
+// If it needs room, the block needs a size of `to` or more.
 pub fn Site.access(
   edit self,
   edit block: Block,
   use: Use,
   from: Int,
   to: Int,
-  need: Int,
+  needs_room: Bool,
   position: Position,
 ) -> Span {
   require max(from, 0) < min(to, block.size.now)
-  claim @reach == max(old @reach, need) and block.reach == max(old block.reach, need)
+  claim @need == max(old @need, need_for(to, needs_room))
+    and block.need == max(old block.need, need_for(to, needs_room))
 
+  need = if needs_room { to } else { 0 }
   if from < 0 or to > block.size.now { @overruns += 1 }
-  block.reach = max(block.reach, need)
-  @reach = max(@reach, need)
+  block.need = max(block.need, need)
+  @need = max(@need, need)
   if edit @trial is some(tried) { tried.access(need, position) }
   inside = Span { from: max(from, 0), to: min(to, block.size.now) }
   @mark(edit block, use, inside)
@@ -234,7 +242,7 @@ pub fn Site.bytes_of_blocks_with(self, use: Use) -> Bytes {
 }
 
 // Returns the bytes past each block's own need, for the blocks that need any. It's none if those
-// all reached as far as the site did, since one size then suits them all.
+// all need as much as the site does, since one size then suits them all.
 pub fn Site.uneven_tails(self) -> Bytes? {
-  if @shortest_reach < @reach { @own_tails.at(@sizes.peak) } else { none }
+  if @least_need < @need { @own_tails.at(@sizes.peak) } else { none }
 }

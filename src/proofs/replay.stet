@@ -58,7 +58,7 @@ spec fn Memory.has_accessed(
 
   match access {
     :load => earlier.credits_copies(address, end)
-    :store | :clear => true
+    :store | :clear_whole => true
     :copy_from => is_kept
       and if @copies.credits_parcel(position, end) { earlier.credits(address, end) }
     :copy_to => if @credits_copies(address, end) { earlier.copies.credits_parcel(position, end) }
