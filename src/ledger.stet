@@ -5,7 +5,7 @@ import ./flows { Flows, Place }
 import ./footprint { Footprint }
 import ./offsets { Offset, Span }
 import ./pool { Pool }
-import ./runs { Use }
+import ./profile { Use }
 import ./site { Block, Site, need_for }
 import ./trace { Position }
 

@@ -1,5 +1,5 @@
 // A slow and obvious replay that keeps every byte and every block.
-import ./runs { Use }
+import ./profile { Use }
 import ./sizes { Bytes }
 import ./trace { Event, Region }
 

@@ -5,7 +5,7 @@ import server/scenarios { CommandResult, run_command, write_file }
 import ./generator { Generator, Shape }
 import ./main
 import ./model { Model, ModelBlock, allowance, bytes_where, is_within, most }
-import ./runs { Use }
+import ./profile { Use }
 import ./sizes { Bytes }
 import ./trace { Event }
 
@@ -184,13 +184,14 @@ fn sizes_tried(model: Model, runs: [Run], sizes: Map<Text, Int>) -> (Text, Bool)
 }
 
 // Returns the lines of each paragraph, without the spaces that line them up.
-fn paragraphs(run: CommandResult) -> List<List<Text>> {
-  expect run.exit_code == 0 and run.stderr == ""
-  run.stdout.split_text("\n\n").map(part => part.lines().map(line => line.words().list().join(" ")))
+fn paragraphs(printed: CommandResult) -> List<List<Text>> {
+  expect printed.exit_code == 0 and printed.stderr == ""
+  printed.stdout.split_text("\n\n")
+    .map(part => part.lines().map(line => line.words().list().join(" ")))
 }
 
-fn expect_report(run: CommandResult, model: Model, runs: [Run], is_by_total: Bool) {
-  parts = paragraphs(run)
+fn expect_report(printed: CommandResult, model: Model, runs: [Run], is_by_total: Bool) {
+  parts = paragraphs(printed)
   sites = site_names(model)
   expect parts.size == 2 + sites.size
   expect parts[0] == heading(model, runs)
@@ -331,17 +332,17 @@ fn profile(model: Model, site: Str, array: Array?) -> List<Text> {
   ]
   overruns = blocks.sum(block => block.overruns)
   if overruns > 0 { lines.push("accesses that crossed an edge: {overruns}") }
-  records = array else return lines + run_lines(uses, 0, uses.size, "")
+  records = array else return lines + segment_lines(uses, 0, uses.size, "")
   lines
-    + run_lines(uses, 0, records.start, "")
+    + segment_lines(uses, 0, records.start, "")
     + [
       "{records.start}..{records.end()} {records.count} records of {counted(records.stride, "byte")}:",
     ]
-    + run_lines(records.folded(uses), 0, records.stride, "+")
-    + run_lines(uses, records.end(), uses.size, "")
+    + segment_lines(records.folded(uses), 0, records.stride, "+")
+    + segment_lines(uses, records.end(), uses.size, "")
 }
 
-fn run_lines(uses: [Use], from: Int, to: Int, prefix: Str) -> List<Text> {
+fn segment_lines(uses: [Use], from: Int, to: Int, prefix: Str) -> List<Text> {
   var lines = List<Text>(), at = from
   for alike in uses[from..to].chunks_by(use => use) {
     lines.push("{prefix}{at}..{at + alike.size} {alike[0].label}")

@@ -1,10 +1,10 @@
 // Finds an array of records in a profile, and what was done with each of their fields.
 import ./offsets { Span }
-import ./runs { Profile, Run }
+import ./profile { Profile, Segment }
 import ./stride
 
 // The fields cover one record, and each has the most use that it had in any of them.
-pub data Records { start: Size, stride: Size, count: Size, fields: List<Run> } where stride > 0
+pub data Records { start: Size, stride: Size, count: Size, fields: List<Segment> } where stride > 0
 
 pub fn Records.span(self) -> Span { Span { from: @start, to: @start + @stride * @count } }
 
@@ -20,7 +20,7 @@ fn Records.bytes_below(self, offset: Size, fields: [Span]) -> Int {
 }
 
 // No byte of any record in the span had more use than its field is given.
-pub spec fn covers(fields: [Run], profile: Profile, span: Span, stride: Int) -> Bool {
+pub spec fn covers(fields: [Segment], profile: Profile, span: Span, stride: Int) -> Bool {
   stride > 0 and every field in fields {
     every at in span.from..span.to {
       if field.span.has((at - span.from) % stride) { profile.use_at(at).is_at_most(field.use) }
@@ -79,21 +79,21 @@ pub fn Records.before(self, offset: Int, profile: Profile) -> Records? {
 }
 
 // Lays the records in the span on top of each other. Returns none if that makes too many fields.
-fn fold(profile: Profile, span: Span, stride: Size) -> List<Run>? {
+fn fold(profile: Profile, span: Span, stride: Size) -> List<Segment>? {
   require stride > 0
   claim if result is some(fields) { covers(fields, profile, span, stride) }
 
   var record = Profile.new()
-  for run in profile.runs(span.from, span.to) {
+  for segment in profile.segments(span.from, span.to) {
     invariant every at in span.from.._rest.from {
       profile.use_at(at).is_at_most(record.use_at((at - span.from) % stride))
     }
 
-    add_wrapped(edit record, run, span.from, stride)
+    add_wrapped(edit record, segment, span.from, stride)
   }
 
-  var fields = List<Run>()
-  for field in record.runs(0, stride) {
+  var fields = List<Segment>()
+  for field in record.segments(0, stride) {
     if fields.size == max_fields { return none }
     fields.push(field)
   }
@@ -101,29 +101,29 @@ fn fold(profile: Profile, span: Span, stride: Size) -> List<Run>? {
   fields
 }
 
-// Adds a run to one record, of those that begin at `start`.
-fn add_wrapped(edit record: Profile, run: Run, start: Size, stride: Size) {
-  require start <= run.span.from < run.span.to, stride > 0
+// Adds a segment to one record, of those that begin at `start`.
+fn add_wrapped(edit record: Profile, segment: Segment, start: Size, stride: Size) {
+  require start <= segment.span.from < segment.span.to, stride > 0
   claim every at: Size { (old record).use_at(at).is_at_most(record.use_at(at)) }
-  claim every at in run.span.from..run.span.to {
-    run.use.is_at_most(record.use_at((at - start) % stride))
+  claim every at in segment.span.from..segment.span.to {
+    segment.use.is_at_most(record.use_at((at - start) % stride))
   }
 
-  from = (run.span.from - start) % stride
-  to = from + min(run.span.size(), stride)
-  record.add(run.use, Span { from, to: min(to, stride) })
-  if to > stride { record.add(run.use, Span { from: 0, to: to - stride }) }
+  from = (segment.span.from - start) % stride
+  to = from + min(segment.span.size(), stride)
+  record.add(segment.use, Span { from, to: min(to, stride) })
+  if to > stride { record.add(segment.use, Span { from: 0, to: to - stride }) }
 }
 
 // Fields that repeat without end on both sides of `origin`. A header or a trailer shows up as a
 // byte that has more use than the pattern gives it.
-type Pattern { origin: Size, stride: Size, fields: List<Run> }
+type Pattern { origin: Size, stride: Size, fields: List<Segment> }
 
 // Returns where the header ends.
 fn Pattern.start(self, profile: Profile) -> Size {
   var header_end: Size = 0
-  for run in profile.runs(0, @origin) {
-    if @misfits(run) is some(header) { header_end = header.to }
+  for segment in profile.segments(0, @origin) {
+    if @misfits(segment) is some(header) { header_end = header.to }
   }
 
   aligned = header_end.round_up(@stride.gcd(8))
@@ -132,24 +132,24 @@ fn Pattern.start(self, profile: Profile) -> Size {
 
 // Returns where the trailer starts, given the offsets after the last repeat.
 fn Pattern.end(self, profile: Profile, after: Span) -> Size {
-  for run in profile.runs(after.from, after.to) {
-    if @misfits(run) is some(trailer) { return trailer.from }
+  for segment in profile.segments(after.from, after.to) {
+    if @misfits(segment) is some(trailer) { return trailer.from }
   }
 
   after.to
 }
 
-// Returns a span from the first byte of the run that doesn't fit the pattern to the last.
-fn Pattern.misfits(self, run: Run) -> Span? {
-  var first = run.span.to, end = run.span.from
+// Returns a span from the first byte of the segment that doesn't fit the pattern to the last.
+fn Pattern.misfits(self, segment: Segment) -> Span? {
+  var first = segment.span.to, end = segment.span.from
   for field in @fields {
-    if field.use.at_least(run.use) == field.use { continue }
+    if field.use.at_least(segment.use) == field.use { continue }
     (from, to) = (@origin + field.span.from, @origin + field.span.to)
-    earliest = (run.span.from - to).floor_div(@stride) + 1
-    latest = (run.span.to - 1 - from).floor_div(@stride)
+    earliest = (segment.span.from - to).floor_div(@stride) + 1
+    latest = (segment.span.to - 1 - from).floor_div(@stride)
     if earliest > latest { continue }
-    first = min(first, max(run.span.from, from + earliest * @stride))
-    end = max(end, min(run.span.to, to + latest * @stride))
+    first = min(first, max(segment.span.from, from + earliest * @stride))
+    end = max(end, min(segment.span.to, to + latest * @stride))
   }
 
   if first < end { Span { from: first, to: end } } else { none }

@@ -1,10 +1,15 @@
 import random
 import ./model { most }
-import ./runs { Use }
+import ./profile { Use }
 import ./samples { drawn }
 
 fn records_of(start: Size, count: Size, record: Str) -> Records {
-  Records { start, stride: record.size, count, fields: drawn(record).runs(0, record.size).list() }
+  Records {
+    start,
+    stride: record.size,
+    count,
+    fields: drawn(record).segments(0, record.size).list(),
+  }
 }
 
 fn find_in(picture: Str) -> Records? { find(drawn(picture), picture.size) }

@@ -7,7 +7,7 @@ import ./footprint { HeapBytes }
 import ./ledger { Ledger, TriedSizes }
 import ./live { LiveBlocks, Placed }
 import ./offsets { Offset, Span, everything }
-import ./runs { Use }
+import ./profile { Use }
 import ./site { Site }
 import ./trace { Event, Position, Region }
 

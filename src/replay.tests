@@ -65,7 +65,9 @@ fn replay_run(
 
 // Returns the use of each offset, up to the size of the largest block.
 fn Site.uses(self) -> List<Use> {
-  @profile.runs(0, @sizes.largest).list().flat_map(run => List.filled(run.span.size(), run.use))
+  @profile.segments(0, @sizes.largest)
+    .list()
+    .flat_map(segment => List.filled(segment.span.size(), segment.use))
 }
 
 fn Site.read_spans(self) -> List<Span> { @profile.loaded.spans().list() }

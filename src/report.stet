@@ -5,7 +5,7 @@ import unicode
 import ./offsets { Span }
 import ./records
 import ./replay { Summary }
-import ./runs { Run, Use }
+import ./profile { Segment, Use }
 import ./savings { Advice, Saving }
 import ./site { Site }
 import ./trace { Position }
@@ -162,21 +162,23 @@ fn list_offsets(site: Site, is_flat: Bool, add: fn([u8]) fails io.Error) {
   size = site.sizes.largest
   found = if is_flat { none } else { records.find(site.profile, size) }
   array = found else {
-    for run in site.profile.runs(0, size) { add(run_line(run, "", widest(size))) }
+    for segment in site.profile.segments(0, size) { add(segment_line(segment, "", widest(size))) }
     return
   }
 
   indent = "  +"
   width = max(widest(size), indent.size + widest(array.stride))
-  for run in site.profile.runs(0, array.start) { add(run_line(run, "", width)) }
+  for segment in site.profile.segments(0, array.start) { add(segment_line(segment, "", width)) }
   add("  {offsets(array.span()).pad_end(width)}  {counted(array.count, "record")} of ")
   add("{counted(array.stride, "byte")}:\n")
-  for field in array.fields { add(run_line(field, indent, width - indent.size)) }
-  for run in site.profile.runs(array.span().to, size) { add(run_line(run, "", width)) }
+  for field in array.fields { add(segment_line(field, indent, width - indent.size)) }
+  for segment in site.profile.segments(array.span().to, size) {
+    add(segment_line(segment, "", width))
+  }
 }
 
-fn run_line(run: Run, prefix: Str, width: Int) -> Text {
-  "  {prefix}{offsets(run.span).pad_end(width)}  {run.use.label}\n"
+fn segment_line(segment: Segment, prefix: Str, width: Int) -> Text {
+  "  {prefix}{offsets(segment.span).pad_end(width)}  {segment.use.label}\n"
 }
 
 // Returns the most columns that a span of offsets up to this one can take.

@@ -1,7 +1,7 @@
 // Builds profiles for tests.
 import random
 import ./offsets { Span }
-import ./runs { Profile, Use }
+import ./profile { Profile, Use }
 
 // The picture has a letter for each byte: r if it was read, w if it was written, c if it was copied
 // out, and a dot if it was untouched.

@@ -1,7 +1,7 @@
 // Turns the sites' profiles into possible savings, and ranks them.
 import ./offsets { Span }
 import ./records { Records }
-import ./runs { Profile, Run, Use }
+import ./profile { Profile, Segment, Use }
 import ./site { Site }
 import ./sizes { Bytes }
 
@@ -186,17 +186,17 @@ fn wasted_bytes(site: Site, array: Records?, waste: Waste) -> (Advice, Bytes) {
 // Visits each whole span of this waste that's within a span.
 fn each_wasted(profile: Profile, within: Span, waste: Waste, visit: fn(Span)) {
   var wasted = Span { from: within.from, to: within.from }
-  for run in profile.runs(within.from, within.to) {
+  for segment in profile.segments(within.from, within.to) {
     invariant identical(_rest.profile, profile) and wasted.to == _rest.from
     invariant is_all_wasted(wasted, profile, waste)
 
-    if waste_of(run.use) == waste {
-      wasted.to = run.span.to
+    if waste_of(segment.use) == waste {
+      wasted.to = segment.span.to
       continue
     }
 
     if wasted.size() > 0 { visit(wasted) }
-    wasted = Span { from: run.span.to, to: run.span.to }
+    wasted = Span { from: segment.span.to, to: segment.span.to }
   }
 
   if wasted.size() > 0 { visit(wasted) }
@@ -207,17 +207,17 @@ fn others_in(span: Span, array: Records?, fields: [Span]) -> Int {
   span.size() - (array?.bytes_in(span, fields) else 0)
 }
 
-// Runs that touch are joined.
-fn spans_of(profile: [Run], waste: Waste) -> List<Span> {
+// Segments that touch are joined.
+fn spans_of(profile: [Segment], waste: Waste) -> List<Span> {
   claim every span in result {
     every at in span.from..span.to {
-      any run in profile { run.span.has(at) and is_wasted(run.use, waste) }
+      any segment in profile { segment.span.has(at) and is_wasted(segment.use, waste) }
     }
   }
 
   var spans = List<Span>()
-  for run in profile {
-    if waste_of(run.use) == waste { offsets.push_joined(edit spans, run.span) }
+  for segment in profile {
+    if waste_of(segment.use) == waste { offsets.push_joined(edit spans, segment.span) }
   }
 
   spans

@@ -1,6 +1,6 @@
 // What's known about a call site, and about each of its blocks.
 import ./offsets { Offset, OffsetSet, Span }
-import ./runs { Profile, Use }
+import ./profile { Profile, Use }
 import ./sizes { Bytes, Gauge, Peak, Sizes }
 import ./trace { Position }
 import ./trial { Trial }

@@ -5,7 +5,7 @@
 // describes the sample in the fewest bits. It's made twice: for small records, and for wide ones,
 // which have many fields. The two differ by the numbers in their `Search`, and where the code
 // matches on its width.
-import ./runs { Profile, Use }
+import ./profile { Profile, Use }
 
 // Where one use gives way to another. `kind` stands for the two uses.
 data Edge { at: Size, kind: Int }
@@ -175,7 +175,7 @@ const origins_per_group = 16
 const header_share = 8
 
 // Returns the commonest first. Small records' edges are alike if they're of one kind. A wide record
-// has many of each kind, so they also have to end runs of the same length.
+// has many of each kind, so they also have to end segments of the same length.
 fn Sample.commonest_distances(self) -> List<Size> {
   var counts = Map<Size, Int>()
   match @search.width {
@@ -215,7 +215,7 @@ fn Sample.measure(self, alike: [Edge], origins: Size, edit counts: Map<Size, Int
   }
 }
 
-// In a table where some records aren't used, the longest runs end where a record starts. This
+// In a table where some records aren't used, the longest segments end where a record starts. This
 // many are taken to do so.
 const starts_measured = 16
 
@@ -300,10 +300,10 @@ fn choice_bits(chosen: F64, among: F64) -> F64 {
 
 // Visits the first `count` of the edges below `size`, in order.
 fn each_edge(profile: Profile, size: Size, count: Size, visit: fn(Edge)) {
-  var runs = profile.runs(0, size)
-  var before = runs.next() else return
+  var segments = profile.segments(0, size)
+  var before = segments.next() else return
   for _ in 0..count {
-    after = runs.next() else return
+    after = segments.next() else return
     visit(Edge { at: before.span.to, kind: Use.all.size * Int(before.use) + Int(after.use) })
     before = after
   }

@@ -1,4 +1,4 @@
-// A usage profile, which is read as runs of offsets that had the same use.
+// A usage profile, which is read as segments of offsets that had the same use.
 import ./offsets { OffsetSet, Span, Stretch }
 
 // What was done with a byte or a block, from the least to the most. Only the most counts.
@@ -65,13 +65,15 @@ pub fn Profile.add_all(edit self, other: Profile) {
   @end = max(@end, other.end)
 }
 
-pub data Run { span: Span, use: Use }
+pub data Segment { span: Span, use: Use }
 
-// Returns runs that cover these offsets in order, and give each the most of its uses. Neighbors
+// Returns segments that cover these offsets in order, and give each the most of its uses. Neighbors
 // always differ. They're made one at a time, as a list could take 200 bits for each offset.
-pub fn Profile.runs(self, from: Size, to: Size) -> Runs { Runs { profile: self, from, to } }
+pub fn Profile.segments(self, from: Size, to: Size) -> Segments {
+  Segments { profile: self, from, to }
+}
 
-pub type Runs {
+pub type Segments {
   pub readonly profile: read Profile,
   pub readonly from: Size,
   pub readonly to: Size,
@@ -79,15 +81,15 @@ pub type Runs {
 }
   claim @from >= @patch.to or @patch.describes(@profile, @from)
 
-pub Runs is Iterator {
-  fn next(edit self) -> Run? {
+pub Segments is Iterator {
+  fn next(edit self) -> Segment? {
     claim identical(@profile, old @profile) and @to == old @to
     claim (result is none) == (old @from >= @to)
-    claim if result is some(run) {
-      run.span.from == old @from
-        and run.span.to == @from
+    claim if result is some(segment) {
+      segment.span.from == old @from
+        and segment.span.to == @from
         and old @from < @from <= @to
-        and every at in run.span.from..run.span.to { @profile.use_at(at) == run.use }
+        and every at in segment.span.from..segment.span.to { @profile.use_at(at) == segment.use }
     }
 
     if @from >= @to { return none }
@@ -101,7 +103,7 @@ pub Runs is Iterator {
       @patch = @profile.patch_at(@from)
     }
 
-    Run { span: Span { from, to: @from }, use }
+    Segment { span: Span { from, to: @from }, use }
   }
 }
 

@@ -19,7 +19,10 @@ fn Mark.span(self) -> Span {
   Span { from: min(from, to), to: max(from, to) + 1 }
 }
 
-test "each offset gets the most of its uses, in the fewest runs" (marks: List<Mark>, within: Mark) {
+test "each offset gets the most of its uses, in the fewest segments" (
+  marks: List<Mark>,
+  within: Mark,
+) {
   var profile = Profile.new(), uses = List.filled(8500, Use.untouched)
   for mark in marks {
     profile.add(mark.use, mark.span())
@@ -28,12 +31,13 @@ test "each offset gets the most of its uses, in the fewest runs" (marks: List<Ma
 
   expect profile.end == (uses.find_last_where(use => use != :untouched) else -1) + 1
   for span in [Span { from: 0, to: uses.size }, within.span()] {
-    runs = profile.runs(span.from, span.to).list()
-    expect runs.flat_map(run => List.filled(run.span.size(), run.use)) == uses[span.from..span.to]
-    expect runs[0].span.from == span.from
-    for index in 1..runs.size {
-      expect runs[index].span.from == runs[index - 1].span.to
-      expect runs[index].use != runs[index - 1].use
+    segments = profile.segments(span.from, span.to).list()
+    expect segments.flat_map(segment => List.filled(segment.span.size(), segment.use))
+      == uses[span.from..span.to]
+    expect segments[0].span.from == span.from
+    for index in 1..segments.size {
+      expect segments[index].span.from == segments[index - 1].span.to
+      expect segments[index].use != segments[index - 1].use
     }
   }
 }
