@@ -5,10 +5,11 @@
 // a link leads to it, and later changes to the block or its address don't affect it. A read follows
 // the links and removes them, since they have nothing more to tell.
 //
-// This file has the state, and each part in copies/ has one job. proofs/copies.stet explains the
-// claims. `stet doc FILE --code` prints a file without them.
+// This file has the state, and each part in copies/ has one job. budget.stet has the thresholds,
+// and proofs/copies.stet explains the claims. `stet doc FILE --code` prints a file without them.
 part copies/parcel, copies/reads, copies/sweep, copies/shed, copies/loose, proofs/copies
 
+import ./budget { Budget, sweep_weight }
 import ./flows { Place }
 import ./ledger { Ledger }
 import ./links { Hop, Link, Links, ascends, count_in, hop_in }
@@ -19,24 +20,6 @@ import ./pool { Pool }
 // A snapshot holds its block's slot in the ledger, and each link holds its snapshot.
 // `depth` is the length of the longest chain that began with it when it was taken.
 type Snapshot { block: Size, site: ProofOnly<Size>, links: Links = :empty, depth: Size = 1 }
-
-pub data Budget {
-  // How many snapshots, and links in them, may be kept: a fixed number, and some more for each
-  // block and link that the live heap has had at once.
-  base: Size = default_base,
-  per_live: Size = 4,
-  // A chain this short is always followed. Reads may take as many steps along longer ones as would
-  // follow `base` short chains, and some more for each event.
-  short_chain: Size = 16,
-  steps_per_event: Size = 4,
-  // How many links a copy may hand on from one block, once the live blocks have over `base`. Until
-  // then it's 64 times as many, as bundling them makes chains longer and so leads to summaries.
-  per_copy: Size = 16,
-  // How many links and snapshots may be added between sweeps, however few the last one left.
-  between_sweeps: Size = 1024,
-}
-
-pub const default_base = 250_000
 
 pub type Copies {
   // Each live block's links, by its slot. The list only reaches the slots that have had any.
@@ -52,7 +35,8 @@ pub type Copies {
   snapshot_links: Size = 0,
   most_live: Int = 0,
   spare_steps: i128,
-  // How many links have been duplicated since the last sweep, and the load that brings on the next.
+  // How many links have been duplicated since the last sweep, and the weight that brings on the
+  // next.
   duplicated: Int = 0,
   sweep_at: Int = 0,
 }
@@ -97,12 +81,12 @@ pub spec fn Copies.adds_no_link(self, earlier: Copies) -> Bool {
 }
 
 pub fn Copies.new(budget: Budget) -> Copies {
-  Copies { budget, spare_steps: i128(budget.base) * budget.short_chain }
+  Copies { budget, spare_steps: budget.initial_steps() }
 }
 
 pub fn Copies.kept(self) -> Int { @snapshots.size() + @snapshot_links }
 
-pub fn Copies.limit(self) -> Int { @budget.base + @budget.per_live * @most_live }
+pub fn Copies.limit(self) -> Int { @budget.limit(@most_live) }
 
 // Call this after each event.
 pub fn Copies.keep_within_budget(edit self, edit ledger: Ledger, live: LiveBlocks) {
@@ -116,7 +100,7 @@ pub fn Copies.keep_within_budget(edit self, edit ledger: Ledger, live: LiveBlock
   }
 
   @spare_steps += @budget.steps_per_event
-  if @load() > @sweep_at { @sweep(edit ledger) }
+  if @weight() > @sweep_at { @sweep(edit ledger) }
   @most_live = max(@most_live, live.size + @live_links)
   if @kept() > @limit() { @shed_longest_chains(edit ledger, live) }
 }

@@ -2,7 +2,7 @@
 import cli
 import io
 import system
-import ./copies { Budget, default_base }
+import ./budget { Budget, default_base }
 import ./ledger { TriedSizes }
 import ./replay { Replay, Summary }
 import ./report

@@ -1,7 +1,8 @@
 // Applies a trace's events, one at a time, to the blocks that they name.
 part history, proofs/replay
 
-import ./copies { Budget, Copies }
+import ./budget { Budget }
+import ./copies { Copies }
 import ./flows { Place }
 import ./footprint { HeapBytes }
 import ./ledger { Ledger, TriedSizes }

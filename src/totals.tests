@@ -1,4 +1,4 @@
-import ./copies { Budget }
+import ./budget { Budget }
 import ./ledger { TriedSizes }
 import ./offsets { Span }
 import ./replay { Replay }

@@ -33,7 +33,7 @@ pub fn Copies.pack(edit self, edit ledger: Ledger, slot: Size, span: Span, start
 
   // If reading the copy could tell us nothing new about this block, it's left out of the chain,
   // unless its links have to be bundled.
-  is_crowded = @loose.size > @budget.per_copy * if @live_links > @budget.base { 1 } else { 64 }
+  is_crowded = @loose.size > @budget.links_per_copy(@live_links)
   if is_crowded or not ledger.is_known_read(slot, span) { @take_snapshot(edit ledger, slot, span) }
   @wrap_loose(start)
 }

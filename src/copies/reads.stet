@@ -117,9 +117,9 @@ fn Copies.follow(edit self, edit ledger: Ledger, link: Link, ceiling: Int) {
 
   // Cutting a link here saves later reads from walking its chain again. That's worth the memory if
   // there's plenty to spare, or if the chain is long.
-  if @kept() > @budget.base / 4
+  if not @budget.has_memory_to_spare(@kept())
       and @snapshots.at(link.source).links.middle(link.origin()) is some(part)
-      and @snapshots.at(part.source).depth <= @budget.short_chain {
+      and @budget.is_short_chain(@snapshots.at(part.source).depth) {
     @duplicate(part)
     prove every end: Ledger, at: Offset {
       if end.extends(ledger) and @has_followed(end) { credits(old @snapshots, link.hop(at), end) }
@@ -166,7 +166,7 @@ fn Copies.follow(edit self, edit ledger: Ledger, link: Link, ceiling: Int) {
 // Returns false if there's no time to go on past this snapshot. Each read of a new part of a block
 // walks its chain again, which would take quadratic time.
 fn Copies.spend_step(edit self, snapshot: Size) -> Bool {
-  if @snapshots.at(snapshot).depth <= @budget.short_chain { return true }
+  if @budget.is_short_chain(@snapshots.at(snapshot).depth) { return true }
   if @spare_steps == 0 { return false }
   @spare_steps -= 1
   true

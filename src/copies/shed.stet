@@ -2,8 +2,7 @@
 // follow.
 part of copies
 
-// Hands chains over to the ledger's summary, until half the budget is free. That can hide a saving,
-// but never invents one.
+// Sheds chains until the budget has room again. That can hide a saving, but never invents one.
 fn Copies.shed_longest_chains(edit self, edit ledger: Ledger, live: LiveBlocks) {
   proved require @is_ready(ledger)
   claim @is_ready(ledger) and ledger.extends(old ledger) and ledger.keeps_blocks(old ledger)
@@ -15,7 +14,7 @@ fn Copies.shed_longest_chains(edit self, edit ledger: Ledger, live: LiveBlocks) 
   }
 
   for (_, end_slot, span) in @chain_ends(live) {
-    if @kept() <= @limit() / 2 { return }
+    if @kept() <= @budget.limit_after_shedding(@most_live) { return }
     @shed_chain(edit ledger, end_slot, span)
   }
 }

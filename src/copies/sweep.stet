@@ -2,11 +2,8 @@
 // read and leads no further, as after reads that left it whole, or reads of other copies.
 part of copies
 
-// Spent links cost memory while they're kept, and time whenever they're duplicated.
-fn Copies.load(self) -> Int { @kept() + @live_links + @duplicated / 8 }
+fn Copies.weight(self) -> Int { sweep_weight(@kept() + @live_links, @duplicated) }
 
-// Removes the links that are spent. The load has to double before the next sweep, so that sweeping
-// takes only a share of the time.
 fn Copies.sweep(edit self, edit ledger: Ledger) {
   proved require @is_ready(ledger)
   claim @is_ready(ledger) and ledger.extends(old ledger) and ledger.keeps_blocks(old ledger)
@@ -32,7 +29,7 @@ fn Copies.sweep(edit self, edit ledger: Ledger) {
   }
 
   @duplicated = 0
-  @sweep_at = 2 * @load() + (@links.size + @snapshots.entries.size) / 4 + @budget.between_sweeps
+  @sweep_at = @budget.next_sweep(@weight(), @links.size + @snapshots.entries.size)
 }
 
 // Lists the snapshots that have links, with the shallowest first.
