@@ -108,8 +108,8 @@ fn Copies.loosen_snapshot(edit self, snapshot: Size, span: Span) {
   }
 }
 
-// Puts a duplicate of the parts of a block's links that lie in the span in `loose`.
-fn Copies.share(edit self, slot: Size, span: Span) {
+// Makes loose duplicates of the parts of a block's links that lie in the span.
+fn Copies.duplicate_links(edit self, slot: Size, span: Span) {
   proved require @loose.size == 0
   claim has_same_snapshots(@snapshots, old @snapshots) and ascends(@loose)
   claim every at: Size {
@@ -129,8 +129,8 @@ fn Copies.share(edit self, slot: Size, span: Span) {
   }
 }
 
-// Adds a part of a link to the loose ones, and leaves the link as it is.
-fn Copies.duplicate(edit self, part: Link) {
+// Makes a loose duplicate of a part of one link.
+fn Copies.duplicate_link(edit self, part: Link) {
   claim @has_same_credit(old self) and @keeps_spare_holds(old self)
   claim has_same_snapshots(@snapshots, old @snapshots) and @loose == old @loose + [part]
 

@@ -28,7 +28,7 @@ pub fn Copies.pack(edit self, edit ledger: Ledger, slot: Size, span: Span, start
   }
 
   proof links_are_held(self)
-  @share(slot, span)
+  @duplicate_links(slot, span)
   proof holds_change_nothing(@snapshots, old @snapshots)
 
   // If reading the copy could tell us nothing new about this block, it's left out of the chain,

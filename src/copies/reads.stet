@@ -21,9 +21,7 @@ pub fn Copies.on_read(edit self, edit ledger: Ledger, slot: Size, span: Span) {
     return @follow_in_place(edit ledger, proof_only(slot), part)
   }
 
-  @loosen_block(slot, span)
-  @follow_loose(edit ledger)
-  proof links_are_held(self)
+  @follow_from_block(edit ledger, slot, span)
 }
 
 // Follows a part of a live block's link, and leaves the link whole.
@@ -44,7 +42,41 @@ fn Copies.follow_in_place(edit self, edit ledger: Ledger, slot: ProofOnly<Size>,
 
   proof links_are_held(self)
   if @is_spent(ledger, part) { return }
-  @duplicate(part)
+  @duplicate_link(part)
+  @follow_loose(edit ledger)
+  proof links_are_held(self)
+}
+
+// Follows a live block's links in the span, and removes them.
+fn Copies.follow_from_block(edit self, edit ledger: Ledger, slot: Size, span: Span) {
+  proved require @is_ready(ledger)
+  claim @is_ready(ledger) and ledger.extends(old ledger) and ledger.keeps_blocks(old ledger)
+  claim @adds_no_link(old self)
+  claim every end: Ledger, other: Size, at: Offset {
+    if end.extends(ledger) {
+      if other == slot and span.has(at) {
+        (old self).credits_byte(slot, at, end)
+      } else {
+        @keeps_byte(old self, other, at, end)
+      }
+    }
+  }
+
+  @loosen_block(slot, span)
+  @follow_loose(edit ledger)
+  proof links_are_held(self)
+}
+
+// Follows a snapshot's links in the span, and removes them.
+fn Copies.follow_from_snapshot(edit self, edit ledger: Ledger, snapshot: Size, span: Span) {
+  proved require @is_ready(ledger)
+  claim @is_ready(ledger) and ledger.extends(old ledger) and ledger.keeps_blocks(old ledger)
+  claim @adds_no_link(old self)
+  claim every end: Ledger, slot: Size, at: Offset {
+    if end.extends(ledger) { @keeps_byte(old self, slot, at, end) }
+  }
+
+  @loosen_snapshot(snapshot, span)
   @follow_loose(edit ledger)
   proof links_are_held(self)
 }
@@ -120,7 +152,7 @@ fn Copies.follow(edit self, edit ledger: Ledger, link: Link, ceiling: Int) {
   if not @budget.has_memory_to_spare(@kept())
       and @snapshots.at(link.source).links.middle(link.origin()) is some(part)
       and @budget.is_short_chain(@snapshots.at(part.source).depth) {
-    @duplicate(part)
+    @duplicate_link(part)
     prove every end: Ledger, at: Offset {
       if end.extends(ledger) and @has_followed(end) { credits(old @snapshots, link.hop(at), end) }
     } by {

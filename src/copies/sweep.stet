@@ -12,19 +12,19 @@ fn Copies.sweep(edit self, edit ledger: Ledger) {
     if end.extends(ledger) { @keeps_byte(old self, slot, at, end) }
   }
 
-  // A link is spent only once those behind it have gone.
+  // Following a spent link only removes it. One is spent only once those behind it have gone.
   var links = List<Link>()
   for snapshot in @linked_snapshots() {
     @snapshots.at(snapshot).links.list_within(everything, edit links)
     for link in links {
-      if @is_spent(ledger, link) { @follow_from(edit ledger, snapshot, link.span) }
+      if @is_spent(ledger, link) { @follow_from_snapshot(edit ledger, snapshot, link.span) }
     }
   }
 
   for slot in 0..@links.size {
     @links[slot].list_within(everything, edit links)
     for link in links {
-      if @is_spent(ledger, link) { @on_read(edit ledger, slot, link.span) }
+      if @is_spent(ledger, link) { @follow_from_block(edit ledger, slot, link.span) }
     }
   }
 
@@ -41,20 +41,6 @@ fn Copies.linked_snapshots(self) -> List<Size> {
 
   linked.sort_by_int(snapshot => @snapshots.at(snapshot).depth)
   linked
-}
-
-// Follows a snapshot's links in the span, and removes them.
-fn Copies.follow_from(edit self, edit ledger: Ledger, snapshot: Size, span: Span) {
-  proved require @is_ready(ledger)
-  claim @is_ready(ledger) and ledger.extends(old ledger) and ledger.keeps_blocks(old ledger)
-  claim @adds_no_link(old self)
-  claim every end: Ledger, slot: Size, at: Offset {
-    if end.extends(ledger) { @keeps_byte(old self, slot, at, end) }
-  }
-
-  @loosen_snapshot(snapshot, span)
-  @follow_loose(edit ledger)
-  proof links_are_held(self)
 }
 
 // Returns true if following the link would do nothing but remove it.
