@@ -1,19 +1,9 @@
 import random
 import ./generator { Generator, Shape }
 import ./model { Model, most }
+import ./scripted { play, replay_of }
 import ./sizes { Bytes }
 import ./totals { Totals }
-import ./trace
-
-fn Replay.play(edit self, lines: Str) {
-  for line in lines.split(';') { @apply(trace.parse(line) else continue) }
-}
-
-fn replay_of(lines: Str) -> Summary {
-  var replay = Replay.new()
-  replay.play(lines)
-  replay.finish()
-}
 
 // Returns the results of the same random runs from the real replay and from the model.
 fn replay_both(
@@ -152,16 +142,16 @@ test "a tried size's figures are exact on any budget" (seed: u32, length: u8, si
 
 test "the heap can hold more than 2^63 bytes" {
   var replay = Replay.new(tried_sizes: Map.of_pairs([(copy "a".bytes, Size(8))]))
-  for n in 0..255 { replay.play("alloc {u64(n) << 56} {1 << 56} a") }
+  for n in 0..255 { play(edit replay, "alloc {u64(n) << 56} {1 << 56} a") }
   expect replay.finish().heap_peak == HeapBytes { actual: i128(255) * (1 << 56), tried: 255 * 8 }
 }
 
 test "an endless chain of copies is summarized, and a short one beside it is still followed" {
   var replay = Replay.new(Budget { base: 100 })
-  replay.play("alloc 1 8 short; alloc 9 8 short; write 1 8; read 9 8; copy 9 1 8")
-  replay.play("alloc 100 8 long; write 100 8")
+  play(edit replay, "alloc 1 8 short; alloc 9 8 short; write 1 8; read 9 8; copy 9 1 8")
+  play(edit replay, "alloc 100 8 long; write 100 8")
   for _ in 0..1000 {
-    replay.play("alloc 200 8 long; copy 200 100 8; free 100; realloc 200 100 8")
+    play(edit replay, "alloc 200 8 long; copy 200 100 8; free 100; realloc 200 100 8")
     expect replay.memory.copies.kept() <= 130
   }
 
@@ -169,16 +159,16 @@ test "an endless chain of copies is summarized, and a short one beside it is sti
   expect replay.finish().sites.map(site => (site.has_assumed_reads, site.blocks_with(:written)))
     == [(false, 1), (false, 1001)]
 
-  read_late.play("read 102 1")
+  play(edit read_late, "read 102 1")
   long = read_late.finish().sites[1]
   expect long.read_spans() == [Span { from: 2, to: 3 }] and long.blocks_with(:loaded) == 1001
 }
 
 test "a field stays unread, however long its records are moved around" {
   var replay = Replay.new(Budget { base: 0 })
-  replay.play("alloc 1000 240 queue; alloc 8 24 item")
+  play(edit replay, "alloc 1000 240 queue; alloc 8 24 item")
   for _ in 0..1000 {
-    replay.play("read 1000 8; copy 1000 1024 216; write 8 20; copy 1216 8 24")
+    play(edit replay, "read 1000 8; copy 1000 1024 216; write 8 20; copy 1216 8 24")
   }
 
   [queue, item] = replay.finish().sites else panic("there are two sites")
@@ -188,14 +178,14 @@ test "a field stays unread, however long its records are moved around" {
 
 test "a chain that's within the budget is followed to its start, however long" {
   var replay = Replay.new()
-  replay.play("alloc 100 8 first; write 100 8")
+  play(edit replay, "alloc 100 8 first; write 100 8")
 
   // Each step takes three records, once the read has split its link in two.
   for _ in 0..80_000 {
-    replay.play("alloc 200 8 next; copy 200 100 8; free 100; realloc 200 100 8")
+    play(edit replay, "alloc 200 8 next; copy 200 100 8; free 100; realloc 200 100 8")
   }
 
-  replay.play("read 102 1")
+  play(edit replay, "read 102 1")
   sites = replay.finish().sites
   expect sites[0].read_spans() == [Span { from: 2, to: 3 }] and not sites[0].has_assumed_reads
   expect sites[1].blocks_with(:loaded) == 80_000
@@ -203,10 +193,10 @@ test "a chain that's within the budget is followed to its start, however long" {
 
 test "with no steps to spare, a read summarizes a long chain, and still follows a short one" {
   var replay = Replay.new(Budget { base: 0, per_live: 1000, steps_per_event: 0 })
-  replay.play("alloc 100 8 short; alloc 200 8 long; write 100 8; write 200 8")
-  for _ in 0..20 { replay.play("copy 200 200 8") }
-  for _ in 0..16 { replay.play("copy 100 100 8") }
-  replay.play("read 202 1; read 102 1")
+  play(edit replay, "alloc 100 8 short; alloc 200 8 long; write 100 8; write 200 8")
+  for _ in 0..20 { play(edit replay, "copy 200 200 8") }
+  for _ in 0..16 { play(edit replay, "copy 100 100 8") }
+  play(edit replay, "read 202 1; read 102 1")
 
   // The long chain is down to two snapshots. The link between them has been cut in two by a read,
   // and those of the short chain haven't.
@@ -216,9 +206,9 @@ test "with no steps to spare, a read summarizes a long chain, and still follows 
 
 test "one read of scattered bytes can't multiply a chain" {
   var replay = Replay.new(Budget { base: 1000, per_live: 0 })
-  replay.play("alloc 1000 400 a; alloc 2000 400 a; alloc 3000 200 b")
-  for _ in 0..100 { replay.play("copy 2000 1000 400; copy 1000 2000 400") }
-  for at in 0..200 { replay.play("copy {3000 + at} {1000 + 2 * at} 1") }
+  play(edit replay, "alloc 1000 400 a; alloc 2000 400 a; alloc 3000 200 b")
+  for _ in 0..100 { play(edit replay, "copy 2000 1000 400; copy 1000 2000 400") }
+  for at in 0..200 { play(edit replay, "copy {3000 + at} {1000 + 2 * at} 1") }
   replay.memory.copies.on_read(edit replay.memory.ledger, 2, Span { from: 0, to: 200 })
   expect replay.memory.copies.kept() <= 2000
   site = replay.finish().sites[0]
@@ -233,8 +223,8 @@ fn Replay.pass_on(edit self, from: Int, size: Int, hops: Int) -> Int {
   var at = from
   for hop in 0..hops {
     next = (2 + hop) << 32
-    @play("alloc {next} {size} buffer; copy {next} {at} {size}")
-    if hop > 0 { @play("free {at}") }
+    play(edit self, "alloc {next} {size} buffer; copy {next} {at} {size}")
+    if hop > 0 { play(edit self, "free {at}") }
     at = next
   }
 
@@ -247,16 +237,16 @@ type Reading = at_once | in_shuffled_parts | off_the_heap
 fn Replay.send(edit self, from: Int, size: Int, hops: Hops, reading: Reading, seed: u32) {
   at = @pass_on(from, size, hops)
   match reading {
-    :at_once => @play("read {at} {size}")
-    :off_the_heap => @play("copy {1 << 48} {at} {size}")
+    :at_once => play(edit self, "read {at} {size}")
+    :off_the_heap => play(edit self, "copy {1 << 48} {at} {size}")
     :in_shuffled_parts => {
       var rng = random.new(seed), parts = List.filled_by(4, n => n * size / 4)
       rng.shuffle(edit parts)
-      for part in parts { @play("read {at + part} {size / 4}") }
+      for part in parts { play(edit self, "read {at + part} {size / 4}") }
     }
   }
 
-  @play("free {at}")
+  play(edit self, "free {at}")
 }
 
 test "copies that have been read don't pile up, however they came and went" (
@@ -268,11 +258,11 @@ test "copies that have been read don't pile up, however they came and went" (
 ) {
   var replay = Replay.new(each(Budget {}, Budget { base: 0, per_live: 1 << 20 }))
   (table, items, few) = (1 << 32, 2000, 1500)
-  replay.play("alloc {table} {16 * items} table")
+  play(edit replay, "alloc {table} {16 * items} table")
   for n in 0..items {
-    replay.play("alloc 0 16 item; write 0 16")
+    play(edit replay, "alloc 0 16 item; write 0 16")
     from = replay.pass_on(0, 16, before - 1)
-    replay.play("copy {table + 16 * n} {from} 16; free {from}; free 0")
+    play(edit replay, "copy {table + 16 * n} {from} 16; free {from}; free 0")
     if is_sent_by_item {
       replay.send(table + 16 * n, 16, after, reading, seed +% u32(n))
       expect replay.held() < few
@@ -294,14 +284,14 @@ test "reading parts of a copy doesn't cut it up, however it came and they're rea
   base: u8,
 ) {
   var replay = Replay.new(Budget { base, per_live: 100 })
-  replay.play("alloc 0 2048 input; write 0 2048")
+  play(edit replay, "alloc 0 2048 input; write 0 2048")
   table = 1 << 32
   from = replay.pass_on(0, 2048, before - 1)
-  replay.play("alloc {table} 2048 table; copy {table} {from} 2048; free {from}")
+  play(edit replay, "alloc {table} 2048 table; copy {table} {from} 2048; free {from}")
   held = replay.held()
   for field in fields {
     if after == 1 {
-      replay.play("read {table + 8 * Int(field)} 4")
+      play(edit replay, "read {table + 8 * Int(field)} 4")
     } else {
       replay.send(table + 8 * Int(field), 4, after - 1, reading, field)
     }

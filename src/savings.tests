@@ -1,12 +1,10 @@
 import ./generator { Generator, Shape }
 import ./model { Model, allowance, bytes_where, is_within, most }
 import ./replay { Replay }
-import ./trace
+import ./scripted { replay_of }
 
 fn savings_of(lines: Str, measure: Measure = :peak) -> List<Saving> {
-  var replay = Replay.new()
-  for line in lines.split(';') { replay.apply(trace.parse(line) else continue) }
-  ranked(replay.finish().sites, measure)
+  ranked(replay_of(lines).sites, measure)
 }
 
 fn advice_for(lines: Str) -> List<(Advice, i128)> {

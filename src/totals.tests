@@ -1,7 +1,7 @@
 import ./budget { Budget }
 import ./ledger { TriedSizes }
 import ./offsets { Span }
-import ./replay { Replay }
+import ./scripted { replay_of }
 import ./sizes { Bytes }
 import ./trace { Position }
 import ./trial { Rung }
@@ -9,15 +9,7 @@ import ./trial { Rung }
 // Each run's lines are separated by semicolons.
 fn sites_of(runs: [Str], budget: Budget = Budget {}, tried: TriedSizes = Map()) -> List<Site> {
   var totals = Totals.new()
-  for number, lines in runs {
-    var replay = Replay.new(budget, tried)
-    for index, line in lines.split(';').list() {
-      replay.apply(trace.parse(line) else continue, Position { trace: number, line: index + 1 })
-    }
-
-    totals.add(replay.finish())
-  }
-
+  for number, lines in runs { totals.add(replay_of(lines, budget, tried, number)) }
   totals.summary.sites
 }
 
