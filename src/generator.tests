@@ -20,7 +20,7 @@ type FieldUse = load | store | clear
 // In the others, an array's first field is read and its last two records are spare, so that it can
 // go on into a cleared tail.
 pub type Generator {
-  pub readonly steps: Int,
+  steps: Int,
   rng: random.Rng,
   shape: Shape,
   base: i128,
@@ -63,8 +63,26 @@ pub fn Generator.new(shape: Shape, seed: u32, length: u8) -> Generator {
   }
 }
 
+// An event, and whether the model refused it.
+pub data Attempt { event: Event, is_refused: Bool }
+
+// Makes up a whole run, and applies it to the model.
+pub fn Generator.run(edit self, edit model: Model) -> List<Attempt> {
+  from constants
+
+  var attempts = List<Attempt>()
+  for _ in 0..@steps {
+    for event in @step(model) {
+      attempts.push(Attempt { event, is_refused: not model.apply(event) })
+    }
+  }
+
+  model.end_run()
+  attempts
+}
+
 // Returns events that suit the model's live blocks more often than not.
-pub fn Generator.step(edit self, model: Model) -> List<Event> {
+fn Generator.step(edit self, model: Model) -> List<Event> {
   from constants
 
   live = model.blocks.filter(block => block.is_live)

@@ -29,17 +29,14 @@ fn random_runs(seed: u32, length: u8, count: Size) -> (List<Run>, Model) {
   var generator = Generator.new(each(Shape.all), seed, length), model = Model {}
   var runs = List.filled_by(count, n => Run { name: if n == 0 { "-" } else { "{n}.trace" } })
   for edit run in runs {
-    for _ in 0..generator.steps {
-      for event in generator.step(model) {
-        if model.apply(event) {
-          run.lines.push(line_for(event))
-        } else {
-          run.contradiction = (run.lines.size, line_for(event))
-        }
+    for attempt in generator.run(edit model) {
+      line = line_for(attempt.event)
+      if attempt.is_refused {
+        run.contradiction = (run.lines.size, line)
+      } else {
+        run.lines.push(line)
       }
     }
-
-    model.end_run()
   }
 
   (runs, model)

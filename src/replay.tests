@@ -1,5 +1,5 @@
 import random
-import ./generator { Generator, Shape }
+import ./generator { Attempt, Generator, Shape }
 import ./model { Model, most }
 import ./scripted { play, replay_of }
 import ./sizes { Bytes }
@@ -15,39 +15,32 @@ fn replay_both(
   var generator = Generator.new(each(Shape.all), seed, length), model = Model {}
   runs = each(1, 3)
   if runs == 1 {
-    return (replay_run(edit generator, edit model, budget, sizes), model)
+    return (replay_run(generator.run(edit model), budget, sizes), model)
   }
 
   var totals = Totals.new()
   for _ in 0..runs {
-    totals.add(replay_run(edit generator, edit model, budget, sizes))
-    model.end_run()
+    totals.add(replay_run(generator.run(edit model), budget, sizes))
   }
 
   (totals.summary, model)
 }
 
-fn replay_run(
-  edit generator: Generator,
-  edit model: Model,
-  budget: Budget,
-  sizes: TriedSizes,
-) -> Summary {
+fn replay_run(attempts: [Attempt], budget: Budget, sizes: TriedSizes) -> Summary {
   var replay = Replay.new(budget, sizes)
-  for _ in 0..generator.steps {
-    for event in generator.step(model) {
-      if model.apply(event) {
-        pieces = replay.memory.copies.live_links
-        replay.apply(event)
-
-        // Every later copy of a block pays for its pieces, so a read mustn't make more of them.
-        expect event is not :load(_) or replay.memory.copies.live_links <= pieces
-        expect replay.memory.copies.kept() <= replay.memory.copies.limit()
-      } else {
-        var doomed = copy replay
-        expect doomed.apply(event) fails Refusal(_)
-      }
+  for Attempt { event, is_refused } in attempts {
+    if is_refused {
+      var doomed = copy replay
+      expect doomed.apply(event) fails Refusal(_)
+      continue
     }
+
+    pieces = replay.memory.copies.live_links
+    replay.apply(event)
+
+    // Every later copy of a block pays for its pieces, so a read mustn't make more of them.
+    expect event is not :load(_) or replay.memory.copies.live_links <= pieces
+    expect replay.memory.copies.kept() <= replay.memory.copies.limit()
   }
 
   replay.finish()

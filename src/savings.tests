@@ -124,10 +124,8 @@ fn has(spans: [Span], at: Int) -> Bool { spans.any(span => span.from <= at < spa
 
 fn random_sites(shape: Shape, seed: u32, length: u8) -> (List<Site>, Model) {
   var generator = Generator.new(shape, seed, length), replay = Replay.new(), model = Model {}
-  for _ in 0..generator.steps {
-    for event in generator.step(model) {
-      if model.apply(event) { replay.apply(event) }
-    }
+  for attempt in generator.run(edit model) {
+    if not attempt.is_refused { replay.apply(attempt.event) }
   }
 
   (replay.finish().sites, model)
