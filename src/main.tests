@@ -48,9 +48,9 @@ test "a damaged trace is refused by line number, with no report" with scenarios 
 }
 
 // Returns what's printed for a trace whose lines are separated by semicolons.
-fn output(arguments: Str, lines: Str) -> Text {
+fn output(arguments: Str, lines: Str = "", exit_code: Int = 0) -> Text {
   result = run_command(arguments, input: lines.replace(";", "\n"))
-  expect result.exit_code == 0 and result.stderr == ""
+  expect result.exit_code == exit_code and result.stderr == ""
   result.stdout
 }
 
@@ -234,7 +234,7 @@ test "several traces are judged together" with scenarios {
       "alloc 0x1000 4096 net.c:40; alloc 0x3000 4096 net.c:40; write 0x1000 120; read 0x1000 120;"
         + "write 0x3000 120; read 0x3000 120; free 0x1000; free 0x3000",
     )
-    expect output("a.trace b.trace --site net.c:40", "") == """
+    expect output("a.trace b.trace --site net.c:40") == """
       2 traces, 11 events, 3 blocks, 1 site
 
       Possible savings, in bytes
@@ -249,7 +249,7 @@ test "several traces are judged together" with scenarios {
         300..4096   untouched
 
       """
-    expect output("in - in", "").starts_with("3 traces, 4 events, 2 blocks, 1 site\n")
+    expect output("in - in").starts_with("3 traces, 4 events, 2 blocks, 1 site\n")
     expect run_command("in in --site c")
       == CommandResult { exit_code: 2, stderr: "unread: no trace has a site named c\n" }
   })
@@ -265,7 +265,7 @@ test "a run's live blocks and copies end with it" with scenarios {
       "b.trace",
       "read 0x2000 64; free 0x1000; alloc 0x2000 64 dst; write 0x2000 64; read 0x2000 64",
     )
-    expect output("a.trace b.trace", "") == """
+    expect output("a.trace b.trace") == """
       2 traces, 9 events, 3 blocks, 2 sites
       Accesses that met no live block: 1
       Frees and reallocs of no live block: 1
@@ -321,30 +321,23 @@ test "a tried size says what it fits, where it first misses and what would fit m
       received(100) + received(40) + "alloc 0x9000 256 log; write 0x9000 32; read 0x9000 32",
     )
     long = "# the long run;;" + [101, 128, 7023, 600, 4097].map(received).join("")
-    expect run_command(
-      "short.trace - -n 1 --try log=32 --try recv=100",
-      input: long.replace(";", "\n"),
-    )
-      == CommandResult {
-        exit_code: 4,
-        stdout: """
-          2 traces, 31 events, 8 blocks, 2 sites
+    expect output("short.trace - -n 1 --try log=32 --try recv=100", long, exit_code: 4) == """
+      2 traces, 31 events, 8 blocks, 2 sites
 
-          Possible savings, in bytes
-          #  at peak  in total  site  finding
-          1    8,092    45,255  recv  uneven tails: size each block for what it holds
-          and 2 more
+      Possible savings, in bytes
+      #  at peak  in total  site  finding
+      1    8,092    45,255  recv  uneven tails: size each block for what it holds
+      and 2 more
 
-          Sizes tried, in bytes
-          log at 32: fits 1 of 1
-          recv at 100: fits 2 of 7; first miss at - line 4
-            128 fits 4
-            1,024 fits 5
-            7,023 fits all
-          Heap peak: 8,192 now, 100 with these sizes
+      Sizes tried, in bytes
+      log at 32: fits 1 of 1
+      recv at 100: fits 2 of 7; first miss at - line 4
+        128 fits 4
+        1,024 fits 5
+        7,023 fits all
+      Heap peak: 8,192 now, 100 with these sizes
 
-          """,
-      }
+      """
   })
 }
 
@@ -381,32 +374,29 @@ test "a block needs room for copies and overruns, and an untouched one needs non
       "alloc 0x1000 100 in; alloc 0x2000 100 in; alloc 0x3000 16 out; alloc 0x4000 50 spare;"
         + "copy 0x3000 0x1030 16; realloc 0x1000 0x1000 8; read 0x300c 8; read 0x1000 8",
     )
-    expect run_command("a.trace -n 0 --try in=0 --try out=16 --try spare=0") == CommandResult {
-      exit_code: 4,
-      stdout: """
-        8 events, 4 blocks, 3 sites
-        Accesses that crossed the edge of a block: 1, at out
+    expect output("a.trace -n 0 --try in=0 --try out=16 --try spare=0", exit_code: 4) == """
+      8 events, 4 blocks, 3 sites
+      Accesses that crossed the edge of a block: 1, at out
 
-        Possible savings, in bytes
-        #  at peak  in total  site  finding
-        and 6 more
+      Possible savings, in bytes
+      #  at peak  in total  site  finding
+      and 6 more
 
-        Sizes tried, in bytes
-        in at 0: fits 1 of 2; first miss at line 5
-          64 fits all
-        out at 16: fits 0 of 1; first miss at line 7
-          20 fits all
-        spare at 0: fits 1 of 1
-        Heap peak: 266 now, 16 with these sizes
+      Sizes tried, in bytes
+      in at 0: fits 1 of 2; first miss at line 5
+        64 fits all
+      out at 16: fits 0 of 1; first miss at line 7
+        20 fits all
+      spare at 0: fits 1 of 1
+      Heap peak: 266 now, 16 with these sizes
 
-        """,
-    }
+      """
   })
 }
 
 test "a size can be tried up to 2^56, and on a site with any name" with scenarios {
   with_tool(() => {
-    expect output("in --try a=0x100000000000000", "")
+    expect output("in --try a=0x100000000000000")
       .contains("a at 72,057,594,037,927,936: fits 1 of 1\n")
     name = each("-[Buffer init]", "a = b", "caf\u{e9}", "\u{10feff}")
     expect output("--try '{system.decode_file_name(name)}=8'", "alloc 0 9 {name}")
@@ -417,8 +407,7 @@ test "a size can be tried up to 2^56, and on a site with any name" with scenario
 test "the sizes tried can't control the terminal" with scenarios {
   with_tool(() => {
     save_trace("\u{1b}[2J", "alloc 0 8 \u{1b}[2J; read 0 8")
-    result = run_command("in '\u{1b}[2J' --try '\u{1b}[2J=4'")
-    expect result.exit_code == 4 and not result.stdout.contains("\u{1b}")
+    expect not output("in '\u{1b}[2J' --try '\u{1b}[2J=4'", exit_code: 4).contains("\u{1b}")
   })
 }
 
@@ -533,24 +522,21 @@ test "clearing hides no uneven tail, and is never the first miss" with scenarios
     cleared = "alloc 0x1000 1024 reply; zero 0x1000 1024;"
     save_trace("a.trace", cleared + "read 0x1000 40; zero 0x1000 1024")
     save_trace("b.trace", cleared + "copy 0x9000 0x1000 300; free 0x1000")
-    expect run_command("a.trace b.trace --try reply=64") == CommandResult {
-      exit_code: 4,
-      stdout: """
-        2 traces, 8 events, 2 blocks, 1 site
-        Accesses that met no live block: 1
+    expect output("a.trace b.trace --try reply=64", exit_code: 4) == """
+      2 traces, 8 events, 2 blocks, 1 site
+      Accesses that met no live block: 1
 
-        Possible savings, in bytes
-        #  at peak  in total  site   finding
-        1      984     1,708  reply  uneven tails: size each block for what it holds
-        2      724     1,448  reply  unused tail: shrink from 1,024 bytes to 300
+      Possible savings, in bytes
+      #  at peak  in total  site   finding
+      1      984     1,708  reply  uneven tails: size each block for what it holds
+      2      724     1,448  reply  unused tail: shrink from 1,024 bytes to 300
 
-        Sizes tried, in bytes
-        reply at 64: fits 1 of 2; first miss at b.trace line 3
-          300 fits all
-        Heap peak: 1,024 now, 64 with these sizes
+      Sizes tried, in bytes
+      reply at 64: fits 1 of 2; first miss at b.trace line 3
+        300 fits all
+      Heap peak: 1,024 now, 64 with these sizes
 
-        """,
-    }
+      """
   })
 }
 
@@ -588,47 +574,41 @@ test "a cleared array's size and fields end with its last record that's needed" 
 test "clearing one field needs room" with scenarios {
   lines = "alloc 0x1000 256 conn; zero 0x1040 32; read 0x1000 8"
   with_tool(() => {
-    expect run_command("--try conn=8", input: lines.replace(";", "\n")) == CommandResult {
-      exit_code: 4,
-      stdout: """
-        3 events, 1 block, 1 site
+    expect output("--try conn=8", lines, exit_code: 4) == """
+      3 events, 1 block, 1 site
 
-        Possible savings, in bytes
-        #  at peak  in total  site  finding
-        1      160       160  conn  unused tail: shrink from 256 bytes to 96
-        2       56        56  conn  untouched bytes: 8..64
-        3       32        32  conn  unread bytes: 64..96
+      Possible savings, in bytes
+      #  at peak  in total  site  finding
+      1      160       160  conn  unused tail: shrink from 256 bytes to 96
+      2       56        56  conn  untouched bytes: 8..64
+      3       32        32  conn  unread bytes: 64..96
 
-        Sizes tried, in bytes
-        conn at 8: fits 0 of 1; first miss at line 2
-          96 fits all
-        Heap peak: 256 now, 8 with these sizes
+      Sizes tried, in bytes
+      conn at 8: fits 0 of 1; first miss at line 2
+        96 fits all
+      Heap peak: 256 now, 8 with these sizes
 
-        """,
-    }
+      """
   })
 }
 
 test "clearing past a block's end needs room" with scenarios {
   lines = "alloc 0x1000 256 conn; zero 0x1000 300; read 0x1000 8"
   with_tool(() => {
-    expect run_command("--try conn=256", input: lines.replace(";", "\n")) == CommandResult {
-      exit_code: 4,
-      stdout: """
-        3 events, 1 block, 1 site
-        Accesses that crossed the edge of a block: 1, at conn
+    expect output("--try conn=256", lines, exit_code: 4) == """
+      3 events, 1 block, 1 site
+      Accesses that crossed the edge of a block: 1, at conn
 
-        Possible savings, in bytes
-        #  at peak  in total  site  finding
-        1      248       248  conn  unread bytes: 8..256
+      Possible savings, in bytes
+      #  at peak  in total  site  finding
+      1      248       248  conn  unread bytes: 8..256
 
-        Sizes tried, in bytes
-        conn at 256: fits 0 of 1; first miss at line 2
-          300 fits all
-        Heap peak: 256 now, 256 with these sizes
+      Sizes tried, in bytes
+      conn at 256: fits 0 of 1; first miss at line 2
+        300 fits all
+      Heap peak: 256 now, 256 with these sizes
 
-        """,
-    }
+      """
   })
 }
 
@@ -653,25 +633,22 @@ test "clearing a block's old size, or just its start, needs room" with scenarios
   lines = "alloc 0x1000 64 grow; zero 0x1000 64; read 0x1000 8; realloc 0x1000 0x2000 128;"
     + "zero 0x2000 64; alloc 0x3000 200 part; zero 0x3000 40"
   with_tool(() => {
-    expect run_command("--try grow=8", input: lines.replace(";", "\n")) == CommandResult {
-      exit_code: 4,
-      stdout: """
-        7 events, 2 blocks, 2 sites
+    expect output("--try grow=8", lines, exit_code: 4) == """
+      7 events, 2 blocks, 2 sites
 
-        Possible savings, in bytes
-        #  at peak  in total  site  finding
-        1      200       200  part  write-only blocks: 1 of 1
-        2      160       160  part  unused tail: shrink from 200 bytes to 40
-        3       64        64  grow  unused tail: shrink from up to 128 bytes to 64
-        4       56       112  grow  unread bytes: 8..64
+      Possible savings, in bytes
+      #  at peak  in total  site  finding
+      1      200       200  part  write-only blocks: 1 of 1
+      2      160       160  part  unused tail: shrink from 200 bytes to 40
+      3       64        64  grow  unused tail: shrink from up to 128 bytes to 64
+      4       56       112  grow  unread bytes: 8..64
 
-        Sizes tried, in bytes
-        grow at 8: fits 0 of 1; first miss at line 5
-          64 fits all
-        Heap peak: 328 now, 208 with these sizes
+      Sizes tried, in bytes
+      grow at 8: fits 0 of 1; first miss at line 5
+        64 fits all
+      Heap peak: 328 now, 208 with these sizes
 
-        """,
-    }
+      """
   })
 }
 
@@ -871,7 +848,7 @@ test "a trace may have a byte-order mark, CR LF, tabs and padded numbers" with s
       "\u{feff}# from another system\r\n\r\n\talloc  0xaB0\t64  grow < main #3 \r\n"
         + "write 2736 0x14\r\n  # a note\r\nread 0x0AB0 008\r\nread 0xae0 0\r\nfree 0",
     )
-    expect output("a.trace", "") == """
+    expect output("a.trace") == """
       5 events, 1 block, 1 site
 
       Possible savings, in bytes
