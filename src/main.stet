@@ -62,6 +62,8 @@ fn replay_trace(options: Options, tried: TriedSizes, number: Size) -> Summary {
 }
 
 fn replay_traces(options: Options, tried: TriedSizes) -> Summary {
+  // Totals copies each site, which for one trace would take half as much time and memory again if
+  // there are many sites. With no file, the one trace is standard input.
   if options.files.size <= 1 { return replay_trace(options, tried, 0) }
   var totals = Totals.new()
   for number in 0..options.files.size { totals.add(replay_trace(options, tried, number)) }

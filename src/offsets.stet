@@ -103,9 +103,18 @@ pub fn OffsetSet.add_wrapped(edit self, from: Size, size: Size, period: Size) {
 
   claim every step in 0..size { @has((from + step) % period) }
 
+  (first, rest) = wrapped(from, size, period)
+  @add(first)
+  if rest is some(span) { @add(span) }
+}
+
+// Returns the part of those offsets that's before the period's end, and any that goes back to 0.
+pub fn wrapped(from: Size, size: Size, period: Size) -> (Span, Span?) {
+  require from < period
+
   to = from + min(size, period)
-  @add(Span { from, to: min(to, period) })
-  if to > period { @add(Span { from: 0, to: to - period }) }
+  rest = if to > period { Span { from: 0, to: to - period } } else { none }
+  (Span { from, to: min(to, period) }, rest)
 }
 
 pub fn OffsetSet.has_all(self, span: Span) -> Bool {

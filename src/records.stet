@@ -109,10 +109,9 @@ fn add_wrapped(edit record: Profile, segment: Segment, start: Size, stride: Size
     segment.use.is_at_most(record.use_at((at - start) % stride))
   }
 
-  from = (segment.span.from - start) % stride
-  to = from + min(segment.span.size(), stride)
-  record.add(segment.use, Span { from, to: min(to, stride) })
-  if to > stride { record.add(segment.use, Span { from: 0, to: to - stride }) }
+  (first, rest) = offsets.wrapped((segment.span.from - start) % stride, segment.span.size(), stride)
+  record.add(segment.use, first)
+  if rest is some(span) { record.add(segment.use, span) }
 }
 
 // Fields that repeat without end on both sides of `origin`. A header or a trailer shows up as a

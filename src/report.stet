@@ -6,7 +6,7 @@ import ./offsets { Span }
 import ./records
 import ./replay { Summary }
 import ./profile { Segment, Use }
-import ./savings { Advice, Saving }
+import ./savings { Advice, Saving, max_listed }
 import ./site { Site }
 import ./trace { Position }
 
@@ -105,7 +105,7 @@ fn size_range(site: Site) -> Text {
 }
 
 fn first_few<T>(items: [T], describe: fn(T) -> Text) -> Text {
-  some_of(items.first_items(4).map(describe), items.size)
+  some_of(items.first_items(max_listed).map(describe), items.size)
 }
 
 fn some_of(shown: [Text], count: Int) -> Text {

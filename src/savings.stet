@@ -16,8 +16,9 @@ fn waste_of(use: Use) -> Waste? {
   }
 }
 
-// A site can have millions of wasted spans, so only this many are kept, and the rest are counted.
-const spans_kept = 4
+// The report lists this many spans, fields or names in one line, and counts the rest. A site can
+// have millions of wasted spans, so only those that are listed are kept.
+pub const max_listed = 4
 
 pub type Advice =
   | shrink(size: Int)
@@ -168,7 +169,7 @@ fn wasted_bytes(site: Site, array: Records?, waste: Waste) -> (Advice, Bytes) {
   var first = List<Span>(), count = 0
   each_wasted(site.profile, Span { from: 0, to: end }, waste, span => {
     if others_in(span, array, fields) == 0 { return }
-    if count < spans_kept { first.push(span) }
+    if count < max_listed { first.push(span) }
     count += 1
   })
 

@@ -231,7 +231,7 @@ test "the model bears out every piece of advice, and its size" (seed: u32, lengt
         }
 
         // The spans that aren't kept come after those that are.
-        expect spans.size == min(count, spans_kept)
+        expect spans.size == min(count, max_listed)
         end = min(suggested_size(savings, saving.site) else uses.size, site.profile.end)
         bytes = bytes_where(blocks, (_, at) => {
           is_later = count > spans.size and spans[spans.size - 1].to <= at < end
